@@ -1,0 +1,20 @@
+# Notes
+
+## Open questions
+- **Does the map cover access times?** It can't, since marking a group is a write and a read may not
+  cause one. So the map covers change times, and a crash may quietly lose recent access times.
+- **How much of a file system is wanted?** The spec is about times, so files have numbers, contents
+  and two times, but no names, folders or owners.
+- **What if the clock is set far ahead, and then corrected?** Change times never go back, even at
+  the next mount, so they stay ahead and advance a microsecond at a time. No edit is missed.
+
+## Rules that must always hold
+1. If I look at a file's change time and the file then changes, I see a strictly later time, for as
+   long as the volume is mounted and whatever the clock does.
+2. My next incremental backup is told of every file that differs from my last one, however often and
+   whenever the power failed in between.
+3. Reading a file never writes to the disk.
+4. A change that only moves a time doesn't write the file's record. The time is saved with a
+   neighbor's record, or once it's old enough, in block order.
+5. A file only gets a stamp finer than the clock's tick if someone looked at its previous one.
+6. A crash never costs me what I had synced, and never shows me another file's bytes.
