@@ -1,0 +1,77 @@
+fn at(micros: Int) -> Moment { Moment.epoch() + micros * 1us }
+
+fn two_files() -> Timeline { Timeline([Times {}, Times {}], 1, 1ms) }
+
+test "changes that nobody looks at share the stamp of their tick" {
+  var timeline = two_files()
+  timeline.note_change(0, at(5100))
+  timeline.note_change(0, at(5900))
+  expect timeline.look(0).changed == 5000
+}
+
+test "a look makes the next stamp fine, but only that file's, and only once" {
+  var timeline = two_files()
+  timeline.note_change(0, at(5100))
+  expect timeline.look(0).changed == 5000
+
+  timeline.note_change(1, at(5200))
+  timeline.note_change(0, at(5300))
+  timeline.note_change(0, at(5400))
+  expect timeline.peek(1).changed == 5000 and timeline.peek(0).changed == 5300
+}
+
+test "a look needs no fine stamp once the clock has ticked" {
+  var timeline = two_files()
+  timeline.note_change(0, at(5100))
+  _ = timeline.look(0)
+  timeline.note_change(0, at(6700))
+  expect timeline.look(0).changed == 6000
+}
+
+test "a coarse stamp isn't earlier than another file's fine one" {
+  var timeline = two_files()
+  timeline.note_change(0, at(5100))
+  _ = timeline.look(0)
+  timeline.note_change(0, at(5300))
+  timeline.note_change(1, at(5400))
+  expect timeline.look(1).changed == 5300
+}
+
+test "stamps advance when the clock stands still, goes back or reaches its end" {
+  var timeline = two_files()
+  last = 1 << 59
+  var stamps = List<Int>()
+  for micros in [5000, 5000, 17, -last, last, last, last] {
+    timeline.note_change(0, at(micros))
+    stamps.push(timeline.look(0).changed)
+  }
+
+  expect stamps == [5000, 5001, 5002, 5003, last - last % 1000, last, last + 1]
+}
+
+test "a position separates the changes of one tick" {
+  var timeline = two_files()
+  timeline.note_change(0, at(5000))
+  position = timeline.look_at_all()
+  timeline.note_change(1, at(5000))
+  expect not timeline.is_after(0, position) and timeline.is_after(1, position)
+}
+
+test "a doubted file is after the positions of earlier mounts only, and keeps its time" {
+  var timeline = Timeline([Times { changed: 70, mount: 1 }], 2, 1ms)
+  earlier = Position { mount: 1, stamp: 9000 }
+  expect not timeline.is_after(0, earlier)
+
+  timeline.doubt(0)
+  expect timeline.is_after(0, earlier) and not timeline.is_after(0, timeline.look_at_all())
+  expect timeline.look(0) == Times { changed: 70, mount: 2, may_be_stale: true }
+
+  timeline.note_change(0, at(0))
+  expect timeline.look(0) == Times { changed: 71, mount: 2 }
+}
+
+test "an access time moves once in a tick" {
+  var timeline = two_files()
+  expect timeline.note_access(0, at(5100)) and not timeline.note_access(0, at(5900))
+  expect timeline.look(0) == Times { accessed: 5000 }
+}
