@@ -1,0 +1,133 @@
+// The format on disk. Numbers are little-endian.
+//
+//     block 0      the header
+//     block 1      the stale map, with a bit for each group of record blocks
+//     then         the records, 32 to a block
+//     the rest     the files' contents
+//
+// Neither the header nor a record crosses a sector, so a torn write leaves each one old or new.
+
+import ../device { block_size }
+import ./problem { Problem }
+import ./timeline { Stamp, Times }
+
+pub const header_block = 0
+pub const map_block = 1
+pub const first_record_block = 2
+pub const max_groups = block_size * 8
+
+pub const record_size = 128
+pub const records_per_block = block_size / record_size
+
+// Extent k of a file is a run of 2^k blocks, so a file of any size needs no block of pointers.
+pub const max_extents = 24
+pub const max_file_size = ((1 << max_extents) - 1) * block_size
+
+const magic = "lazytim1"
+const exists_flag: u32 = 1
+const stale_flag: u32 = 2
+
+// No clock gives a time above 2^59, so this leaves room for any number of fine stamps.
+const max_saved_stamp: u64 = 1 << 62
+
+pub type FileSize = Int where 0 <= it <= max_file_size
+pub type GroupSize = u32 where it >= 1
+
+pub data Header {
+  volume_id: u64,
+  block_count: u32,
+  file_count: u32,
+  blocks_per_group: GroupSize,
+  mount: u32,
+}
+
+// Where a file's bytes are. `starts` has the first block of each extent that the size calls for.
+pub data Contents { size: FileSize = 0, starts: [u32; max_extents] = [0; max_extents] }
+
+// A removed file keeps its times, so that a backup hears of the removal.
+pub data Record { times: Times, contents: Contents? }
+
+pub fn record_blocks_for(file_count: u32) -> Size { Int(file_count).ceil_div(records_per_block) }
+
+pub fn Header.record_blocks(self) -> Size { record_blocks_for(@file_count) }
+
+pub fn Header.group_count(self) -> Size { @record_blocks().ceil_div(@blocks_per_group) }
+
+pub fn Header.first_data_block(self) -> Size { first_record_block + @record_blocks() }
+
+pub fn encode_header(header: Header) -> [u8; block_size] {
+  var bytes = [u8(0); block_size]
+  bytes[..8].copy_from(magic)
+  bytes.store_le64(8, header.volume_id)
+  bytes.store_le32(16, header.block_count)
+  bytes.store_le32(20, header.file_count)
+  bytes.store_le32(24, header.blocks_per_group)
+  bytes.store_le32(28, header.mount)
+  bytes
+}
+
+pub fn decode_header(bytes: [u8]) -> Header {
+  require bytes.size == block_size
+
+  claim never panics
+
+  if not bytes.starts_with(magic) { fail Problem.not_formatted }
+  header = Header {
+    volume_id: bytes.load_le64(8),
+    block_count: bytes.load_le32(16),
+    file_count: bytes.load_le32(20),
+    blocks_per_group: GroupSize.of(bytes.load_le32(24)) else fail Problem.damaged,
+    mount: bytes.load_le32(28),
+  }
+
+  if header.first_data_block() > header.block_count or header.group_count() > max_groups {
+    fail Problem.damaged
+  }
+
+  header
+}
+
+// A record of zeros is one that has never held a file.
+pub fn encode_record(times: Times, contents: Contents?, edit bytes: [u8]) {
+  require bytes.size == record_size
+
+  bytes.fill(0)
+  var flags = if times.may_be_stale { stale_flag } else { 0 }
+  if contents is some(present) {
+    flags |= exists_flag
+    bytes.store_le64(24, u64(present.size))
+    for extent, start in present.starts { bytes.store_le32(32 + extent * 4, start) }
+  }
+
+  bytes.store_le32(0, flags)
+  bytes.store_le32(4, times.mount)
+  bytes.store_le64(8, u64(times.accessed))
+  bytes.store_le64(16, u64(times.changed))
+}
+
+pub fn decode_record(bytes: [u8]) -> Record {
+  require bytes.size == record_size
+
+  claim never panics
+
+  flags = bytes.load_le32(0)
+  if flags > (exists_flag | stale_flag) { fail Problem.damaged }
+  times = Times {
+    accessed: decode_stamp(bytes.load_le64(8)),
+    changed: decode_stamp(bytes.load_le64(16)),
+    mount: bytes.load_le32(4),
+    may_be_stale: (flags & stale_flag) != 0,
+  }
+
+  if (flags & exists_flag) == 0 { return Record { times, contents: none } }
+  size = bytes.load_le64(24)
+  if size > max_file_size { fail Problem.damaged }
+  var contents = Contents { size: Int(size) }
+  for extent in 0..max_extents { contents.starts[extent] = bytes.load_le32(32 + extent * 4) }
+  Record { times, contents }
+}
+
+fn decode_stamp(saved: u64) -> Stamp {
+  if saved > max_saved_stamp { fail Problem.damaged }
+  Int(saved)
+}

@@ -1,0 +1,62 @@
+const sample = Header {
+  volume_id: 7,
+  block_count: 100,
+  file_count: 33,
+  blocks_per_group: 8,
+  mount: 2,
+}
+
+test "a header reads back as it was written" {
+  expect decode_header(encode_header(sample)) == sample
+  expect sample.record_blocks() == 2
+    and sample.group_count() == 1
+    and sample.first_data_block() == 4
+}
+
+test "a header that can't describe a volume is refused" {
+  expect decode_header([u8(0); block_size]) fails :not_formatted
+  expect decode_header(encode_header(Header { ..sample, block_count: 3 })) fails :damaged
+
+  too_many_groups = Header { ..sample, block_count: 1 << 30, file_count: 1 << 30 }
+  expect decode_header(encode_header(too_many_groups)) fails :damaged
+
+  var empty_groups = encode_header(sample)
+  empty_groups.store_le32(24, 0)
+  expect decode_header(empty_groups) fails :damaged
+}
+
+test "a record reads back as it was written, unless no clock could give its times" (
+  record: Record,
+) {
+  var bytes = [u8(0xff); record_size]
+  encode_record(record.times, record.contents, edit bytes)
+  if max(record.times.accessed, record.times.changed) <= 1 << 62 {
+    expect decode_record(bytes) == record
+  } else {
+    expect decode_record(bytes) fails :damaged
+  }
+}
+
+test "a record's fields are where volumes already on disk have them" {
+  var bytes = [u8(0); record_size], contents = Contents { size: 5 }
+  expect decode_record(bytes) == Record { times: Times {}, contents: none }
+
+  contents.starts[0] = 6
+  contents.starts[23] = 7
+  encode_record(
+    Times { accessed: 2, changed: 4, mount: 1, may_be_stale: true },
+    contents,
+    edit bytes,
+  )
+  expect [0, 4, 8, 16, 24, 32, 124].map(at => Int(bytes[at])) == [3, 1, 2, 4, 5, 6, 7]
+}
+
+test "a record with an unknown flag or an impossible size is refused" {
+  var bytes = [u8(0); record_size]
+  bytes[0] = 4
+  expect decode_record(bytes) fails :damaged
+
+  bytes[0] = 1
+  bytes.store_le64(24, max_file_size + 1)
+  expect decode_record(bytes) fails :damaged
+}

@@ -1,0 +1,20 @@
+// Why a call on a volume can fail.
+
+pub table Problem    | message: Str {
+  no_such_file       | "there's no file with that number"
+  no_free_record     | "the volume has as many files as it was formatted for"
+  disk_full          | "the disk has no free run of blocks that's long enough"
+  file_too_large     | "a file has to be smaller than 64 GiB"
+  device_failed      | "the device failed"
+  needs_remount      | "the device failed during an earlier change, so mount the volume again"
+  device_too_small   | "the device is too small for that many files"
+  device_too_large   | "a device has to have fewer than 2^32 blocks"
+  not_formatted      | "the device holds no volume"
+  damaged            | "the volume is damaged"
+  too_many_mounts    | "the volume has been mounted 2^32 - 1 times, which is the limit"
+  foreign_checkpoint | "that checkpoint isn't from this volume's history"
+}
+
+pub Problem is Shown {
+  fn text(self) -> Text { @message }
+}
