@@ -1,0 +1,145 @@
+// Stores files' contents in extents, and tracks which blocks are free.
+
+import bitset { BitSet }
+import ../device { block_size }
+import ./blocks
+import ./layout { Contents, FileSize, max_extents }
+import ./problem { Problem }
+
+// This isn't saved. Each mount works it out from the records, so a crash can't leak blocks.
+pub type FreeSpace {
+  free: BitSet,
+  // For each extent's length, no free run that long starts before this block.
+  search_from: [Size; max_extents] = [0; max_extents],
+}
+
+pub fn FreeSpace.new(first_block: Size, end_block: Size) -> FreeSpace {
+  var free = BitSet.new()
+  _ = free.add_range(first_block, end_block)
+  FreeSpace { free }
+}
+
+pub fn FreeSpace.block_count(self) -> Size { @free.count() }
+
+// Takes the blocks of a file that was found on disk.
+pub fn FreeSpace.adopt(edit self, contents: Contents) {
+  for extent in 0..extent_count(contents.size) {
+    start = contents.starts[extent]
+    if not @is_free(start, 1 << extent) { fail Problem.damaged }
+    @take_run(start, 1 << extent)
+  }
+}
+
+// Returns the contents with a larger size, and the extents for it. A failure takes no blocks.
+pub fn FreeSpace.grow(edit self, contents: Contents, size: FileSize) -> Contents {
+  require size >= contents.size
+
+  var grown = Contents { ..contents, size }
+  first_new = extent_count(contents.size)
+  for extent in first_new..extent_count(size) {
+    start = @find_run(@search_from[extent], 1 << extent) else {
+      @release(grown, first_new, extent)
+      fail Problem.disk_full
+    }
+
+    @take_run(start, 1 << extent)
+    @search_from[extent] = start + (1 << extent)
+    grown.starts[extent] = u32(start)
+  }
+
+  grown
+}
+
+// Frees the extents that the contents don't need at a smaller size.
+pub fn FreeSpace.shrink(edit self, contents: Contents, size: FileSize) {
+  @release(contents, extent_count(size), extent_count(contents.size))
+}
+
+fn FreeSpace.release(edit self, contents: Contents, first_extent: Size, end_extent: Size) {
+  for extent in first_extent..end_extent {
+    start = Int(contents.starts[extent])
+    _ = @free.add_range(start, start + (1 << extent))
+    for other, edit block in @search_from { block = min(block, max(start - (1 << other), 0)) }
+  }
+}
+
+// Returns the lowest run that fits, so that small files don't break up the long runs.
+fn FreeSpace.find_run(self, first_block: Size, length: Size) -> Size? {
+  var start = try @free.first_from(first_block)
+  loop {
+    var end = start + 1
+    while end - start < length and @free.has(end) { end += 1 }
+    if end - start == length { return start }
+    start = try @free.first_from(end)
+  }
+}
+
+fn FreeSpace.is_free(self, start: Size, length: Size) -> Bool {
+  @free.count_in(start, start + length) == length
+}
+
+fn FreeSpace.take_run(edit self, start: Size, length: Size) {
+  for block in start..start + length { @free.remove(block) }
+}
+
+// Fills `into` with the file's bytes from `at` on.
+pub fn read(contents: Contents, at: Size, edit into: [u8]) {
+  require at + into.size <= contents.size
+
+  var done = 0
+  while done < into.size {
+    decreases into.size - done
+
+    block = disk_block(contents, (at + done) / block_size)
+    offset = (at + done) % block_size
+    length = min(block_size - offset, into.size - done)
+    if length == block_size {
+      blocks.read(block, edit into[done..done + length])
+    } else {
+      var buffer = [u8(0); block_size]
+      blocks.read(block, edit buffer)
+      into[done..done + length].copy_from(buffer[offset..offset + length])
+    }
+
+    done += length
+  }
+}
+
+// Stores `bytes` at `at`, and zeros in any gap between `old_size` and `at`. What the disk holds
+// past `old_size` may be another file's, so it's never kept.
+pub fn write(contents: Contents, old_size: Size, at: Size, bytes: [u8]) {
+  require at + bytes.size <= contents.size
+
+  end = at + bytes.size
+  for index in min(at, old_size) / block_size..end.ceil_div(block_size) {
+    block = disk_block(contents, index)
+    block_start = index * block_size
+    block_end = block_start + block_size
+    if at <= block_start and block_end <= end {
+      blocks.write(block, bytes[block_start - at..block_end - at])
+      continue
+    }
+
+    var buffer = [u8(0); block_size]
+    if old_size > block_start {
+      blocks.read(block, edit buffer)
+      if old_size < block_end { buffer[old_size - block_start..].fill(0) }
+    }
+
+    from = max(at, block_start)
+    to = min(end, block_end)
+    if from < to {
+      buffer[from - block_start..to - block_start].copy_from(bytes[from - at..to - at])
+    }
+
+    blocks.write(block, buffer)
+  }
+}
+
+fn extent_count(size: FileSize) -> Size { u64(size.ceil_div(block_size)).bit_width() }
+
+// Extent k holds the file's blocks from 2^k - 1 on.
+fn disk_block(contents: Contents, index: Size) -> Size {
+  extent = u64(index + 1).bit_width() - 1
+  Int(contents.starts[extent]) + index + 1 - (1 << extent)
+}

@@ -1,0 +1,78 @@
+import ../device { Device }
+import ../simulated_disk { SimulatedDisk }
+import ./layout
+
+with Device = SimulatedDisk.new(64)
+
+test extent_count {
+  0                    => 0
+  1                    => 1
+  4096                 => 1
+  4097                 => 2
+  3 * 4096             => 2
+  3 * 4096 + 1         => 3
+  layout.max_file_size => layout.max_extents
+}
+
+test "files that grow in turn get blocks of their own" {
+  var space = FreeSpace(10, 20)
+  first = space.grow(Contents {}, 1)
+  second = space.grow(Contents {}, 1)
+  grown = space.grow(first, 3 * block_size)
+  expect List.filled_by(3, index => disk_block(grown, index)) == [10, 12, 13]
+  expect disk_block(second, 0) == 11 and space.block_count() == 6
+}
+
+test "growth that doesn't fit takes nothing, and freed blocks are used again" {
+  var space = FreeSpace(10, 17)
+  small = space.grow(Contents {}, 1)
+  expect space.grow(Contents {}, 7 * block_size) fails :disk_full
+  expect space.block_count() == 6
+
+  space.shrink(small, 0)
+  expect space.grow(Contents {}, 7 * block_size) succeeds
+}
+
+test "a file whose blocks are taken, or outside the free space, isn't adopted" {
+  var space = FreeSpace(10, 20), contents = Contents { size: 1 }
+  contents.starts[0] = 10
+  space.adopt(contents)
+
+  contents.starts[0] = each(9, 10, 20, 0xffff_ffff)
+  expect space.adopt(contents) fails :damaged
+}
+
+// These steps reach the edges of blocks and of extents.
+type Place = Int where 0 <= it <= 9
+const places = [0, 1, 100, 4095, 4096, 4097, 8192, 12_287, 12_288, 12_289]
+
+test "contents match a plain list, on a disk that's full of old bytes" (
+  writes: List<(Place, Place)>,
+) {
+  for block in 0..64 { blocks.write(block, [u8(0xee); block_size]) }
+  var space = FreeSpace(0, 64), contents = Contents {}, model = List<u8>()
+  for count, (from, length) in writes {
+    at = places[from]
+    bytes = List.filled_by(places[length], index => u8((index + count) % 200))
+    contents = space.grow(contents, max(contents.size, at + bytes.size))
+    write(contents, model.size, at, bytes)
+    model.grow_to(contents.size, 0)
+    model[at..at + bytes.size].copy_from(bytes)
+
+    start = min(places[length], model.size)
+    var found = List.filled(model.size, u8(0xdd))
+    read(contents, 0, edit found[..start])
+    read(contents, start, edit found[start..])
+    expect found == model
+  }
+}
+
+test "a freed block joins the free ones before it, even if a search has passed them" {
+  var space = FreeSpace(0, 20)
+  singles = List.filled_by(3, _ => space.grow(Contents {}, 1))
+  space.shrink(singles[0], 0)
+  expect space.grow(singles[2], 2 * block_size).starts[1] == 3
+
+  space.shrink(singles[1], 0)
+  expect space.grow(singles[2], 2 * block_size).starts[1] == 0
+}
