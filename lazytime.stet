@@ -5,15 +5,17 @@ pub module
 
 import bitset { BitSet }
 import ./device { Device, block_size }
+import ./inner/backlog { Backlog }
 import ./inner/blocks
 import ./inner/extents { FreeSpace }
 import ./inner/layout { Contents, Header, first_record_block, record_size, records_per_block }
 import ./inner/problem
 import ./inner/timeline { Timeline, Times }
 
-pub type Tick = timeline.Tick
-
 pub type Problem = problem.Problem
+
+// A Duration above zero.
+pub type Tick = timeline.Tick
 
 // Microseconds since the start of 1970.
 pub type Stamp = timeline.Stamp
@@ -33,6 +35,7 @@ pub data Status { size: Size, accessed: Stamp, changed: Stamp }
 pub unique type Volume {
   header: Header,
   timeline: Timeline,
+  backlog: Backlog = Backlog.new(),
   contents: List<Contents?>,
   vacant: BitSet,
   // No record before this one is vacant.
@@ -45,7 +48,7 @@ pub unique type Volume {
 
 // Erases the device, and makes a volume with room for `file_count` files. The id tells it from
 // other volumes, so choose it at random.
-pub fn format(file_count: u32, volume_id: u64) fails Problem uses device.Device {
+pub fn format(file_count: u32, volume_id: u64) fails Problem uses Device {
   block_count = u32.of(Device.block_count()) else fail Problem.device_too_large
   header = Header { volume_id, block_count, file_count, blocks_per_group: 1, mount: 0 }
   if header.first_data_block() > block_count { fail Problem.device_too_small }
@@ -59,7 +62,7 @@ pub fn format(file_count: u32, volume_id: u64) fails Problem uses device.Device 
   save_header(header)
 }
 
-pub fn mount(options: Options = Options {}) -> Volume fails Problem uses device.Device {
+pub fn mount(options: Options = Options {}) -> Volume fails Problem uses Device {
   var header = load_header()
   header.mount = header.mount.checked_add(1) else fail Problem.too_many_mounts
   volume = load_volume(header, options)
@@ -68,16 +71,84 @@ pub fn mount(options: Options = Options {}) -> Volume fails Problem uses device.
 }
 
 // Makes an empty file, with the lowest free number.
-pub fn Volume.create(edit self, now: Moment) -> FileNumber fails Problem uses device.Device {
+pub fn Volume.create(edit self, now: Moment) -> FileNumber fails Problem uses Device {
   @check_usable()
   file = @vacant.first_from(@first_vacant) else fail Problem.no_free_record
-  @change(file, now)
+  @begin_change(file, now)
   _ = @timeline.note_access(file, now)
   @vacant.remove(file)
   @first_vacant = file + 1
   @save_record(file, Contents {})
-  @needs_remount = false
+  @end_writing()
   file
+}
+
+pub fn Volume.remove(edit self, file: FileNumber, now: Moment) fails Problem uses Device {
+  contents = @contents_of(file)
+  @begin_change(file, now)
+  @save_record(file, none)
+  @release_blocks(contents, 0)
+  @vacant.add(file)
+  @first_vacant = min(@first_vacant, file)
+  @end_writing()
+}
+
+// Fills as much of `into` as the file has from `at` on, and returns how many bytes that was. The
+// new access time stays in memory.
+pub fn Volume.read(edit self, file: FileNumber, at: Size, edit into: [u8], now: Moment) -> Size
+    fails Problem uses Device {
+  claim Device.write never called
+  claim Device.flush never called
+
+  contents = @contents_of(file)
+  start = min(at, contents.size)
+  length = min(into.size, contents.size - start)
+  extents.read(contents, start, edit into[..length])
+  if @timeline.note_access(file, now) { @backlog.hold(file / records_per_block) }
+  length
+}
+
+pub fn Volume.read_all(edit self, file: FileNumber, now: Moment) -> List<u8> fails Problem
+    uses Device {
+  claim Device.write never called
+  claim Device.flush never called
+
+  var bytes = List.filled(@contents_of(file).size, u8(0))
+  _ = @read(file, 0, edit bytes, now)
+  bytes
+}
+
+// Stores bytes at `at`, after zeros if that's past the end. Unless the file grows, its record isn't
+// written, and the new change time stays in memory.
+pub fn Volume.write(edit self, file: FileNumber, at: Size, bytes: [u8], now: Moment) fails Problem
+    uses Device {
+  contents = @contents_of(file)
+  if bytes.is_empty() { return }
+  if at + bytes.size > contents.size { return @grow(file, contents, at, bytes, now) }
+
+  @begin_change(file, now)
+  extents.write(contents, contents.size, at, bytes)
+  @end_writing()
+}
+
+// Cuts a file short, or extends it with zeros.
+pub fn Volume.resize(edit self, file: FileNumber, size: Size, now: Moment) fails Problem
+    uses Device {
+  contents = @contents_of(file)
+  if size == contents.size { return }
+  if size > contents.size { return @grow(file, contents, size, [], now) }
+
+  @begin_change(file, now)
+  @save_record(file, Contents { ..contents, size })
+  @release_blocks(contents, size)
+  @end_writing()
+}
+
+// Counts as a change to a file, but leaves its contents alone.
+pub fn Volume.touch(edit self, file: FileNumber, now: Moment) fails Problem uses Device {
+  _ = @contents_of(file)
+  @begin_change(file, now)
+  @end_writing()
 }
 
 // Returns a file's size and times. Its next change will have a strictly later change time.
@@ -93,6 +164,24 @@ pub fn Volume.files(self) -> List<FileNumber> fails Problem {
   @vacant.complement(@contents.size).list()
 }
 
+// Makes every file's contents and size durable, but leaves the held times in memory.
+pub fn Volume.sync_contents(edit self) fails Problem uses Device {
+  @begin_writing()
+  blocks.flush()
+  @end_writing()
+}
+
+// Makes everything durable, including the held times.
+pub fn Volume.sync(edit self) fails Problem uses Device {
+  @begin_writing()
+  for record_block in @backlog.all() { @save_block(record_block) }
+  blocks.flush()
+  @end_writing()
+}
+
+// Dropping a volume without this is the same as a crash.
+pub fn Volume.unmount(take self) fails Problem uses Device { @sync() }
+
 fn Volume.check_usable(self) {
   if @needs_remount { fail Problem.needs_remount }
 }
@@ -103,10 +192,47 @@ fn Volume.contents_of(self, file: FileNumber) -> Contents {
   @contents[file] else fail Problem.no_such_file
 }
 
-// Every change to a file starts here, and its caller ends it by clearing `needs_remount`.
-fn Volume.change(edit self, file: FileNumber, now: Moment) {
+fn Volume.begin_writing(edit self) {
+  @check_usable()
   @needs_remount = true
+}
+
+fn Volume.end_writing(edit self) { @needs_remount = false }
+
+// Every change to a file starts here, and ends with `end_writing`.
+fn Volume.begin_change(edit self, file: FileNumber, now: Moment) {
+  @begin_writing()
   @timeline.note_change(file, now)
+  @backlog.hold(file / records_per_block)
+}
+
+// Extends a file so that it ends with `bytes`, which start at `at`.
+fn Volume.grow(
+  edit self,
+  file: FileNumber,
+  contents: Contents,
+  at: Size,
+  bytes: [u8],
+  now: Moment,
+) {
+  size = layout.FileSize.of(at + bytes.size) else fail Problem.file_too_large
+  grown = @space.grow(contents, size)
+  @begin_change(file, now)
+  extents.write(grown, contents.size, at, bytes)
+
+  // If the record got there first, a crash would show the new blocks' old bytes.
+  blocks.flush()
+  @save_record(file, grown)
+  @end_writing()
+}
+
+// Frees the blocks that a file's record has just given up.
+fn Volume.release_blocks(edit self, old_contents: Contents, size: layout.FileSize) {
+  if extents.extent_count(size) == extents.extent_count(old_contents.size) { return }
+
+  // Until that record is durable, a crash would give the blocks back to this file.
+  blocks.flush()
+  @space.shrink(old_contents, size)
 }
 
 fn Volume.save_record(edit self, file: FileNumber, contents: Contents?) {
@@ -114,7 +240,7 @@ fn Volume.save_record(edit self, file: FileNumber, contents: Contents?) {
   @save_block(file / records_per_block)
 }
 
-// Writes a block of records from memory.
+// Writes a block of records from memory, which saves every time that's held for any of them.
 fn Volume.save_block(edit self, record_block: Size) {
   var bytes = [u8(0); block_size]
   first = record_block * records_per_block
@@ -124,6 +250,7 @@ fn Volume.save_block(edit self, record_block: Size) {
   }
 
   blocks.write(first_record_block + record_block, bytes)
+  @backlog.forget(record_block)
 }
 
 fn save_header(header: Header) {

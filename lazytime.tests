@@ -57,3 +57,123 @@ test "a change that the device fails ends the mount" {
   expect volume.create(at(0s)) fails :needs_remount
   expect volume.stat(0) fails :needs_remount
 }
+
+// Returns a volume whose files each hold "old" as of time 0, with nothing left to save.
+fn volume_with_files(count: u32) -> Volume {
+  format(count, 1)
+  var volume = mount()
+  for _ in 0..count { volume.write(volume.create(at(0s)), 0, "old", at(0s)) }
+  volume.sync()
+  volume
+}
+
+fn blocks_written_since(writes: Int) -> List<Size> {
+  Device.write.calls[writes..].map(call => call.args.block)
+}
+
+fn saved_times(file: FileNumber) -> Times {
+  load_volume(Header { ..load_header(), mount: 0xffff_ffff }, Options {}).timeline.peek(file)
+}
+
+test "a file can be overwritten, extended, cut short and removed" {
+  var volume = volume_with_files(2), buffer = [u8(0); 4]
+  volume.write(0, 1, "dd", at(1s))
+  volume.write(0, 5, "!", at(1s))
+  expect volume.read_all(0, at(1s)) == "odd\0\0!".bytes
+
+  volume.resize(0, 1, at(1s))
+  volume.resize(0, 3, at(1s))
+  expect volume.read(0, 0, edit buffer, at(1s)) == 3 and buffer == ['o', 0, 0, 0]
+  expect volume.read(0, 99, edit buffer, at(1s)) == 0
+
+  volume.remove(0, at(2s))
+  expect volume.read_all(0, at(2s)) fails :no_such_file
+  expect volume.files() == [1] and volume.create(at(2s)) == 0 and volume.stat(0).size == 0
+}
+
+test "a call that's refused, or has nothing to do, changes nothing" {
+  var volume = volume_with_files(1)
+  before = volume.stat(0)
+  writes = Device.writes
+  free_blocks = volume.space.block_count()
+
+  expect volume.write(0, max_file_size, "x", at(1s)) fails :file_too_large
+  expect volume.write(0, 1 << 56, "x", at(1s)) fails :file_too_large
+  expect volume.resize(0, max_file_size, at(1s)) fails :disk_full
+  expect volume.touch(1, at(1s)) fails :no_such_file
+  volume.write(0, 99, "", at(1s))
+  volume.resize(0, 3, at(1s))
+  expect volume.stat(0) == before and Device.writes == writes
+  expect volume.space.block_count() == free_blocks
+}
+
+test "removed files give their blocks back" {
+  var volume = volume_with_files(1)
+  for _ in 0..3 {
+    volume.resize(0, 511 * block_size, at(1s))
+    volume.remove(0, at(1s))
+    _ = volume.create(at(1s))
+  }
+
+  expect volume.space.block_count() == 997
+}
+
+test "reads move the access time, and neither write nor flush" {
+  var volume = volume_with_files(40)
+  before = (Device.writes, Device.flushes)
+  for file in 0..40 { _ = volume.read_all(file, at(1000h)) }
+  expect (Device.writes, Device.flushes) == before
+  expect volume.stat(39) == Status { size: 3, accessed: 1000h.micros(), changed: 0 }
+}
+
+test "a read that the device fails leaves the volume usable" {
+  var volume = volume_with_files(1)
+  Device.read.answer_next(:failed)
+  expect volume.read_all(0, at(1s)) fails :device_failed
+  expect volume.stat(0).accessed == 0 and volume.read_all(0, at(1s)) == "old".bytes
+}
+
+test "held times are saved free with a neighbor's record" {
+  var volume = volume_with_files(40)
+  _ = volume.read_all(0, at(1s))
+  volume.write(1, 0, "new", at(2s))
+  volume.touch(32, at(2s))
+  expect saved_times(0).accessed == 0 and saved_times(1).changed == 0
+
+  writes = Device.writes
+  volume.resize(31, 2, at(3s))
+  expect blocks_written_since(writes) == [first_record_block]
+  expect saved_times(0).accessed == 1s.micros() and saved_times(1).changed == 2s.micros()
+  expect volume.backlog.all() == [1]
+}
+
+test "unmounting saves the held times, and syncing contents doesn't" {
+  var volume = volume_with_files(40)
+  _ = volume.read_all(33, at(1s))
+  volume.write(0, 0, "new", at(2s))
+  volume.sync_contents()
+  expect saved_times(0).changed == 0
+
+  volume.unmount()
+  Device.cut_power(:lose_all)
+  var again = mount()
+  expect again.stat(33).accessed == 1s.micros() and again.stat(0).changed == 2s.micros()
+}
+
+test "every kind of change shows a later time, though the clock stands still" {
+  var volume = volume_with_files(1)
+  before = volume.stat(0).changed
+  match each(0..6) {
+    0 => volume.write(0, 0, "x", at(0s))
+    1 => volume.write(0, 3, "x", at(0s))
+    2 => volume.resize(0, 1, at(0s))
+    3 => volume.resize(0, 9, at(0s))
+    4 => volume.touch(0, at(0s))
+    else => {
+      volume.remove(0, at(0s))
+      _ = volume.create(at(0s))
+    }
+  }
+
+  expect volume.stat(0).changed == before + 1
+}

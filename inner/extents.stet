@@ -136,7 +136,7 @@ pub fn write(contents: Contents, old_size: Size, at: Size, bytes: [u8]) {
   }
 }
 
-fn extent_count(size: FileSize) -> Size { u64(size.ceil_div(block_size)).bit_width() }
+pub fn extent_count(size: FileSize) -> Size { u64(size.ceil_div(block_size)).bit_width() }
 
 // Extent k holds the file's blocks from 2^k - 1 on.
 fn disk_block(contents: Contents, index: Size) -> Size {

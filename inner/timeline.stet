@@ -43,7 +43,7 @@ pub fn Timeline.new(saved: [Times], mount: u32, tick: Tick) -> Timeline {
   }
 
   // Anyone may have looked at the saved times during an earlier mount.
-  Timeline { tick, mount, latest, is_latest_seen: true, entries }
+  Timeline { tick, mount, latest, is_latest_seen: mount > 1, entries }
 }
 
 pub fn Timeline.file_count(self) -> Size { @entries.size }
