@@ -28,14 +28,17 @@ pub const max_file_size = layout.max_file_size
 pub data Options {
   // Times are rounded down to this, unless that would repeat one that someone has looked at.
   tick: Tick = 4ms,
+  // How long `flush_aged` lets a time stay in memory.
+  max_age: Duration = 1h,
 }
 
 pub data Status { size: Size, accessed: Stamp, changed: Stamp }
 
 pub unique type Volume {
   header: Header,
+  max_age: Duration,
   timeline: Timeline,
-  backlog: Backlog = Backlog.new(),
+  backlog: Backlog,
   contents: List<Contents?>,
   vacant: BitSet,
   // No record before this one is vacant.
@@ -104,7 +107,7 @@ pub fn Volume.read(edit self, file: FileNumber, at: Size, edit into: [u8], now: 
   start = min(at, contents.size)
   length = min(into.size, contents.size - start)
   extents.read(contents, start, edit into[..length])
-  if @timeline.note_access(file, now) { @backlog.hold(file / records_per_block) }
+  if @timeline.note_access(file, now) { @backlog.hold(file / records_per_block, now) }
   length
 }
 
@@ -164,6 +167,16 @@ pub fn Volume.files(self) -> List<FileNumber> fails Problem {
   @vacant.complement(@contents.size).list()
 }
 
+// Saves the times that have been held for `max_age`, in block order. Nothing else looks at their
+// age, so call this from a timer.
+pub fn Volume.flush_aged(edit self, now: Moment) fails Problem uses Device {
+  @begin_writing()
+  due = @backlog.due(@max_age, now)
+  for record_block in due { @save_block(record_block) }
+  if not due.is_empty() { blocks.flush() }
+  @end_writing()
+}
+
 // Makes every file's contents and size durable, but leaves the held times in memory.
 pub fn Volume.sync_contents(edit self) fails Problem uses Device {
   @begin_writing()
@@ -203,7 +216,7 @@ fn Volume.end_writing(edit self) { @needs_remount = false }
 fn Volume.begin_change(edit self, file: FileNumber, now: Moment) {
   @begin_writing()
   @timeline.note_change(file, now)
-  @backlog.hold(file / records_per_block)
+  @backlog.hold(file / records_per_block, now)
 }
 
 // Extends a file so that it ends with `bytes`, which start at `at`.
@@ -284,5 +297,13 @@ fn load_volume(header: Header, options: Options) -> Volume {
     contents.push(record.contents)
   }
 
-  Volume { header, timeline: Timeline(times, header.mount, options.tick), contents, vacant, space }
+  Volume {
+    header,
+    max_age: options.max_age,
+    timeline: Timeline(times, header.mount, options.tick),
+    backlog: Backlog(header.record_blocks()),
+    contents,
+    vacant,
+    space,
+  }
 }

@@ -177,3 +177,37 @@ test "every kind of change shows a later time, though the clock stands still" {
 
   expect volume.stat(0).changed == before + 1
 }
+
+test "aged times are flushed in block order, and younger ones wait" {
+  var volume = volume_with_files(160)
+  for file in [130, 3, 70, 4] { _ = volume.read_all(file, at(1m)) }
+  _ = volume.read_all(40, at(30m))
+
+  writes = Device.writes
+  flushes = Device.flushes
+  volume.flush_aged(at(61m - 1us))
+  expect Device.writes == writes and Device.flushes == flushes
+
+  volume.flush_aged(at(61m))
+  expect blocks_written_since(writes) == [0, 2, 4].map(block => first_record_block + block)
+  Device.cut_power(:lose_all)
+  expect saved_times(130).accessed == 1m.micros() and saved_times(40).accessed == 0
+}
+
+test "a file that's read all day has its time saved once an hour" {
+  var volume = volume_with_files(1)
+  writes = Device.writes
+  for minute in 1..=24 * 60 + 1 {
+    volume.flush_aged(at(minute * 1m))
+    _ = volume.read_all(0, at(minute * 1m))
+  }
+
+  expect Device.writes == writes + 24
+}
+
+test "setting the clock back doesn't keep a time in memory" {
+  var volume = volume_with_files(1)
+  _ = volume.read_all(0, at(9000h))
+  volume.flush_aged(at(1s))
+  expect saved_times(0).accessed == 9000h.micros()
+}

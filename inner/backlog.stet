@@ -2,13 +2,35 @@
 
 import bitset { BitSet }
 
-pub type Backlog { held: BitSet }
+pub type Backlog {
+  held: BitSet,
+  // When each held block got its oldest unsaved time.
+  held_since: List<Moment>,
+}
 
-pub fn Backlog.new() -> Backlog { Backlog { held: BitSet.new() } }
+pub fn Backlog.new(block_count: Size) -> Backlog {
+  Backlog { held: BitSet.new(), held_since: List.filled(block_count, Moment.epoch()) }
+}
 
-pub fn Backlog.hold(edit self, block: Size) { @held.add(block) }
+// A block keeps its age if it's already held, or a busy one would never be saved.
+pub fn Backlog.hold(edit self, block: Size, now: Moment) {
+  if @held.add(block) { @held_since[block] = now }
+}
 
 pub fn Backlog.forget(edit self, block: Size) { @held.remove(block) }
 
 // Returns the blocks in order.
 pub fn Backlog.all(self) -> List<Size> { @held.list() }
+
+// Returns the blocks that have been held for `max_age`, in order.
+pub fn Backlog.due(self, max_age: Duration, now: Moment) -> List<Size> {
+  var due = @all()
+  due.retain(block => is_old(@held_since[block], max_age, now))
+  due
+}
+
+// If the clock has gone back past `since`, the age is unknown. That counts as old, or a correction
+// of a year would hold a time for a year.
+pub fn is_old(since: Moment, max_age: Duration, now: Moment) -> Bool {
+  now < since or now - since >= max_age
+}
