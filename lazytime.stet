@@ -10,7 +10,8 @@ import ./inner/blocks
 import ./inner/extents { FreeSpace }
 import ./inner/layout { Contents, Header, first_record_block, record_size, records_per_block }
 import ./inner/problem
-import ./inner/timeline { Timeline, Times }
+import ./inner/stale_map { StaleMap }
+import ./inner/timeline { Position, Timeline, Times }
 
 pub type Problem = problem.Problem
 
@@ -23,6 +24,9 @@ pub type Stamp = timeline.Stamp
 // A file's place among the records. As with an inode, a new file may get a removed one's number.
 pub type FileNumber = Size
 
+// A number of record blocks, each of which holds 32 files' records.
+pub type GroupSize = layout.GroupSize
+
 pub const max_file_size = layout.max_file_size
 
 pub data Options {
@@ -32,13 +36,32 @@ pub data Options {
   max_age: Duration = 1h,
 }
 
-pub data Status { size: Size, accessed: Stamp, changed: Stamp }
+pub data Status {
+  size: Size,
+  accessed: Stamp,
+  changed: Stamp,
+  // Whether a crash may have lost a later change time. The file's next change clears this.
+  may_be_stale: Bool = false,
+}
+
+// A point in one volume's history. A backup keeps it, and passes it to the next `changes_since`.
+pub data Checkpoint { volume_id: u64, mount: u32, stamp: Stamp }
+
+// Both lists are in order. After a crash they may have more than really changed, but never less.
+pub data Changes {
+  // The files that may have been created or changed.
+  present: List<FileNumber>,
+  // The numbers that may have had a file, and have none now.
+  gone: List<FileNumber>,
+  checkpoint: Checkpoint,
+}
 
 pub unique type Volume {
   header: Header,
   max_age: Duration,
   timeline: Timeline,
   backlog: Backlog,
+  stale_map: StaleMap,
   contents: List<Contents?>,
   vacant: BitSet,
   // No record before this one is vacant.
@@ -50,10 +73,20 @@ pub unique type Volume {
 }
 
 // Erases the device, and makes a volume with room for `file_count` files. The id tells it from
-// other volumes, so choose it at random.
-pub fn format(file_count: u32, volume_id: u64) fails Problem uses Device {
+// other volumes, so choose it at random. Larger groups cost fewer writes to the map, and put more
+// files in doubt after a crash. They're made larger than asked if the map wouldn't fit in a block.
+pub fn format(file_count: u32, volume_id: u64, blocks_per_group: GroupSize = 8) fails Problem
+    uses Device {
   block_count = u32.of(Device.block_count()) else fail Problem.device_too_large
-  header = Header { volume_id, block_count, file_count, blocks_per_group: 1, mount: 0 }
+  smallest_group = u32(layout.record_blocks_for(file_count).ceil_div(layout.max_groups))
+  header = Header {
+    volume_id,
+    block_count,
+    file_count,
+    blocks_per_group: max(blocks_per_group, smallest_group),
+    mount: 0,
+  }
+
   if header.first_data_block() > block_count { fail Problem.device_too_small }
 
   // The old header goes first and the new one comes last, so half a volume is never mounted.
@@ -65,11 +98,15 @@ pub fn format(file_count: u32, volume_id: u64) fails Problem uses Device {
   save_header(header)
 }
 
+// Reads every record into memory, and recovers from a crash if there was one.
 pub fn mount(options: Options = Options {}) -> Volume fails Problem uses Device {
   var header = load_header()
   header.mount = header.mount.checked_add(1) else fail Problem.too_many_mounts
-  volume = load_volume(header, options)
+  var volume = load_volume(header, options)
+
+  // The mount's number is durable before any record or caller has it, so it's never used twice.
   save_header(header)
+  volume.recover()
   volume
 }
 
@@ -158,7 +195,12 @@ pub fn Volume.touch(edit self, file: FileNumber, now: Moment) fails Problem uses
 pub fn Volume.stat(edit self, file: FileNumber) -> Status fails Problem {
   size = @contents_of(file).size
   times = @timeline.look(file)
-  Status { size, accessed: times.accessed, changed: times.changed }
+  Status {
+    size,
+    accessed: times.accessed,
+    changed: times.changed,
+    may_be_stale: times.may_be_stale,
+  }
 }
 
 // Returns the number of every file, in order.
@@ -167,13 +209,50 @@ pub fn Volume.files(self) -> List<FileNumber> fails Problem {
   @vacant.complement(@contents.size).list()
 }
 
-// Saves the times that have been held for `max_age`, in block order. Nothing else looks at their
-// age, so call this from a timer.
+// Lists the files that may differ from how they were at a checkpoint, or every file if there's none
+// yet. A change that's made while the caller copies them is in the next list.
+pub fn Volume.changes_since(edit self, last: Checkpoint?) -> Changes fails Problem {
+  @check_usable()
+  position = @timeline.look_at_all()
+  checkpoint = Checkpoint {
+    volume_id: @header.volume_id,
+    mount: position.mount,
+    stamp: position.stamp,
+  }
+
+  since = last else return Changes { present: @files(), gone: [], checkpoint }
+
+  // Going by such a checkpoint would skip changes.
+  if since.volume_id != checkpoint.volume_id
+      or (since.mount, since.stamp) > (checkpoint.mount, checkpoint.stamp) {
+    fail Problem.foreign_checkpoint
+  }
+
+  var changes = Changes { present: [], gone: [], checkpoint }
+  for file, contents in @contents {
+    if not @timeline.is_after(file, Position { mount: since.mount, stamp: since.stamp }) {
+      continue
+    }
+
+    if contents is none { changes.gone.push(file) } else { changes.present.push(file) }
+  }
+
+  changes
+}
+
+// Returns the files whose change time a crash may have left stale, in order.
+pub fn Volume.stale_files(self) -> List<FileNumber> fails Problem {
+  @files().filter(file => @timeline.peek(file).may_be_stale)
+}
+
+// Saves the times that have been held for `max_age`, in block order, and unmarks the groups that
+// have gone that long without a change. Nothing else looks at ages, so call this from a timer.
 pub fn Volume.flush_aged(edit self, now: Moment) fails Problem uses Device {
   @begin_writing()
   due = @backlog.due(@max_age, now)
   for record_block in due { @save_block(record_block) }
-  if not due.is_empty() { blocks.flush() }
+  settled = @stale_map.quiet_groups(@max_age, now).filter(group => not @holds_change_in(group))
+  if not due.is_empty() or not settled.is_empty() { @stale_map.flush_and_unmark(settled) }
   @end_writing()
 }
 
@@ -188,7 +267,7 @@ pub fn Volume.sync_contents(edit self) fails Problem uses Device {
 pub fn Volume.sync(edit self) fails Problem uses Device {
   @begin_writing()
   for record_block in @backlog.all() { @save_block(record_block) }
-  blocks.flush()
+  @stale_map.flush_and_unmark(@stale_map.groups())
   @end_writing()
 }
 
@@ -215,8 +294,9 @@ fn Volume.end_writing(edit self) { @needs_remount = false }
 // Every change to a file starts here, and ends with `end_writing`.
 fn Volume.begin_change(edit self, file: FileNumber, now: Moment) {
   @begin_writing()
+  @stale_map.mark(@header.group_of(file), now)
   @timeline.note_change(file, now)
-  @backlog.hold(file / records_per_block, now)
+  @backlog.hold_change(file / records_per_block, now)
 }
 
 // Extends a file so that it ends with `bytes`, which start at `at`.
@@ -248,6 +328,28 @@ fn Volume.release_blocks(edit self, old_contents: Contents, size: layout.FileSiz
   @space.shrink(old_contents, size)
 }
 
+fn Volume.holds_change_in(self, group: Size) -> Bool {
+  (first_block, end_block) = @header.blocks_of(group)
+  @backlog.has_change_in(first_block, end_block)
+}
+
+// Moves the doubt from the map to the records of each marked group, where it lasts through any
+// number of mounts. Vacant records are doubted too, since the crash may have undone a `create`.
+fn Volume.recover(edit self) {
+  groups = @stale_map.groups()
+  if groups.is_empty() { return }
+  for group in groups {
+    (first_block, end_block) = @header.blocks_of(group)
+    for record_block in first_block..end_block {
+      (first_file, end_file) = @header.files_of(record_block)
+      for file in first_file..end_file { @timeline.doubt(file) }
+      @save_block(record_block)
+    }
+  }
+
+  @stale_map.flush_and_unmark(groups)
+}
+
 fn Volume.save_record(edit self, file: FileNumber, contents: Contents?) {
   @contents[file] = contents
   @save_block(file / records_per_block)
@@ -256,9 +358,9 @@ fn Volume.save_record(edit self, file: FileNumber, contents: Contents?) {
 // Writes a block of records from memory, which saves every time that's held for any of them.
 fn Volume.save_block(edit self, record_block: Size) {
   var bytes = [u8(0); block_size]
-  first = record_block * records_per_block
-  for file in first..min(first + records_per_block, @contents.size) {
-    at = (file - first) * record_size
+  (first_file, end_file) = @header.files_of(record_block)
+  for file in first_file..end_file {
+    at = (file - first_file) * record_size
     layout.encode_record(@timeline.peek(file), @contents[file], edit bytes[at..at + record_size])
   }
 
@@ -302,6 +404,7 @@ fn load_volume(header: Header, options: Options) -> Volume {
     max_age: options.max_age,
     timeline: Timeline(times, header.mount, options.tick),
     backlog: Backlog(header.record_blocks()),
+    stale_map: stale_map.load(header.group_count()),
     contents,
     vacant,
     space,

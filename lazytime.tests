@@ -9,6 +9,7 @@ test "created files are there at the next mount" {
   var volume = mount()
   for file in 0..40 { expect volume.create(at(5ms)) == file }
   expect volume.create(at(5ms)) fails :no_free_record
+  volume.unmount()
 
   var again = mount()
   expect again.files() == List.filled_by(40, file => file)
@@ -60,7 +61,7 @@ test "a change that the device fails ends the mount" {
 
 // Returns a volume whose files each hold "old" as of time 0, with nothing left to save.
 fn volume_with_files(count: u32) -> Volume {
-  format(count, 1)
+  format(count, 1, blocks_per_group: 2)
   var volume = mount()
   for _ in 0..count { volume.write(volume.create(at(0s)), 0, "old", at(0s)) }
   volume.sync()
@@ -210,4 +211,133 @@ test "setting the clock back doesn't keep a time in memory" {
   _ = volume.read_all(0, at(9000h))
   volume.flush_aged(at(1s))
   expect saved_times(0).accessed == 9000h.micros()
+}
+
+fn numbers(first: Size, end: Size) -> List<Size> { List.filled_by(end - first, at => first + at) }
+
+test "only a group's first change writes the map" {
+  var volume = volume_with_files(100)
+  writes = Device.writes
+  for file in 0..100 { volume.touch(file, at(1s)) }
+  expect blocks_written_since(writes) == [layout.map_block, layout.map_block]
+}
+
+test "a crash puts the changed groups in doubt, until each file changes again" {
+  var volume = volume_with_files(140)
+  _ = volume.read_all(0, at(1s))
+  volume.write(139, 0, "new", at(1s))
+  Device.cut_power(:keep_all)
+  volume = mount()
+  expect volume.read_all(139, at(0s)) == "new".bytes
+  expect volume.stat(139) == Status { size: 3, accessed: 0, changed: 0, may_be_stale: true }
+  expect volume.stale_files() == numbers(128, 140)
+
+  volume.touch(128, at(2s))
+  volume.sync()
+  Device.cut_power(:lose_all)
+  volume = mount()
+  expect volume.stale_files() == numbers(129, 140)
+}
+
+test "a group is unmarked once it has been quiet for the whole age" {
+  var volume = volume_with_files(100)
+  for file in [0, 64] { volume.touch(file, at(1m)) }
+  volume.touch(65, at(30m))
+  _ = volume.read_all(32, at(30m))
+  volume.flush_aged(at(61m))
+  Device.cut_power(:lose_all)
+  volume = mount()
+  expect volume.stale_files() == numbers(64, 100) and volume.stat(0).changed == 1m.micros()
+}
+
+test "a group that only seems quiet, because the clock went back, stays marked" {
+  var volume = volume_with_files(1)
+  volume.touch(0, at(10h))
+  volume.touch(0, at(1h))
+  volume.flush_aged(at(10h))
+  Device.cut_power(:lose_all)
+  volume = mount()
+  expect volume.stale_files() == [0]
+}
+
+test "groups grow until the map fits in its block" with Device = SimulatedDisk.new(40_000) {
+  format(32 * layout.max_groups + 1, 1, blocks_per_group: 1)
+  expect load_header().blocks_per_group == 2
+}
+
+test "a map that marks a group past the last is refused" {
+  _ = volume_with_files(64)
+  var bytes = [u8(0); block_size]
+  bytes[0] = 0b10
+  blocks.write(layout.map_block, bytes)
+  expect mount() fails :damaged
+}
+
+test "without a crash, a backup hears of exactly what changed, even within a tick" {
+  var volume = volume_with_files(4)
+  first = volume.changes_since(none)
+  expect first.present == [0, 1, 2, 3] and first.gone == []
+
+  _ = volume.read_all(0, at(0s))
+  volume.write(1, 0, "new", at(0s))
+  volume.remove(2, at(0s))
+  if each(false, true) {
+    volume.unmount()
+    volume = mount()
+  }
+
+  second = volume.changes_since(first.checkpoint)
+  expect second.present == [1] and second.gone == [2]
+  expect volume.changes_since(second.checkpoint) == Changes { ..second, present: [], gone: [] }
+}
+
+test "a backup hears once of an edit whose time was lost, however many mounts later" {
+  var volume = volume_with_files(100)
+  before = volume.changes_since(none).checkpoint
+  volume.write(70, 0, "new", at(1s))
+  volume.sync_contents()
+  for _ in 0..3 {
+    Device.cut_power(:lose_all)
+    volume = mount()
+  }
+
+  changes = volume.changes_since(before)
+  expect changes.present == numbers(64, 100)
+  expect volume.changes_since(changes.checkpoint).present == []
+}
+
+test "a backup hears that a crash undid what it had copied" {
+  format(2, 1)
+  var volume = mount()
+  volume.write(volume.create(at(0s)), 0, "old", at(0s))
+  volume.write(0, 0, "new", at(0s))
+  _ = volume.create(at(0s))
+  before = volume.changes_since(none).checkpoint
+
+  Device.cut_power(:lose_all)
+  volume = mount()
+  changes = volume.changes_since(before)
+  expect changes.present == [0] and changes.gone == [1]
+}
+
+test "a backup hears of an edit after a crash that also set the clock back" {
+  var volume = volume_with_files(100)
+  volume.touch(0, at(9000h))
+  before = volume.changes_since(none).checkpoint
+  Device.cut_power(:lose_all)
+  volume = mount()
+  volume.write(99, 0, "new", at(1s))
+  expect volume.changes_since(before).present == numbers(0, 64) + [99]
+}
+
+test "a checkpoint from another volume, or from the future, is refused" {
+  var volume = volume_with_files(1)
+  real = volume.changes_since(none).checkpoint
+  foreign = each(
+    Checkpoint { ..real, volume_id: 2 },
+    Checkpoint { ..real, mount: real.mount + 1 },
+    Checkpoint { ..real, stamp: real.stamp + 1 },
+  )
+
+  expect volume.changes_since(foreign) fails :foreign_checkpoint
 }

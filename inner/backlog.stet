@@ -4,12 +4,15 @@ import bitset { BitSet }
 
 pub type Backlog {
   held: BitSet,
+  // The held blocks that have a new change time, and not just new access times.
+  changed: BitSet,
   // When each held block got its oldest unsaved time.
   held_since: List<Moment>,
 }
 
 pub fn Backlog.new(block_count: Size) -> Backlog {
-  Backlog { held: BitSet.new(), held_since: List.filled(block_count, Moment.epoch()) }
+  held_since = List.filled(block_count, Moment.epoch())
+  Backlog { held: BitSet.new(), changed: BitSet.new(), held_since }
 }
 
 // A block keeps its age if it's already held, or a busy one would never be saved.
@@ -17,7 +20,19 @@ pub fn Backlog.hold(edit self, block: Size, now: Moment) {
   if @held.add(block) { @held_since[block] = now }
 }
 
-pub fn Backlog.forget(edit self, block: Size) { @held.remove(block) }
+pub fn Backlog.hold_change(edit self, block: Size, now: Moment) {
+  @hold(block, now)
+  @changed.add(block)
+}
+
+pub fn Backlog.forget(edit self, block: Size) {
+  @held.remove(block)
+  @changed.remove(block)
+}
+
+pub fn Backlog.has_change_in(self, first_block: Size, end_block: Size) -> Bool {
+  @changed.count_in(first_block, end_block) > 0
+}
 
 // Returns the blocks in order.
 pub fn Backlog.all(self) -> List<Size> { @held.list() }

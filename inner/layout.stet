@@ -53,6 +53,20 @@ pub fn Header.record_blocks(self) -> Size { record_blocks_for(@file_count) }
 
 pub fn Header.group_count(self) -> Size { @record_blocks().ceil_div(@blocks_per_group) }
 
+pub fn Header.group_of(self, file: Size) -> Size { file / records_per_block / @blocks_per_group }
+
+// Returns a group's first record block, and the one after its last.
+pub fn Header.blocks_of(self, group: Size) -> (Size, Size) {
+  first = group * @blocks_per_group
+  (first, min(first + @blocks_per_group, @record_blocks()))
+}
+
+// Returns a record block's first file, and the one after its last.
+pub fn Header.files_of(self, record_block: Size) -> (Size, Size) {
+  first = record_block * records_per_block
+  (first, min(first + records_per_block, Int(@file_count)))
+}
+
 pub fn Header.first_data_block(self) -> Size { first_record_block + @record_blocks() }
 
 pub fn encode_header(header: Header) -> [u8; block_size] {
