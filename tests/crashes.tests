@@ -1,0 +1,237 @@
+// Runs random work on a volume and on a plain model of its promises, and stops it at every call to
+// the device. The model only knows what a user could.
+import lazytime { Checkpoint, Options, Problem, Volume }
+import random
+import ../device { Device }
+import ../simulated_disk { PowerCut, SimulatedDisk }
+
+// These share and cross record blocks and groups. The other records hold empty files.
+const busy_files = [0, 1, 32, 64, 69]
+const file_count = 70
+const sizes = [0, 1, 600, 4096, 5000, 13_000]
+const clock_moves = [0s, 0s, 0s, 1us, 3ms, 4s, 11s, -1ms, -15s]
+const options = Options { max_age: 10s }
+
+type Files = Map<Size, List<u8>>
+type Backup { files: Files = Map(), checkpoint: Checkpoint? = none, edited: Set<Size> = Set() }
+type Look { stamp: Int, has_changed: Bool = false }
+
+type Model {
+  rng: random.Rng,
+  now: Moment = Moment.from_seconds(1_800_000_000),
+  files: Files = Map(),
+  unsynced: Set<Size> = Set(),
+  looks: Map<Size, Look> = Map(),
+  backups: [Backup; 2] = [Backup {}, Backup {}],
+}
+
+fn Model.pick<T: Copy>(edit self, items: [T]) -> T { items[@rng.below(items.size)] }
+
+// A file's bytes all carry its number, so that another file's can be told from them.
+fn Model.bytes_for(edit self, file: Size, size: Size) -> List<u8> {
+  List.filled(size, u8(1 + file * 3 + @rng.below(3)))
+}
+
+fn Model.note_edit(edit self, file: Size) {
+  if edit @looks.get(file) is some(look) { look.has_changed = true }
+  for edit backup in @backups { backup.edited.add(file) }
+}
+
+fn Model.take_step(edit self, edit volume: Volume) {
+  @now += @pick(clock_moves)
+  file = @pick(busy_files)
+  match @rng.below(16) {
+    0..=6 => @change(edit volume, file)
+    7 | 8 => @look(edit volume, file)
+    9 => if @files.get(file) is some(bytes) {
+      found = volume.read_all(file, @now)
+      expect found == bytes
+    }
+    10 | 11 => @back_up(edit volume, @rng.below(2))
+    12 | 13 => volume.flush_aged(@now)
+    step => {
+      if step == 14 { volume.sync() } else { volume.sync_contents() }
+      @unsynced.clear()
+    }
+  }
+}
+
+fn Model.change(edit self, edit volume: Volume, picked: Size) {
+  if not @files.has(picked) { return @create(edit volume) }
+  @unsynced.add(picked)
+  size = @pick(sizes)
+  match @rng.below(8) {
+    0 => volume.touch(picked, @now)
+    1 => {
+      volume.remove(picked, @now)
+      _ = @files.swap_remove(picked)
+    }
+    2 | 3 => {
+      volume.resize(picked, size, @now)
+      edit stored = @files.get(picked) else panic("it was there above")
+      if stored.size == size { return }
+      stored.truncate(size)
+      stored.grow_to(size, 0)
+    }
+    else => {
+      at = @pick([0, 0, 1, 4096])
+      bytes = @bytes_for(picked, size)
+      volume.write(picked, at, bytes, @now)
+      if size == 0 { return }
+      edit stored = @files.get(picked) else panic("it was there above")
+      stored.grow_to(at + size, 0)
+      stored[at..at + size].copy_from(bytes)
+    }
+  }
+
+  @note_edit(picked)
+}
+
+fn Model.create(edit self, edit volume: Volume) {
+  file = busy_files.first_where(number => not @files.has(number)) else panic("one is missing")
+  @unsynced.add(file)
+  created = volume.create(@now)
+  expect created == file
+  @files[file] = []
+  @note_edit(file)
+}
+
+fn Model.look(edit self, edit volume: Volume, file: Size) {
+  if not @files.has(file) { return }
+  stamp = volume.stat(file).changed
+  if @looks.get(file) is some(look) {
+    expect if look.has_changed { stamp > look.stamp } else { stamp == look.stamp }
+  }
+
+  @looks[file] = Look { stamp }
+}
+
+// A backup that copies only what it's told to has to end up equal to the volume.
+fn Model.back_up(edit self, edit volume: Volume, which: Size) {
+  edit backup = @backups[which]
+  changes = volume.changes_since(backup.checkpoint)
+  for file in changes.present { backup.files[file] = volume.read_all(file, @now) }
+  for file in changes.gone { _ = backup.files.swap_remove(file) }
+  expect backup.files == @files
+  for file in backup.edited { expect changes.present.has(file) or changes.gone.has(file) }
+  backup.edited.clear()
+  backup.checkpoint = changes.checkpoint
+}
+
+// Checks what survived a crash, and carries on from that.
+fn Model.check_recovery(edit self, edit volume: Volume) {
+  found = Map.of(volume.files(), file => (file, volume.read_all(file, @now)))
+  for file in 0..file_count {
+    if not @unsynced.has(file) { expect found.get(file) == @files.get(file) }
+  }
+
+  stale = volume.stale_files()
+  for file, bytes in found {
+    expect bytes.all(byte => byte == 0 or (Int(byte) - 1) / 3 == file)
+    look = @looks.get(file) else continue
+    if (look.has_changed or @files.get(file) != bytes) and not stale.has(file) {
+      expect volume.stat(file).changed > look.stamp
+    }
+  }
+
+  @files = found
+  @unsynced.clear()
+  @looks.clear()
+}
+
+// Mounts the volume and works on it, until the steps are done or the device fails. It doesn't
+// unmount. Returns whether the steps were all done.
+fn Model.run_session(edit self, edit disk: SimulatedDisk, steps: Size) -> Bool {
+  with Device = edit disk {
+    {
+      var volume = lazytime.mount(options)
+      @check_recovery(edit volume)
+      for _ in 0..steps { @take_step(edit volume) }
+    } catch Problem(problem) {
+      expect problem == :device_failed
+      return false
+    }
+  }
+
+  true
+}
+
+fn Model.check_backups(edit self, edit disk: SimulatedDisk) {
+  with Device = edit disk {
+    var volume = lazytime.mount(options)
+    @check_recovery(edit volume)
+    for which in 0..2 { @back_up(edit volume, which) }
+  }
+}
+
+fn start(seed: u64) -> (Model, SimulatedDisk) {
+  var model = Model { rng: random.new(seed) }, disk = SimulatedDisk.new(100)
+  with Device = edit disk {
+    lazytime.format(file_count, seed, blocks_per_group: u32(1 + seed % 2))
+    var volume = lazytime.mount(options)
+    for _ in 0..file_count { model.files[volume.create(model.now)] = [] }
+    for which in 0..2 { model.back_up(edit volume, which) }
+    volume.unmount()
+  }
+
+  (model, disk)
+}
+
+// With no cut, only the program stops, and the cache is still there to be lost later.
+fn stop(edit disk: SimulatedDisk, cut: PowerCut?) {
+  if cut is some(power_cut) { disk.cut_power(power_cut) } else { disk.repair() }
+}
+
+test "the promises hold through a long run without failures" (seed: u64) {
+  var (model, disk) = start(seed)
+  expect model.run_session(edit disk, 300)
+  model.check_backups(edit disk)
+}
+
+test "the promises hold through one crash after another, even during recovery" (seed: u64) {
+  var (model, disk) = start(seed)
+  for _ in 0..12 {
+    disk.fail_after(model.rng.below(model.pick([15, 150])))
+    _ = model.run_session(edit disk, 40)
+    cuts: List<PowerCut?> = [none, :lose_all, :keep_all, :random(model.rng.next())]
+    stop(edit disk, model.pick(cuts))
+  }
+
+  model.check_backups(edit disk)
+}
+
+test "the promises hold wherever the power fails" {
+  (first_model, first_disk) = start(u64(each(0..6)))
+  var calls = 0, is_finished = false
+  while not is_finished {
+    var model = copy first_model, disk = copy first_disk
+    disk.fail_after(calls)
+    is_finished = model.run_session(edit disk, 50)
+    for cut in [PowerCut.lose_all, :keep_all, :random(u64(calls)), :random(u64(calls + 1000))] {
+      var model_after = copy model, disk_after = copy disk
+      disk_after.cut_power(cut)
+      model_after.check_backups(edit disk_after)
+    }
+
+    calls += 1
+  }
+
+  expect calls > 50
+}
+
+test "a format that's cut short leaves the old volume, none, or the new one" (cut: PowerCut) {
+  for calls in 0..=10 {
+    var (_, disk) = start(0)
+    disk.fail_after(calls)
+    with Device = edit disk {
+      lazytime.format(file_count, 1) catch :device_failed {}
+    }
+
+    disk.cut_power(cut)
+    with Device = edit disk {
+      var volume = lazytime.mount() catch :not_formatted { continue }
+      changes = volume.changes_since(none)
+      expect changes.present.size == if changes.checkpoint.volume_id == 0 { file_count } else { 0 }
+    }
+  }
+}
