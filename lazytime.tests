@@ -341,3 +341,16 @@ test "a checkpoint from another volume, or from the future, is refused" {
 
   expect volume.changes_since(foreign) fails :foreign_checkpoint
 }
+
+test "a crash can't bring a file back after its blocks went to another" {
+  var volume = volume_with_files(2)
+  volume.resize(1, 0, at(1s))
+  if each(true, false) { volume.remove(0, at(1s)) } else { volume.resize(0, 0, at(1s)) }
+
+  // The other file's bytes reach the cache, and the power fails before they're flushed.
+  Device.fail_after(1)
+  expect volume.write(1, 0, "new", at(1s)) fails :device_failed
+  Device.cut_power(:random(u64(each(0..20))))
+  volume = mount()
+  expect not volume.files().has(0) or volume.stat(0).size == 0
+}
