@@ -124,6 +124,11 @@ pub fn Volume.create(edit self, now: Moment) -> FileNumber fails Problem uses De
 }
 
 pub fn Volume.remove(edit self, file: FileNumber, now: Moment) fails Problem uses Device {
+  claim if succeeds { is_later_if_seen(old @timeline, @timeline, file) }
+  claim before blocks.write(block, _) {
+    block == layout.map_block or Volume.begin_change(file: file) returned _
+  }
+
   contents = @contents_of(file)
   @begin_change(file, now)
   @save_record(file, none)
@@ -162,6 +167,11 @@ pub fn Volume.read_all(edit self, file: FileNumber, now: Moment) -> List<u8> fai
 // written, and the new change time stays in memory.
 pub fn Volume.write(edit self, file: FileNumber, at: Size, bytes: [u8], now: Moment) fails Problem
     uses Device {
+  claim if succeeds and not bytes.is_empty() { is_later_if_seen(old @timeline, @timeline, file) }
+  claim before blocks.write(block, _) {
+    block == layout.map_block or Volume.begin_change(file: file) returned _
+  }
+
   contents = @contents_of(file)
   if bytes.is_empty() { return }
   if at + bytes.size > contents.size { return @grow(file, contents, at, bytes, now) }
@@ -174,6 +184,14 @@ pub fn Volume.write(edit self, file: FileNumber, at: Size, bytes: [u8], now: Mom
 // Cuts a file short, or extends it with zeros.
 pub fn Volume.resize(edit self, file: FileNumber, size: Size, now: Moment) fails Problem
     uses Device {
+  claim if succeeds and old @contents[file] is some(before) and before.size != size {
+    is_later_if_seen(old @timeline, @timeline, file)
+  }
+
+  claim before blocks.write(block, _) {
+    block == layout.map_block or Volume.begin_change(file: file) returned _
+  }
+
   contents = @contents_of(file)
   if size == contents.size { return }
   if size > contents.size { return @grow(file, contents, size, [], now) }
@@ -186,6 +204,8 @@ pub fn Volume.resize(edit self, file: FileNumber, size: Size, now: Moment) fails
 
 // Counts as a change to a file, but leaves its contents alone.
 pub fn Volume.touch(edit self, file: FileNumber, now: Moment) fails Problem uses Device {
+  claim if succeeds { is_later_if_seen(old @timeline, @timeline, file) }
+
   _ = @contents_of(file)
   @begin_change(file, now)
   @end_writing()
@@ -193,6 +213,10 @@ pub fn Volume.touch(edit self, file: FileNumber, now: Moment) fails Problem uses
 
 // Returns a file's size and times. Its next change will have a strictly later change time.
 pub fn Volume.stat(edit self, file: FileNumber) -> Status fails Problem {
+  claim if succeeds {
+    result.changed == @timeline.peek(file).changed and @timeline.was_looked_at(file)
+  }
+
   size = @contents_of(file).size
   times = @timeline.look(file)
   Status {
@@ -293,6 +317,8 @@ fn Volume.end_writing(edit self) { @needs_remount = false }
 
 // Every change to a file starts here, and ends with `end_writing`.
 fn Volume.begin_change(edit self, file: FileNumber, now: Moment) {
+  claim if succeeds { @stale_map.has(@header.group_of(file)) }
+
   @begin_writing()
   @stale_map.mark(@header.group_of(file), now)
   @timeline.note_change(file, now)
@@ -408,5 +434,14 @@ fn load_volume(header: Header, options: Options) -> Volume {
     contents,
     vacant,
     space,
+  }
+}
+
+// If someone had looked at the file's change time, it's now strictly later.
+spec fn is_later_if_seen(before: Timeline, after: Timeline, file: Size) -> Bool {
+  if before.was_looked_at(file) {
+    file < after.file_count() and after.peek(file).changed > before.peek(file).changed
+  } else {
+    true
   }
 }

@@ -4,7 +4,7 @@
 // contents and records are durable too.
 
 import bitset { BitSet }
-import ../device { block_size }
+import ../device { Device, block_size }
 import ./backlog { is_old }
 import ./blocks
 import ./layout { map_block }
@@ -22,6 +22,12 @@ pub fn load(group_count: Size) -> StaleMap {
 
 // Call this before each change. It only writes for a group's first one.
 pub fn StaleMap.mark(edit self, group: Size, now: Moment) {
+  claim if succeeds { @has(group) }
+  claim if succeeds and not (old self).has(group) { Device.write(map_block) returned :done }
+  claim if succeeds {
+    after Device.write(_, _) returned _ { Device.flush returned :done }
+  }
+
   @last_change[group] = now
   if @marked.add(group) { save(@marked) }
 }
@@ -29,6 +35,8 @@ pub fn StaleMap.mark(edit self, group: Size, now: Moment) {
 // Makes all writes so far durable, and only then unmarks the groups. The caller has to have written
 // their changed records.
 pub fn StaleMap.flush_and_unmark(edit self, groups: [Size]) {
+  claim before Device.write(_, _) { Device.flush returned :done }
+
   blocks.flush()
   if groups.is_empty() { return }
   for group in groups { @marked.remove(group) }
@@ -50,3 +58,5 @@ fn save(marked: BitSet) {
   blocks.write(map_block, bytes)
   blocks.flush()
 }
+
+pub spec fn StaleMap.has(self, group: Size) -> Bool { @marked.has(group) }
