@@ -18,3 +18,21 @@
    neighbor's record, or once it's old enough, in block order.
 5. A file only gets a stamp finer than the clock's tick if someone looked at its previous one.
 6. A crash never costs me what I had synced, and never shows me another file's bytes.
+
+## Other rules
+- Writing no bytes, or resizing to the same size, isn't a change. A call that's refused changes
+  nothing.
+- Writing past the end, or resizing upward, fills the gap with zeros.
+- A new file gets the lowest free number, which may be a removed file's.
+- If the device fails during any call but a read, every later call fails with `needs_remount`. The
+  next mount treats it as a crash, and the interrupted change may be partly done.
+- A file can't grow if there's no free run as long as its next extent, even with enough free blocks.
+- A new stamp is never below the latest change time on the volume, nor before 1970. Every mount but
+  the first counts as a look at the saved times.
+- If the clock goes back past the moment that a time was first held, that time is due at once.
+- A file's `may_be_stale` lasts through later mounts, until the file next changes.
+- After a crash, `gone` may have numbers that never held a file, since a lost `create` leaves no
+  trace.
+- A checkpoint with another volume's id, or from later than the volume has reached, is refused. After
+  restoring an image of the disk, start backups again from `none`.
+- Mounting writes to the disk, even if nothing else does.
