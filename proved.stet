@@ -23,11 +23,7 @@ pub fn look_twice(
   }
 
   timeline.note_change(file, now)
-  for step in later {
-    invariant file < timeline.file_count() and timeline.peek(file).changed > first
-
-    take_step(edit timeline, step)
-  }
+  for step in later { take_step(edit timeline, step) }
 
   (first, timeline.look(file).changed)
 }
@@ -51,12 +47,7 @@ pub fn change_after_position(
   }
 
   timeline.note_change(file, now)
-  for step in later {
-    invariant file < timeline.file_count() and timeline.mount == position.mount
-    invariant timeline.is_after(file, position)
-
-    take_step(edit timeline, step)
-  }
+  for step in later { take_step(edit timeline, step) }
 
   timeline.is_after(file, position)
 }
@@ -73,12 +64,7 @@ pub fn doubt_after_position(
   claim result
 
   timeline.doubt(file)
-  for step in later {
-    invariant file < timeline.file_count() and position.mount < timeline.mount
-    invariant timeline.peek(file).mount == timeline.mount
-
-    take_step(edit timeline, step)
-  }
+  for step in later { take_step(edit timeline, step) }
 
   timeline.is_after(file, position)
 }

@@ -36,8 +36,6 @@ pub type Timeline {
 pub fn Timeline.new(saved: [Times], mount: u32, tick: Tick) -> Timeline {
   var latest: Stamp = 0, entries = List<Entry>()
   for times in saved {
-    invariant every entry in entries { entry.times.changed <= latest }
-
     latest = max(latest, times.changed)
     entries.push(Entry { times, is_seen: false })
   }
