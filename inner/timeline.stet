@@ -103,7 +103,7 @@ pub fn Timeline.doubt(edit self, file: Size) {
 }
 
 fn Timeline.coarse_stamp(self, now: Moment) -> Stamp {
-  claim result >= @latest
+  claim result >= @latest and result > now.micros() - @tick.micros()
   claim result == @latest
     or (result % @tick.micros() == 0 and 0 <= now.micros() - result < @tick.micros())
 
