@@ -236,7 +236,10 @@ pub fn Volume.files(self) -> List<FileNumber> fails Problem {
 // Lists the files that may differ from how they were at a checkpoint, or every file if there's none
 // yet. A change that's made while the caller copies them is in the next list.
 pub fn Volume.changes_since(edit self, last: Checkpoint?) -> Changes fails Problem {
+  claim if fails { identical(self, old self) }
+
   @check_usable()
+  if last is some(since) and not @has_reached(since) { fail Problem.foreign_checkpoint }
   position = @timeline.look_at_all()
   checkpoint = Checkpoint {
     volume_id: @header.volume_id,
@@ -245,13 +248,6 @@ pub fn Volume.changes_since(edit self, last: Checkpoint?) -> Changes fails Probl
   }
 
   since = last else return Changes { present: @files(), gone: [], checkpoint }
-
-  // Going by such a checkpoint would skip changes.
-  if since.volume_id != checkpoint.volume_id
-      or (since.mount, since.stamp) > (checkpoint.mount, checkpoint.stamp) {
-    fail Problem.foreign_checkpoint
-  }
-
   var changes = Changes { present: [], gone: [], checkpoint }
   for file, contents in @contents {
     if not @timeline.is_after(file, Position { mount: since.mount, stamp: since.stamp }) {
@@ -306,6 +302,12 @@ fn Volume.contents_of(self, file: FileNumber) -> Contents {
   @check_usable()
   if file >= @contents.size { fail Problem.no_such_file }
   @contents[file] else fail Problem.no_such_file
+}
+
+// Going by a checkpoint of another volume, or of a later time, would skip changes.
+fn Volume.has_reached(self, checkpoint: Checkpoint) -> Bool {
+  checkpoint.volume_id == @header.volume_id
+    and (checkpoint.mount, checkpoint.stamp) <= (@timeline.mount, @timeline.latest)
 }
 
 fn Volume.begin_writing(edit self) {

@@ -354,3 +354,11 @@ test "a crash can't bring a file back after its blocks went to another" {
   volume = mount()
   expect not volume.files().has(0) or volume.stat(0).size == 0
 }
+
+test "a backup that's refused hasn't looked at any time" {
+  var volume = volume_with_files(1)
+  foreign = Checkpoint { volume_id: 2, mount: 1, stamp: 0 }
+  expect volume.changes_since(foreign) fails :foreign_checkpoint
+  volume.touch(0, at(123us))
+  expect volume.stat(0).changed == 0
+}
