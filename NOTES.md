@@ -16,7 +16,11 @@
 3. Reading a file never writes to the disk.
 4. A change that only moves a time doesn't write the file's record. The time is saved with a
    neighbor's record, or once it's old enough, in block order.
-5. A file only gets a stamp finer than the clock's tick if someone looked at its previous one.
+5. A stamp is the clock rounded down to the mount's tick, or the latest change time on the volume if
+   that's later, even if that's another file's fine one. There's one exception: a change that would
+   repeat a time that was looked at gets a new fine stamp. That's the clock's exact time, or a
+   microsecond after the latest if that's later. `stat` looks at one file's time, and
+   `changes_since` and every mount but the first look at the latest time on behalf of every file.
 6. A crash never costs me what I had synced, and never shows me another file's bytes.
 
 ## Other rules
@@ -27,8 +31,8 @@
 - If the device fails during any call but a read, every later call fails with `needs_remount`. The
   next mount treats it as a crash, and the interrupted change may be partly done.
 - A file can't grow if there's no free run as long as its next extent, even with enough free blocks.
-- A new stamp is never below the latest change time on the volume, nor before 1970. Every mount but
-  the first counts as a look at the saved times.
+- The latest change time on the volume counts removed files too. It starts at 1970, so no stamp is
+  earlier.
 - If the clock goes back past the moment that a time was first held, that time is due at once.
 - A file's `may_be_stale` lasts through later mounts, until the file next changes.
 - After a crash, `gone` may have numbers that never held a file, since a lost `create` leaves no
