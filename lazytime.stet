@@ -71,6 +71,8 @@ pub unique type Volume {
   // then disagree, and a flush that's tried again can succeed without the writes that it lost.
   needs_remount: Bool = false,
 }
+  claim every pub method { @timeline.follows(old @timeline) }
+  claim every pub method except [stat, changes_since] { @timeline.has_no_look_since(old @timeline) }
 
 // Erases the device, and makes a volume with room for `file_count` files. The id tells it from
 // other volumes, so choose it at random. Larger groups cost fewer writes to the map, and put more
@@ -100,6 +102,14 @@ pub fn format(file_count: u32, volume_id: u64, blocks_per_group: GroupSize = 8) 
 
 // Reads every record into memory, and recovers from a crash if there was one.
 pub fn mount(options: Options = Options {}) -> Volume fails Problem uses Device {
+  claim if succeeds {
+    result.timeline.tick == options.tick and result.max_age == options.max_age
+  }
+
+  claim if succeeds {
+    result.timeline.were_all_looked_at() == (result.header.mount > 1)
+  }
+
   var header = load_header()
   header.mount = header.mount.checked_add(1) else fail Problem.too_many_mounts
   var volume = load_volume(header, options)
@@ -112,6 +122,20 @@ pub fn mount(options: Options = Options {}) -> Volume fails Problem uses Device 
 
 // Makes an empty file, with the lowest free number.
 pub fn Volume.create(edit self, now: Moment) -> FileNumber fails Problem uses Device {
+  claim if succeeds { @timeline.is_change_of(old @timeline, result, now) }
+  claim if succeeds { is_later_if_seen(old @timeline, @timeline, result) }
+  claim if succeeds {
+    @timeline.peek(result).accessed == @timeline.peek(result).changed
+  }
+
+  claim before blocks.write(block, _) {
+    block == layout.map_block or Volume.begin_change returned _
+  }
+
+  claim if succeeds {
+    every Volume.begin_change(file: begun) returned _ { begun == result }
+  }
+
   @check_usable()
   file = @vacant.first_from(@first_vacant) else fail Problem.no_free_record
   @begin_change(file, now)
@@ -124,6 +148,7 @@ pub fn Volume.create(edit self, now: Moment) -> FileNumber fails Problem uses De
 }
 
 pub fn Volume.remove(edit self, file: FileNumber, now: Moment) fails Problem uses Device {
+  claim if succeeds { @timeline.is_change_of(old @timeline, file, now) }
   claim if succeeds { is_later_if_seen(old @timeline, @timeline, file) }
   claim before blocks.write(block, _) {
     block == layout.map_block or Volume.begin_change(file: file) returned _
@@ -144,6 +169,9 @@ pub fn Volume.read(edit self, file: FileNumber, at: Size, edit into: [u8], now: 
     fails Problem uses Device {
   claim Device.write never called
   claim Device.flush never called
+  claim if succeeds {
+    @timeline.peek(file).accessed == (old @timeline).plain_stamp(now)
+  }
 
   contents = @contents_of(file)
   start = min(at, contents.size)
@@ -167,6 +195,7 @@ pub fn Volume.read_all(edit self, file: FileNumber, now: Moment) -> List<u8> fai
 // written, and the new change time stays in memory.
 pub fn Volume.write(edit self, file: FileNumber, at: Size, bytes: [u8], now: Moment) fails Problem
     uses Device {
+  claim if succeeds and not bytes.is_empty() { @timeline.is_change_of(old @timeline, file, now) }
   claim if succeeds and not bytes.is_empty() { is_later_if_seen(old @timeline, @timeline, file) }
   claim before blocks.write(block, _) {
     block == layout.map_block or Volume.begin_change(file: file) returned _
@@ -185,7 +214,8 @@ pub fn Volume.write(edit self, file: FileNumber, at: Size, bytes: [u8], now: Mom
 pub fn Volume.resize(edit self, file: FileNumber, size: Size, now: Moment) fails Problem
     uses Device {
   claim if succeeds and old @contents[file] is some(before) and before.size != size {
-    is_later_if_seen(old @timeline, @timeline, file)
+    @timeline.is_change_of(old @timeline, file, now)
+      and is_later_if_seen(old @timeline, @timeline, file)
   }
 
   claim before blocks.write(block, _) {
@@ -204,6 +234,7 @@ pub fn Volume.resize(edit self, file: FileNumber, size: Size, now: Moment) fails
 
 // Counts as a change to a file, but leaves its contents alone.
 pub fn Volume.touch(edit self, file: FileNumber, now: Moment) fails Problem uses Device {
+  claim if succeeds { @timeline.is_change_of(old @timeline, file, now) }
   claim if succeeds { is_later_if_seen(old @timeline, @timeline, file) }
 
   _ = @contents_of(file)
@@ -438,6 +469,9 @@ fn load_volume(header: Header, options: Options) -> Volume {
     space,
   }
 }
+
+// Lets the laws in proved.stet speak of a volume's times.
+internal spec fn Volume.times(self) -> Timeline { @timeline }
 
 // If someone had looked at the file's change time, it's now strictly later.
 spec fn is_later_if_seen(before: Timeline, after: Timeline, file: Size) -> Bool {

@@ -1,5 +1,92 @@
 // Laws about several calls. This file is only here for its proofs, and users can't import it.
 import ./inner/timeline { Position, Timeline }
+import ./lazytime { Checkpoint, Volume }
+
+// Every call that a user can make on a mounted volume.
+pub type Call =
+  | create(Moment)
+  | remove(Size, Moment)
+  | read(Size, Size, Size, Moment)
+  | read_all(Size, Moment)
+  | write(Size, Size, List<u8>, Moment)
+  | resize(Size, Size, Moment)
+  | touch(Size, Moment)
+  | stat(Size)
+  | changes_since(Checkpoint?)
+  | flush_aged(Moment)
+  | sync_contents
+  | sync
+
+// Every way to change a file that exists.
+pub type Change = write(Size, List<u8>) | resize(Size) | touch | remove
+
+// A file shows a later time after a change, whatever other calls succeed or fail in between. If the
+// change removes it, the second time is that of the next file to get its number.
+pub fn stat_twice(
+  edit volume: Volume,
+  file: Size,
+  earlier: [Call],
+  change: Change,
+  now: Moment,
+  later: [Call],
+) -> Bool {
+  claim if succeeds { result }
+
+  first = volume.stat(file).changed
+  for call in earlier {
+    invariant file < volume.times().file_count() and volume.times().peek(file).changed >= first
+    invariant volume.times().peek(file).changed > first or volume.times().was_looked_at(file)
+
+    make_call(edit volume, call) catch _ {}
+  }
+
+  if not make_change(edit volume, file, change, now) { return true }
+  for call in later {
+    invariant file < volume.times().file_count() and volume.times().peek(file).changed > first
+
+    make_call(edit volume, call) catch _ {}
+  }
+
+  volume.stat(file).changed > first
+}
+
+// Returns false if there was nothing to do.
+fn make_change(edit volume: Volume, file: Size, change: Change, now: Moment) -> Bool {
+  match change {
+    :write(at, bytes) => {
+      volume.write(file, at, bytes, now)
+      return not bytes.is_empty()
+    }
+    :resize(size) => {
+      if volume.read_all(file, now).size == size { return false }
+      volume.resize(file, size, now)
+    }
+    :touch => volume.touch(file, now)
+    :remove => volume.remove(file, now)
+  }
+
+  true
+}
+
+fn make_call(edit volume: Volume, call: Call) {
+  match call {
+    :create(now) => _ = volume.create(now)
+    :remove(file, now) => volume.remove(file, now)
+    :read(file, at, size, now) => {
+      var bytes = List.filled(size, u8(0))
+      _ = volume.read(file, at, edit bytes, now)
+    }
+    :read_all(file, now) => _ = volume.read_all(file, now)
+    :write(file, at, bytes, now) => volume.write(file, at, bytes, now)
+    :resize(file, size, now) => volume.resize(file, size, now)
+    :touch(file, now) => volume.touch(file, now)
+    :stat(file) => _ = volume.stat(file)
+    :changes_since(last) => _ = volume.changes_since(last)
+    :flush_aged(now) => volume.flush_aged(now)
+    :sync_contents => volume.sync_contents()
+    :sync => volume.sync()
+  }
+}
 
 // Everything that can be done to the times of a mounted volume.
 pub type Step = look(Size) | look_at_all | change(Size, Moment) | access(Size, Moment) | doubt(Size)

@@ -34,6 +34,14 @@ pub type Timeline {
   claim every entry in @entries { entry.times.changed <= @latest }
 
 pub fn Timeline.new(saved: [Times], mount: u32, tick: Tick) -> Timeline {
+  claim result.tick == tick and result.mount == mount and result.file_count() == saved.size
+  claim every file, times in saved {
+    result.peek(file) == times and not result.was_looked_at(file)
+  }
+
+  claim result.latest == 0 or any times in saved { times.changed == result.latest }
+  claim result.were_all_looked_at() == (mount > 1)
+
   var latest: Stamp = 0, entries = List<Entry>()
   for times in saved {
     latest = max(latest, times.changed)
@@ -66,6 +74,8 @@ pub fn Timeline.is_after(self, file: Size, position: Position) -> Bool {
 }
 
 pub fn Timeline.note_change(edit self, file: Size, now: Moment) {
+  claim @is_change_of(old self, file, now)
+
   // A stamp that nobody has looked at only moves with the clock's tick.
   claim if not (old self).was_looked_at(file) and not (old self).were_all_looked_at() {
     @peek(file).changed == (old self).coarse_stamp(now)
@@ -103,6 +113,7 @@ pub fn Timeline.doubt(edit self, file: Size) {
 }
 
 fn Timeline.coarse_stamp(self, now: Moment) -> Stamp {
+  claim result == @plain_stamp(now)
   claim result >= @latest and result > now.micros() - @tick.micros()
   claim result == @latest
     or (result % @tick.micros() == 0 and 0 <= now.micros() - result < @tick.micros())
@@ -118,3 +129,51 @@ pub spec fn Timeline.was_looked_at(self, file: Size) -> Bool {
 
 // Whether a position has been taken since any file last changed.
 pub spec fn Timeline.were_all_looked_at(self) -> Bool { @is_latest_seen }
+
+// The clock rounded down to the tick, or the latest change time if that's later.
+pub spec fn Timeline.plain_stamp(self, now: Moment) -> Int {
+  max(now.micros() - now.micros().floor_mod(@tick.micros()), @latest)
+}
+
+// Whether a change to this file would repeat a time that was looked at, if it got this stamp.
+pub spec fn Timeline.has_shown(self, file: Size, stamp: Int) -> Bool {
+  (@was_looked_at(file) and stamp == @peek(file).changed)
+    or (@were_all_looked_at() and stamp == @latest)
+}
+
+// Whether this is `before` with one change to one file, stamped as rule 5 in NOTES.md says.
+pub spec fn Timeline.is_change_of(self, before: Timeline, file: Size, now: Moment) -> Bool {
+  plain = before.plain_stamp(now)
+  stamp = if before.has_shown(file, plain) { max(now.micros(), before.latest + 1) } else { plain }
+  file < @entries.size
+    and @entries.size == before.entries.size
+    and @peek(file).changed == stamp
+    and @peek(file).mount == @mount
+    and @latest == stamp
+    and not @was_looked_at(file)
+    and not @were_all_looked_at()
+    and @tick == before.tick
+    and @mount == before.mount
+    and every other, entry in @entries { other == file or entry == before.entries[other] }
+}
+
+// Whether this can come after `before` in one mount: no change time has gone back, and a look is
+// only forgotten once the time that it saw has advanced.
+pub spec fn Timeline.follows(self, before: Timeline) -> Bool {
+  @entries.size == before.entries.size
+    and @tick == before.tick
+    and @mount == before.mount
+    and @latest >= before.latest
+    and (@latest > before.latest or @is_latest_seen or not before.is_latest_seen)
+    and every file, entry in @entries {
+      was = before.entries[file]
+      entry.times.changed >= was.times.changed
+        and (entry.times.changed > was.times.changed or entry.is_seen or not was.is_seen)
+        and (entry.times.mount == was.times.mount or entry.times.mount == @mount)
+    }
+}
+
+pub spec fn Timeline.has_no_look_since(self, before: Timeline) -> Bool {
+  (before.is_latest_seen or not @is_latest_seen)
+    and every file, entry in @entries { before.was_looked_at(file) or not entry.is_seen }
+}
