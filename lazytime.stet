@@ -71,8 +71,12 @@ pub unique type Volume {
   // then disagree, and a flush that's tried again can succeed without the writes that it lost.
   needs_remount: Bool = false,
 }
-  claim every pub method { @timeline.follows(old @timeline) }
-  claim every pub method except [stat, changes_since] { @timeline.has_no_look_since(old @timeline) }
+  claim @timeline.file_count() == @header.file_count and @contents.size == @header.file_count
+  claim @timeline.mount == @header.mount
+  claim every file, contents in @contents { @vacant.has(file) == (contents is none) }
+  claim every method { @header == old @header and @max_age == old @max_age }
+  claim every method { @timeline.follows(old @timeline) }
+  claim every method except [stat, changes_since] { @timeline.has_no_look_since(old @timeline) }
 
 // Erases the device, and makes a volume with room for `file_count` files. The id tells it from
 // other volumes, so choose it at random. Larger groups cost fewer writes to the map, and put more
@@ -140,7 +144,6 @@ pub fn Volume.create(edit self, now: Moment) -> FileNumber fails Problem uses De
   file = @vacant.first_from(@first_vacant) else fail Problem.no_free_record
   @begin_change(file, now)
   _ = @timeline.note_access(file, now)
-  @vacant.remove(file)
   @first_vacant = file + 1
   @save_record(file, Contents {})
   @end_writing()
@@ -158,7 +161,6 @@ pub fn Volume.remove(edit self, file: FileNumber, now: Moment) fails Problem use
   @begin_change(file, now)
   @save_record(file, none)
   @release_blocks(contents, 0)
-  @vacant.add(file)
   @first_vacant = min(@first_vacant, file)
   @end_writing()
 }
@@ -267,7 +269,23 @@ pub fn Volume.files(self) -> List<FileNumber> fails Problem {
 // Lists the files that may differ from how they were at a checkpoint, or every file if there's none
 // yet. A change that's made while the caller copies them is in the next list.
 pub fn Volume.changes_since(edit self, last: Checkpoint?) -> Changes fails Problem {
+  claim fails == (@needs_remount or (last is some(since) and not (old self).has_reached(since)))
   claim if fails { identical(self, old self) }
+  claim if succeeds {
+    @has_reached(result.checkpoint) and @is_past(result.checkpoint)
+  }
+
+  claim if succeeds {
+    result.checkpoint.mount == @header.mount and result.checkpoint.stamp == @timeline.latest
+  }
+
+  claim if succeeds {
+    every file, contents in @contents {
+      is_listed = if last is some(since) { @owes(file, since) } else { contents is not none }
+      result.present.has(file) == (is_listed and contents is not none)
+        and result.gone.has(file) == (is_listed and contents is none)
+    }
+  }
 
   @check_usable()
   if last is some(since) and not @has_reached(since) { fail Problem.foreign_checkpoint }
@@ -411,6 +429,7 @@ fn Volume.recover(edit self) {
 
 fn Volume.save_record(edit self, file: FileNumber, contents: Contents?) {
   @contents[file] = contents
+  if contents is none { @vacant.add(file) } else { @vacant.remove(file) }
   @save_block(file / records_per_block)
 }
 
@@ -442,6 +461,13 @@ fn load_header() -> Header {
 }
 
 fn load_volume(header: Header, options: Options) -> Volume {
+  claim if succeeds {
+    result.header == header and result.max_age == options.max_age
+  }
+
+  claim if succeeds { result.timeline.tick == options.tick }
+  claim if succeeds { result.timeline.were_all_looked_at() == (header.mount > 1) }
+
   var times = List<Times>(), contents = List<Contents?>(), vacant = BitSet.new()
   var space = FreeSpace(header.first_data_block(), header.block_count)
   var bytes = [u8(0); block_size]
@@ -472,6 +498,20 @@ fn load_volume(header: Header, options: Options) -> Volume {
 
 // Lets the laws in proved.stet speak of a volume's times.
 internal spec fn Volume.times(self) -> Timeline { @timeline }
+
+// Whether a backup that has this checkpoint has to hear of this file.
+internal spec fn Volume.owes(self, file: Size, checkpoint: Checkpoint) -> Bool {
+  file < @timeline.file_count()
+    and (@timeline.peek(file).mount, Int(@timeline.peek(file).changed))
+      > (checkpoint.mount, Int(checkpoint.stamp))
+}
+
+// Whether every change to come will be after this checkpoint.
+internal spec fn Volume.is_past(self, checkpoint: Checkpoint) -> Bool {
+  given = (checkpoint.mount, checkpoint.stamp)
+  reached = (@timeline.mount, @timeline.latest)
+  given < reached or (given == reached and @timeline.were_all_looked_at())
+}
 
 // If someone had looked at the file's change time, it's now strictly later.
 spec fn is_later_if_seen(before: Timeline, after: Timeline, file: Size) -> Bool {

@@ -50,8 +50,47 @@ pub fn stat_twice(
   volume.stat(file).changed > first
 }
 
+// A file that changes after a backup is in the next one's list, whatever other calls succeed or
+// fail.
+pub fn back_up_twice(
+  edit volume: Volume,
+  file: Size,
+  earlier: [Call],
+  change: Change,
+  now: Moment,
+  later: [Call],
+) -> Bool {
+  claim if succeeds { result }
+
+  checkpoint = volume.changes_since(none).checkpoint
+  for call in earlier {
+    invariant volume.is_past(checkpoint)
+
+    make_call(edit volume, call) catch _ {}
+  }
+
+  if not make_change(edit volume, file, change, now) { return true }
+  for call in later {
+    invariant volume.is_past(checkpoint) and volume.owes(file, checkpoint)
+
+    make_call(edit volume, call) catch _ {}
+  }
+
+  changes = volume.changes_since(checkpoint)
+  changes.present.has(file) or changes.gone.has(file)
+}
+
 // Returns false if there was nothing to do.
 fn make_change(edit volume: Volume, file: Size, change: Change, now: Moment) -> Bool {
+  claim volume.times().follows((old volume).times())
+  claim if succeeds and result and (old volume).times().was_looked_at(file) {
+    volume.times().peek(file).changed > (old volume).times().peek(file).changed
+  }
+
+  claim every checkpoint: Checkpoint {
+    if succeeds and result and (old volume).is_past(checkpoint) { volume.owes(file, checkpoint) }
+  }
+
   match change {
     :write(at, bytes) => {
       volume.write(file, at, bytes, now)
@@ -69,6 +108,8 @@ fn make_change(edit volume: Volume, file: Size, change: Change, now: Moment) -> 
 }
 
 fn make_call(edit volume: Volume, call: Call) {
+  claim volume.times().follows((old volume).times())
+
   match call {
     :create(now) => _ = volume.create(now)
     :remove(file, now) => volume.remove(file, now)

@@ -31,9 +31,13 @@ pub type Timeline {
   is_latest_seen: Bool,
   entries: List<Entry>,
 }
-  claim every entry in @entries { entry.times.changed <= @latest }
+  claim every entry in @entries {
+    entry.times.changed <= @latest and entry.times.mount <= @mount
+  }
 
 pub fn Timeline.new(saved: [Times], mount: u32, tick: Tick) -> Timeline {
+  proved require every times in saved { times.mount <= mount }
+
   claim result.tick == tick and result.mount == mount and result.file_count() == saved.size
   claim every file, times in saved {
     result.peek(file) == times and not result.was_looked_at(file)
