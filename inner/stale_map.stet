@@ -3,48 +3,75 @@
 // A group's mark is durable before any of its files changes, and is only taken off once their
 // contents and records are durable too.
 
-import bitset { BitSet }
 import ../device { Device, block_size }
 import ./backlog { is_old }
 import ./blocks
-import ./layout { map_block }
+import ./layout { map_block, max_groups }
 import ./problem { Problem }
 
-pub type StaleMap { marked: BitSet, last_change: List<Moment> }
+// The marks are kept just as they are on disk, so there's nothing to lose in loading or saving
+// them.
+pub type StaleMap { pub readonly marks: [u8; block_size], last_change: List<Moment> }
 
 pub fn load(group_count: Size) -> StaleMap {
-  var bytes = [u8(0); block_size]
-  blocks.read(map_block, edit bytes)
-  marked = BitSet.of_words(List.filled_by(block_size / 8, word => bytes.load_le64(word * 8)))
-  if marked.first_from(group_count) is not none { fail Problem.damaged }
-  StaleMap { marked, last_change: List.filled(group_count, Moment.epoch()) }
+  claim if succeeds {
+    any blocks.read(block, bytes) returned _ { block == map_block and bytes == result.marks }
+  }
+
+  var marks = [u8(0); block_size]
+  blocks.read(map_block, edit marks)
+  for group in group_count..max_groups {
+    if is_marked(marks, group) { fail Problem.damaged }
+  }
+
+  StaleMap { marks, last_change: List.filled(group_count, Moment.epoch()) }
 }
 
 // Call this before each change. It only writes for a group's first one.
 pub fn StaleMap.mark(edit self, group: Size, now: Moment) {
   claim if succeeds { @has(group) }
+  claim every other in 0..max_groups {
+    @has(other) == ((old self).has(other) or (succeeds and other == group))
+  }
+
   claim if succeeds and not (old self).has(group) { Device.write(map_block) returned :done }
   claim if succeeds {
     after Device.write(_, _) returned _ { Device.flush returned :done }
   }
 
   @last_change[group] = now
-  if @marked.add(group) { save(@marked) }
+  if is_marked(@marks, group) { return }
+  var marks = @marks
+  set_mark(edit marks, group, true)
+  save(marks)
+  @marks = marks
 }
 
 // Makes all writes so far durable, and only then unmarks the groups. The caller has to have written
 // their changed records.
 pub fn StaleMap.flush_and_unmark(edit self, groups: [Size]) {
   claim before Device.write(_, _) { Device.flush returned :done }
+  claim every group in 0..max_groups {
+    if not groups.has(group) { @has(group) == (old self).has(group) }
+  }
 
   blocks.flush()
   if groups.is_empty() { return }
-  for group in groups { @marked.remove(group) }
-  save(@marked)
+  for group in groups { set_mark(edit @marks, group, false) }
+  save(@marks)
 }
 
 // Returns the marked groups in order.
-pub fn StaleMap.groups(self) -> List<Size> { @marked.list() }
+pub fn StaleMap.groups(self) -> List<Size> {
+  claim every group in 0..@last_change.size { result.has(group) == @has(group) }
+
+  var groups = List<Size>()
+  for group in 0..@last_change.size {
+    if is_marked(@marks, group) { groups.push(group) }
+  }
+
+  groups
+}
 
 // Returns the marked groups that haven't changed for `max_age`. A busier one stays marked, since it
 // would cost two writes to unmark it and mark it again.
@@ -52,11 +79,30 @@ pub fn StaleMap.quiet_groups(self, max_age: Duration, now: Moment) -> List<Size>
   @groups().filter(group => is_old(@last_change[group], max_age, now))
 }
 
-fn save(marked: BitSet) {
-  var bytes = [u8(0); block_size]
-  for index, word in marked.key() { bytes.store_le64(index * 8, word) }
-  blocks.write(map_block, bytes)
+fn is_marked(marks: [u8; block_size], group: Size) -> Bool {
+  claim result == has_mark(marks, group)
+
+  (marks[group / 8] & (1 << (group % 8))) != 0
+}
+
+fn set_mark(edit marks: [u8; block_size], group: Size, is_on: Bool) {
+  claim group < max_groups
+  claim every other in 0..max_groups {
+    has_mark(marks, other) == if other == group { is_on } else { has_mark(old marks, other) }
+  }
+
+  bit: u8 = 1 << (group % 8)
+  if is_on { marks[group / 8] |= bit } else { marks[group / 8] &= ~bit }
+}
+
+fn save(marks: [u8; block_size]) {
+  blocks.write(map_block, marks)
   blocks.flush()
 }
 
-pub spec fn StaleMap.has(self, group: Size) -> Bool { @marked.has(group) }
+pub spec fn StaleMap.has(self, group: Int) -> Bool { has_mark(@marks, group) }
+
+// Whether a version of the map's block marks this group.
+pub spec fn has_mark(marks: [u8; block_size], group: Int) -> Bool {
+  0 <= group < max_groups and ((marks[group / 8] >> (group % 8)) & 1) == 1
+}
