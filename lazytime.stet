@@ -117,10 +117,8 @@ pub fn mount(options: Options = Options {}) -> Volume fails Problem uses Device 
   var header = load_header()
   header.mount = header.mount.checked_add(1) else fail Problem.too_many_mounts
   var volume = load_volume(header, options)
-
-  // The mount's number is durable before any record or caller has it, so it's never used twice.
-  save_header(header)
-  volume.recover()
+  volume.doubt_marked_groups()
+  volume.start()
   volume
 }
 
@@ -406,25 +404,46 @@ fn Volume.release_blocks(edit self, old_contents: Contents, size: layout.FileSiz
 }
 
 fn Volume.holds_change_in(self, group: Size) -> Bool {
+  claim every block in 0..@header.record_blocks() {
+    if block / @header.blocks_per_group == group and @backlog.has_change(block) { result }
+  }
+
   (first_block, end_block) = @header.blocks_of(group)
   @backlog.has_change_in(first_block, end_block)
 }
 
-// Moves the doubt from the map to the records of each marked group, where it lasts through any
-// number of mounts. Vacant records are doubted too, since the crash may have undone a `create`.
-fn Volume.recover(edit self) {
-  groups = @stale_map.groups()
-  if groups.is_empty() { return }
-  for group in groups {
-    (first_block, end_block) = @header.blocks_of(group)
-    for record_block in first_block..end_block {
-      (first_file, end_file) = @header.files_of(record_block)
-      for file in first_file..end_file { @timeline.doubt(file) }
-      @save_block(record_block)
+// Moves the doubt from the map to the times of each marked group, where it lasts through any number
+// of mounts once they're saved. Vacant records are doubted too, since a crash may undo a `create`.
+fn Volume.doubt_marked_groups(edit self) {
+  claim every file in 0..@contents.size {
+    if @stale_map.has(@header.group_of(file)) {
+      @timeline.is_doubted(file)
+    } else {
+      @timeline.peek(file) == (old @timeline).peek(file)
     }
   }
 
-  @stale_map.flush_and_unmark(groups)
+  for record_block in 0..@header.record_blocks() {
+    invariant every file in 0..@contents.size {
+      if file / records_per_block < record_block and @stale_map.has(@header.group_of(file)) {
+        @timeline.is_doubted(file)
+      } else {
+        @timeline.peek(file) == (old @timeline).peek(file)
+      }
+    }
+
+    if not @stale_map.is_marked(record_block / @header.blocks_per_group) { continue }
+    (first_file, end_file) = @header.files_of(record_block)
+    @backlog.hold_change(record_block, Moment.epoch())
+    @timeline.doubt_range(first_file, end_file)
+  }
+}
+
+// Makes a mount's first writes.
+fn Volume.start(edit self) {
+  // The mount's number is durable before any record or caller has it, so it's never used twice.
+  save_header(@header)
+  if not @stale_map.groups().is_empty() { @sync() }
 }
 
 fn Volume.save_record(edit self, file: FileNumber, contents: Contents?) {

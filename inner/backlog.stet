@@ -9,6 +9,9 @@ pub type Backlog {
   // When each held block got its oldest unsaved time.
   held_since: List<Moment>,
 }
+  claim every block: Size {
+    if @changed.has(block) { @held.has(block) }
+  }
 
 pub fn Backlog.new(block_count: Size) -> Backlog {
   held_since = List.filled(block_count, Moment.epoch())
@@ -30,8 +33,16 @@ pub fn Backlog.forget(edit self, block: Size) {
   @changed.remove(block)
 }
 
+pub fn Backlog.has_change(self, block: Size) -> Bool { @changed.has(block) }
+
 pub fn Backlog.has_change_in(self, first_block: Size, end_block: Size) -> Bool {
-  @changed.count_in(first_block, end_block) > 0
+  claim result == any block in first_block..end_block { @has_change(block) }
+
+  for block in first_block..end_block {
+    if @has_change(block) { return true }
+  }
+
+  false
 }
 
 // Returns the blocks in order.

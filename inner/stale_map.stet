@@ -20,11 +20,18 @@ pub fn load(group_count: Size) -> StaleMap {
 
   var marks = [u8(0); block_size]
   blocks.read(map_block, edit marks)
+  map = StaleMap { marks, last_change: List.filled(group_count, Moment.epoch()) }
   for group in group_count..max_groups {
-    if is_marked(marks, group) { fail Problem.damaged }
+    if map.is_marked(group) { fail Problem.damaged }
   }
 
-  StaleMap { marks, last_change: List.filled(group_count, Moment.epoch()) }
+  map
+}
+
+pub fn StaleMap.is_marked(self, group: Size) -> Bool {
+  claim result == @has(group)
+
+  (@marks[group / 8] & (1 << (group % 8))) != 0
 }
 
 // Call this before each change. It only writes for a group's first one.
@@ -40,7 +47,7 @@ pub fn StaleMap.mark(edit self, group: Size, now: Moment) {
   }
 
   @last_change[group] = now
-  if is_marked(@marks, group) { return }
+  if @is_marked(group) { return }
   var marks = @marks
   set_mark(edit marks, group, true)
   save(marks)
@@ -67,7 +74,7 @@ pub fn StaleMap.groups(self) -> List<Size> {
 
   var groups = List<Size>()
   for group in 0..@last_change.size {
-    if is_marked(@marks, group) { groups.push(group) }
+    if @is_marked(group) { groups.push(group) }
   }
 
   groups
@@ -77,12 +84,6 @@ pub fn StaleMap.groups(self) -> List<Size> {
 // would cost two writes to unmark it and mark it again.
 pub fn StaleMap.quiet_groups(self, max_age: Duration, now: Moment) -> List<Size> {
   @groups().filter(group => is_old(@last_change[group], max_age, now))
-}
-
-fn is_marked(marks: [u8; block_size], group: Size) -> Bool {
-  claim result == has_mark(marks, group)
-
-  (marks[group / 8] & (1 << (group % 8))) != 0
 }
 
 fn set_mark(edit marks: [u8; block_size], group: Size, is_on: Bool) {

@@ -116,6 +116,20 @@ pub fn Timeline.doubt(edit self, file: Size) {
   @entries[file].times.may_be_stale = true
 }
 
+pub fn Timeline.doubt_range(edit self, first_file: Size, end_file: Size) {
+  claim @follows(old self) and @has_no_look_since(old self)
+  claim @were_all_looked_at() == (old self).were_all_looked_at()
+  claim every file in 0..@file_count() {
+    if first_file <= file < end_file {
+      @is_doubted(file)
+    } else {
+      @peek(file) == (old self).peek(file)
+    }
+  }
+
+  for file in first_file..end_file { @doubt(file) }
+}
+
 fn Timeline.coarse_stamp(self, now: Moment) -> Stamp {
   claim result == @plain_stamp(now)
   claim result >= @latest and result > now.micros() - @tick.micros()
@@ -129,6 +143,11 @@ fn Timeline.coarse_stamp(self, now: Moment) -> Stamp {
 // Whether anyone has looked at this file since it last changed.
 pub spec fn Timeline.was_looked_at(self, file: Size) -> Bool {
   file < @entries.size and @entries[file].is_seen
+}
+
+// Whether this mount found that a crash may have lost a change to this file.
+pub spec fn Timeline.is_doubted(self, file: Size) -> Bool {
+  file < @entries.size and @peek(file).may_be_stale and @peek(file).mount == @mount
 }
 
 // Whether a position has been taken since any file last changed.
