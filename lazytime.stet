@@ -124,6 +124,10 @@ pub fn mount(options: Options = Options {}) -> Volume fails Problem uses Device 
 
 // Makes an empty file, with the lowest free number.
 pub fn Volume.create(edit self, now: Moment) -> FileNumber fails Problem uses Device {
+  claim if succeeds {
+    (old @contents)[result] is none and @contents[result] == Contents {}
+  }
+
   claim if succeeds { @timeline.is_change_of(old @timeline, result, now) }
   claim if succeeds { is_later_if_seen(old @timeline, @timeline, result) }
   claim if succeeds {

@@ -70,6 +70,8 @@ pub fn Header.files_of(self, record_block: Size) -> (Size, Size) {
 pub fn Header.first_data_block(self) -> Size { first_record_block + @record_blocks() }
 
 pub fn encode_header(header: Header) -> [u8; block_size] {
+  claim holds_header(result, header)
+
   var bytes = [u8(0); block_size]
   bytes[..8].copy_from(magic)
   bytes.store_le64(8, header.volume_id)
@@ -84,6 +86,7 @@ pub fn decode_header(bytes: [u8]) -> Header {
   require bytes.size == block_size
 
   claim never panics
+  claim if succeeds { holds_header(bytes, result) }
 
   if not bytes.starts_with(magic) { fail Problem.not_formatted }
   header = Header {
@@ -105,6 +108,8 @@ pub fn decode_header(bytes: [u8]) -> Header {
 pub fn encode_record(times: Times, contents: Contents?, edit bytes: [u8]) {
   require bytes.size == record_size
 
+  claim summary_of(bytes) == summarize(times, contents)
+
   bytes.fill(0)
   var flags = if times.may_be_stale { stale_flag } else { 0 }
   if contents is some(present) {
@@ -123,6 +128,9 @@ pub fn decode_record(bytes: [u8]) -> Record {
   require bytes.size == record_size
 
   claim never panics
+  claim if succeeds {
+    summary_of(bytes) == summarize(result.times, result.contents)
+  }
 
   flags = bytes.load_le32(0)
   if flags > (exists_flag | stale_flag) { fail Problem.damaged }
@@ -144,4 +152,37 @@ pub fn decode_record(bytes: [u8]) -> Record {
 fn decode_stamp(saved: u64) -> Stamp {
   if saved > max_saved_stamp { fail Problem.damaged }
   Int(saved)
+}
+
+// The parts of a record that a backup relies on. A vacant one has no size.
+pub spec data Summary { mount: Int, changed: Int, may_be_stale: Bool, size: Int? }
+
+pub spec fn summarize(times: Times, contents: Contents?) -> Summary {
+  Summary {
+    mount: times.mount,
+    changed: times.changed,
+    may_be_stale: times.may_be_stale,
+    size: if contents is some(present) { present.size } else { none },
+  }
+}
+
+spec fn summary_of(record: [u8]) -> Summary {
+  require record.size == record_size
+
+  flags = record.load_le32(0)
+  Summary {
+    mount: record.load_le32(4),
+    changed: record.load_le64(16),
+    may_be_stale: flags / 2 % 2 == 1,
+    size: if flags % 2 == 1 { record.load_le64(24) } else { none },
+  }
+}
+
+pub spec fn holds_header(bytes: [u8], header: Header) -> Bool {
+  bytes.size == block_size
+    and bytes.load_le64(8) == header.volume_id
+    and bytes.load_le32(16) == header.block_count
+    and bytes.load_le32(20) == header.file_count
+    and bytes.load_le32(24) == header.blocks_per_group
+    and bytes.load_le32(28) == header.mount
 }
