@@ -7,11 +7,15 @@ import bitset { BitSet }
 import ./device { Device, block_size }
 import ./inner/backlog { Backlog }
 import ./inner/blocks
+import ./inner/disk { Disk }
 import ./inner/extents { FreeSpace }
 import ./inner/layout { Contents, Header, first_record_block, record_size, records_per_block }
 import ./inner/problem
 import ./inner/stale_map { StaleMap }
 import ./inner/timeline { Position, Timeline, Times }
+
+// Every write to a mounted volume goes through its Disk, which is where the proofs see it.
+claim never uses Device.write except [Disk.write, Disk.write_contents, format]
 
 pub type Problem = problem.Problem
 
@@ -57,6 +61,7 @@ pub data Changes {
 }
 
 pub unique type Volume {
+  disk: Disk,
   header: Header,
   max_age: Duration,
   timeline: Timeline,
@@ -114,10 +119,7 @@ pub fn mount(options: Options = Options {}) -> Volume fails Problem uses Device 
     result.timeline.were_all_looked_at() == (result.header.mount > 1)
   }
 
-  var header = load_header()
-  header.mount = header.mount.checked_add(1) else fail Problem.too_many_mounts
-  var volume = load_volume(header, options)
-  volume.doubt_marked_groups()
+  var volume = load(options)
   volume.start()
   volume
 }
@@ -210,7 +212,7 @@ pub fn Volume.write(edit self, file: FileNumber, at: Size, bytes: [u8], now: Mom
   if at + bytes.size > contents.size { return @grow(file, contents, at, bytes, now) }
 
   @begin_change(file, now)
-  extents.write(contents, contents.size, at, bytes)
+  extents.write(@disk, contents, contents.size, at, bytes)
   @end_writing()
 }
 
@@ -323,14 +325,17 @@ pub fn Volume.flush_aged(edit self, now: Moment) fails Problem uses Device {
   due = @backlog.due(@max_age, now)
   for record_block in due { @save_block(record_block) }
   settled = @stale_map.quiet_groups(@max_age, now).filter(group => not @holds_change_in(group))
-  if not due.is_empty() or not settled.is_empty() { @stale_map.flush_and_unmark(settled) }
+  if not due.is_empty() or not settled.is_empty() {
+    @stale_map.flush_and_unmark(edit @disk, settled)
+  }
+
   @end_writing()
 }
 
 // Makes every file's contents and size durable, but leaves the held times in memory.
 pub fn Volume.sync_contents(edit self) fails Problem uses Device {
   @begin_writing()
-  blocks.flush()
+  @disk.flush()
   @end_writing()
 }
 
@@ -338,7 +343,7 @@ pub fn Volume.sync_contents(edit self) fails Problem uses Device {
 pub fn Volume.sync(edit self) fails Problem uses Device {
   @begin_writing()
   for record_block in @backlog.all() { @save_block(record_block) }
-  @stale_map.flush_and_unmark(@stale_map.groups())
+  @stale_map.flush_and_unmark(edit @disk, @stale_map.groups())
   @end_writing()
 }
 
@@ -371,9 +376,10 @@ fn Volume.end_writing(edit self) { @needs_remount = false }
 // Every change to a file starts here, and ends with `end_writing`.
 fn Volume.begin_change(edit self, file: FileNumber, now: Moment) {
   claim if succeeds { @stale_map.has(@header.group_of(file)) }
+  claim if succeeds { @timeline.is_change_of(old @timeline, file, now) }
 
   @begin_writing()
-  @stale_map.mark(@header.group_of(file), now)
+  @stale_map.mark(edit @disk, @header.group_of(file), now)
   @timeline.note_change(file, now)
   @backlog.hold_change(file / records_per_block, now)
 }
@@ -387,13 +393,15 @@ fn Volume.grow(
   bytes: [u8],
   now: Moment,
 ) {
+  claim if succeeds { @timeline.is_change_of(old @timeline, file, now) }
+
   size = layout.FileSize.of(at + bytes.size) else fail Problem.file_too_large
   grown = @space.grow(contents, size)
   @begin_change(file, now)
-  extents.write(grown, contents.size, at, bytes)
+  extents.write(@disk, grown, contents.size, at, bytes)
 
   // If the record got there first, a crash would show the new blocks' old bytes.
-  blocks.flush()
+  @disk.flush()
   @save_record(file, grown)
   @end_writing()
 }
@@ -403,7 +411,7 @@ fn Volume.release_blocks(edit self, old_contents: Contents, size: layout.FileSiz
   if extents.extent_count(size) == extents.extent_count(old_contents.size) { return }
 
   // Until that record is durable, a crash would give the blocks back to this file.
-  blocks.flush()
+  @disk.flush()
   @space.shrink(old_contents, size)
 }
 
@@ -444,9 +452,10 @@ fn Volume.doubt_marked_groups(edit self) {
 }
 
 // Makes a mount's first writes.
-fn Volume.start(edit self) {
+internal fn Volume.start(edit self) {
   // The mount's number is durable before any record or caller has it, so it's never used twice.
-  save_header(@header)
+  @disk.write(layout.header_block, layout.encode_header(@header))
+  @disk.flush()
   if not @stale_map.groups().is_empty() { @sync() }
 }
 
@@ -465,7 +474,7 @@ fn Volume.save_block(edit self, record_block: Size) {
     layout.encode_record(@timeline.peek(file), @contents[file], edit bytes[at..at + record_size])
   }
 
-  blocks.write(first_record_block + record_block, bytes)
+  @disk.write(first_record_block + record_block, bytes)
   @backlog.forget(record_block)
 }
 
@@ -474,16 +483,35 @@ fn save_header(header: Header) {
   blocks.flush()
 }
 
-fn load_header() -> Header {
+// Reads a volume for its next mount, and doubts the files that a crash may have left stale.
+internal fn load(options: Options) -> Volume {
+  claim Device.write never called
+  claim if succeeds {
+    result.timeline.tick == options.tick and result.max_age == options.max_age
+  }
+
+  claim if succeeds {
+    result.timeline.were_all_looked_at() == (result.header.mount > 1)
+  }
+
+  var disk = Disk.new()
+  var header = load_header(edit disk)
+  header.mount = header.mount.checked_add(1) else fail Problem.too_many_mounts
+  var volume = load_volume(disk, header, options)
+  volume.doubt_marked_groups()
+  volume
+}
+
+fn load_header(edit disk: Disk) -> Header {
   if Device.block_count() == 0 { fail Problem.not_formatted }
   var bytes = [u8(0); block_size]
-  blocks.read(layout.header_block, edit bytes)
+  disk.load(layout.header_block, edit bytes)
   header = layout.decode_header(bytes)
   if header.block_count > Device.block_count() { fail Problem.damaged }
   header
 }
 
-fn load_volume(header: Header, options: Options) -> Volume {
+fn load_volume(take disk: Disk, header: Header, options: Options) -> Volume {
   claim if succeeds {
     result.header == header and result.max_age == options.max_age
   }
@@ -491,13 +519,14 @@ fn load_volume(header: Header, options: Options) -> Volume {
   claim if succeeds { result.timeline.tick == options.tick }
   claim if succeeds { result.timeline.were_all_looked_at() == (header.mount > 1) }
 
+  map = stale_map.load(edit disk, header.group_count())
   var times = List<Times>(), contents = List<Contents?>(), vacant = BitSet.new()
   var space = FreeSpace(header.first_data_block(), header.block_count)
   var bytes = [u8(0); block_size]
   for file in 0..Int(header.file_count) {
     at = file % records_per_block * record_size
     if at == 0 {
-      blocks.read(first_record_block + file / records_per_block, edit bytes)
+      disk.load(first_record_block + file / records_per_block, edit bytes)
     }
 
     record = layout.decode_record(bytes[at..at + record_size])
@@ -508,11 +537,12 @@ fn load_volume(header: Header, options: Options) -> Volume {
   }
 
   Volume {
+    disk,
     header,
     max_age: options.max_age,
     timeline: Timeline(times, header.mount, options.tick),
     backlog: Backlog(header.record_blocks()),
-    stale_map: stale_map.load(header.group_count()),
+    stale_map: map,
     contents,
     vacant,
     space,

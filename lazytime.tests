@@ -72,9 +72,7 @@ fn blocks_written_since(writes: Int) -> List<Size> {
   Device.write.calls[writes..].map(call => call.args.block)
 }
 
-fn saved_times(file: FileNumber) -> Times {
-  load_volume(Header { ..load_header(), mount: 0xffff_ffff }, Options {}).timeline.peek(file)
-}
+fn saved_times(file: FileNumber) -> Times { load(Options {}).timeline.peek(file) }
 
 test "a file can be overwritten, extended, cut short and removed" {
   var volume = volume_with_files(2), buffer = [u8(0); 4]
@@ -262,7 +260,7 @@ test "a group that only seems quiet, because the clock went back, stays marked" 
 
 test "groups grow until the map fits in its block" with Device = SimulatedDisk.new(40_000) {
   format(32 * layout.max_groups + 1, 1, blocks_per_group: 1)
-  expect load_header().blocks_per_group == 2
+  expect load(Options {}).header.blocks_per_group == 2
 }
 
 test "a map that marks a group past the last is refused" {

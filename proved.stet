@@ -2,6 +2,9 @@
 import ./inner/timeline { Position, Timeline }
 import ./lazytime { Checkpoint, Volume }
 
+// This brings every pub module under lazytime's claim about who may write to the device.
+import ./simulated_disk
+
 // Every call that a user can make on a mounted volume.
 pub type Call =
   | create(Moment)

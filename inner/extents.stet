@@ -3,6 +3,7 @@
 import bitset { BitSet }
 import ../device { block_size }
 import ./blocks
+import ./disk { Disk }
 import ./layout { Contents, FileSize, max_extents }
 import ./problem { Problem }
 
@@ -107,7 +108,7 @@ pub fn read(contents: Contents, at: Size, edit into: [u8]) {
 
 // Stores `bytes` at `at`, and zeros in any gap between `old_size` and `at`. What the disk holds
 // past `old_size` may be another file's, so it's never kept.
-pub fn write(contents: Contents, old_size: Size, at: Size, bytes: [u8]) {
+pub fn write(disk: Disk, contents: Contents, old_size: Size, at: Size, bytes: [u8]) {
   require at + bytes.size <= contents.size
 
   end = at + bytes.size
@@ -116,7 +117,7 @@ pub fn write(contents: Contents, old_size: Size, at: Size, bytes: [u8]) {
     block_start = index * block_size
     block_end = block_start + block_size
     if at <= block_start and block_end <= end {
-      blocks.write(block, bytes[block_start - at..block_end - at])
+      disk.write_contents(block, bytes[block_start - at..block_end - at])
       continue
     }
 
@@ -132,7 +133,7 @@ pub fn write(contents: Contents, old_size: Size, at: Size, bytes: [u8]) {
       buffer[from - block_start..to - block_start].copy_from(bytes[from - at..to - at])
     }
 
-    blocks.write(block, buffer)
+    disk.write_contents(block, buffer)
   }
 }
 

@@ -55,7 +55,7 @@ test "contents match a plain list, on a disk that's full of old bytes" (
     at = places[from]
     bytes = List.filled_by(places[length], index => u8((index + count) % 200))
     contents = space.grow(contents, max(contents.size, at + bytes.size))
-    write(contents, model.size, at, bytes)
+    write(Disk.new(), contents, model.size, at, bytes)
     model.grow_to(contents.size, 0)
     model[at..at + bytes.size].copy_from(bytes)
 

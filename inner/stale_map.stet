@@ -5,21 +5,21 @@
 
 import ../device { Device, block_size }
 import ./backlog { is_old }
-import ./blocks
+import ./disk { Block, Disk, durable }
 import ./layout { map_block, max_groups }
 import ./problem { Problem }
 
 // The marks are kept just as they are on disk, so there's nothing to lose in loading or saving
 // them.
-pub type StaleMap { pub readonly marks: [u8; block_size], last_change: List<Moment> }
+pub type StaleMap { pub readonly marks: Block, last_change: List<Moment> }
 
-pub fn load(group_count: Size) -> StaleMap {
+pub fn load(edit disk: Disk, group_count: Size) -> StaleMap {
   claim if succeeds {
-    any blocks.read(block, bytes) returned _ { block == map_block and bytes == result.marks }
+    disk.histories == old disk.histories + [durable(result.marks)]
   }
 
   var marks = [u8(0); block_size]
-  blocks.read(map_block, edit marks)
+  disk.load(map_block, edit marks)
   map = StaleMap { marks, last_change: List.filled(group_count, Moment.epoch()) }
   for group in group_count..max_groups {
     if map.is_marked(group) { fail Problem.damaged }
@@ -35,7 +35,7 @@ pub fn StaleMap.is_marked(self, group: Size) -> Bool {
 }
 
 // Call this before each change. It only writes for a group's first one.
-pub fn StaleMap.mark(edit self, group: Size, now: Moment) {
+pub fn StaleMap.mark(edit self, edit disk: Disk, group: Size, now: Moment) {
   claim if succeeds { @has(group) }
   claim every other in 0..max_groups {
     @has(other) == ((old self).has(other) or (succeeds and other == group))
@@ -50,22 +50,22 @@ pub fn StaleMap.mark(edit self, group: Size, now: Moment) {
   if @is_marked(group) { return }
   var marks = @marks
   set_mark(edit marks, group, true)
-  save(marks)
+  save(edit disk, marks)
   @marks = marks
 }
 
 // Makes all writes so far durable, and only then unmarks the groups. The caller has to have written
 // their changed records.
-pub fn StaleMap.flush_and_unmark(edit self, groups: [Size]) {
+pub fn StaleMap.flush_and_unmark(edit self, edit disk: Disk, groups: [Size]) {
   claim before Device.write(_, _) { Device.flush returned :done }
   claim every group in 0..max_groups {
     if not groups.has(group) { @has(group) == (old self).has(group) }
   }
 
-  blocks.flush()
+  disk.flush()
   if groups.is_empty() { return }
   for group in groups { set_mark(edit @marks, group, false) }
-  save(@marks)
+  save(edit disk, @marks)
 }
 
 // Returns the marked groups in order.
@@ -86,7 +86,7 @@ pub fn StaleMap.quiet_groups(self, max_age: Duration, now: Moment) -> List<Size>
   @groups().filter(group => is_old(@last_change[group], max_age, now))
 }
 
-fn set_mark(edit marks: [u8; block_size], group: Size, is_on: Bool) {
+fn set_mark(edit marks: Block, group: Size, is_on: Bool) {
   claim group < max_groups
   claim every other in 0..max_groups {
     has_mark(marks, other) == if other == group { is_on } else { has_mark(old marks, other) }
@@ -96,14 +96,14 @@ fn set_mark(edit marks: [u8; block_size], group: Size, is_on: Bool) {
   if is_on { marks[group / 8] |= bit } else { marks[group / 8] &= ~bit }
 }
 
-fn save(marks: [u8; block_size]) {
-  blocks.write(map_block, marks)
-  blocks.flush()
+fn save(edit disk: Disk, marks: Block) {
+  disk.write(map_block, marks)
+  disk.flush()
 }
 
 pub spec fn StaleMap.has(self, group: Int) -> Bool { has_mark(@marks, group) }
 
 // Whether a version of the map's block marks this group.
-pub spec fn has_mark(marks: [u8; block_size], group: Int) -> Bool {
+pub spec fn has_mark(marks: Block, group: Int) -> Bool {
   0 <= group < max_groups and ((marks[group / 8] >> (group % 8)) & 1) == 1
 }

@@ -1,0 +1,67 @@
+// A mounted volume's way to change the device. For proofs alone, it keeps every version of the
+// header, the map and the records that a power cut could leave. None of that exists at run time.
+//
+// This is the proofs' whole model of a crash, so check it against the promises in device.stet.
+
+import ../device { block_size }
+import ./blocks
+
+pub type Block = [u8; block_size]
+
+// `versions` has what a block held at the last flush, and each write since, even one that failed.
+pub spec data History { latest: Block, versions: List<Block> }
+
+pub type Disk {
+  // The blocks before this one have a history. The rest hold the files' contents.
+  pub readonly loaded: Size,
+  pub readonly histories: ProofOnly<List<History>>,
+}
+  claim @histories.size == @loaded
+  claim every history in @histories { history.versions.has(history.latest) }
+
+pub fn Disk.new() -> Disk { Disk { loaded: 0, histories: proof_only([]) } }
+
+// Reads a block, and starts its history. Blocks are loaded in order.
+pub fn Disk.load(edit self, block: Size, edit bytes: Block) {
+  require block == @loaded
+
+  claim if succeeds {
+    any blocks.read(asked, found) returned _ { asked == block and found == bytes }
+  }
+
+  claim @histories == if succeeds { old @histories + [durable(bytes)] } else { old @histories }
+
+  blocks.read(block, edit bytes)
+  @loaded += 1
+  @histories = proof_only(@histories + [durable(bytes)])
+}
+
+pub fn Disk.write(edit self, block: Size, bytes: Block) {
+  require block < @loaded
+
+  claim blocks.write.calls.size == 1 and blocks.write(block, bytes) called
+  claim if succeeds { blocks.write returned _ }
+
+  @histories = proof_only(@histories.with_item_at(block, @histories[block].then(bytes)))
+  blocks.write(block, bytes)
+}
+
+pub fn Disk.write_contents(self, block: Size, bytes: [u8]) {
+  // A file's bytes on top of the map or the records would get past every proof about them.
+  require block >= @loaded
+
+  blocks.write(block, bytes)
+}
+
+pub fn Disk.flush(edit self) {
+  claim if succeeds { blocks.flush returned _ }
+
+  blocks.flush()
+  @histories = proof_only(@histories.map(history => durable(history.latest)))
+}
+
+pub spec fn durable(bytes: Block) -> History { History { latest: bytes, versions: [bytes] } }
+
+pub spec fn History.then(self, bytes: Block) -> History {
+  History { latest: bytes, versions: @versions + [bytes] }
+}
