@@ -3,13 +3,17 @@
 
 pub module
 
+part specs
+
 import bitset { BitSet }
 import ./device { Device, block_size }
 import ./inner/backlog { Backlog }
 import ./inner/blocks
-import ./inner/disk { Disk }
+import ./inner/disk { Block, Disk, History, durable }
 import ./inner/extents { FreeSpace }
-import ./inner/layout { Contents, Header, first_record_block, record_size, records_per_block }
+import ./inner/layout {
+  Contents, Header, Summary, first_record_block, record_size, records_per_block, summary_in,
+}
 import ./inner/problem
 import ./inner/stale_map { StaleMap }
 import ./inner/timeline { Position, Timeline, Times }
@@ -78,7 +82,29 @@ pub unique type Volume {
 }
   claim @timeline.file_count() == @header.file_count and @contents.size == @header.file_count
   claim @timeline.mount == @header.mount
-  claim every file, contents in @contents { @vacant.has(file) == (contents is none) }
+  claim every file: Size {
+    @vacant.has(file) == (file < @contents.size and @contents[file] is none)
+  }
+  claim @disk.loaded == @header.first_data_block()
+  claim @stale_map.group_count() == @header.group_count()
+
+  // These hold even when a call fails, and the power can fail at any call to the device. So
+  // wherever it does, each file's group is marked on disk, or its record there agrees with memory.
+  claim @stale_map.is_durable(@disk)
+  claim every file in 0..@contents.size {
+    @stale_map.has(@header.group_of(file))
+      or every version in @history_of(file).versions { summary_in(version, file) == @summary(file) }
+  }
+
+  // The backlog knows of each record that has fallen behind memory, and keeps its group marked.
+  claim every file in 0..@contents.size {
+    @backlog.has_change(file / records_per_block)
+      or summary_in(@history_of(file).latest, file) == @summary(file)
+  }
+  claim every block in 0..@header.record_blocks() {
+    if @backlog.has_change(block) { @stale_map.has(block / @header.blocks_per_group) }
+  }
+
   claim every method { @header == old @header and @max_age == old @max_age }
   claim every method { @timeline.follows(old @timeline) }
   claim every method except [stat, changes_since] { @timeline.has_no_look_since(old @timeline) }
@@ -325,10 +351,7 @@ pub fn Volume.flush_aged(edit self, now: Moment) fails Problem uses Device {
   due = @backlog.due(@max_age, now)
   for record_block in due { @save_block(record_block) }
   settled = @stale_map.quiet_groups(@max_age, now).filter(group => not @holds_change_in(group))
-  if not due.is_empty() or not settled.is_empty() {
-    @stale_map.flush_and_unmark(edit @disk, settled)
-  }
-
+  if not due.is_empty() or not settled.is_empty() { @flush_and_unmark(settled) }
   @end_writing()
 }
 
@@ -342,8 +365,16 @@ pub fn Volume.sync_contents(edit self) fails Problem uses Device {
 // Makes everything durable, including the held times.
 pub fn Volume.sync(edit self) fails Problem uses Device {
   @begin_writing()
-  for record_block in @backlog.all() { @save_block(record_block) }
-  @stale_map.flush_and_unmark(edit @disk, @stale_map.groups())
+  held = @backlog.all()
+  for at, record_block in held {
+    invariant every block: Size {
+      if @backlog.has_change(block) { held[at..].has(block) }
+    }
+
+    @save_block(record_block)
+  }
+
+  @flush_and_unmark(@stale_map.groups())
   @end_writing()
 }
 
@@ -375,7 +406,10 @@ fn Volume.end_writing(edit self) { @needs_remount = false }
 
 // Every change to a file starts here, and ends with `end_writing`.
 fn Volume.begin_change(edit self, file: FileNumber, now: Moment) {
+  proved require file < @contents.size
+
   claim if succeeds { @stale_map.has(@header.group_of(file)) }
+  claim if succeeds { @backlog.has_change(file / records_per_block) }
   claim if succeeds { @timeline.is_change_of(old @timeline, file, now) }
 
   @begin_writing()
@@ -393,7 +427,12 @@ fn Volume.grow(
   bytes: [u8],
   now: Moment,
 ) {
+  proved require file < @contents.size
+
   claim if succeeds { @timeline.is_change_of(old @timeline, file, now) }
+  claim before blocks.write(block, _) {
+    block == layout.map_block or Volume.begin_change(file: file) returned _
+  }
 
   size = layout.FileSize.of(at + bytes.size) else fail Problem.file_too_large
   grown = @space.grow(contents, size)
@@ -413,6 +452,14 @@ fn Volume.release_blocks(edit self, old_contents: Contents, size: layout.FileSiz
   // Until that record is durable, a crash would give the blocks back to this file.
   @disk.flush()
   @space.shrink(old_contents, size)
+}
+
+fn Volume.flush_and_unmark(edit self, groups: [Size]) {
+  proved require every block in 0..@header.record_blocks() {
+    if @backlog.has_change(block) { not groups.has(block / @header.blocks_per_group) }
+  }
+
+  @stale_map.flush_and_unmark(edit @disk, groups)
 }
 
 fn Volume.holds_change_in(self, group: Size) -> Bool {
@@ -460,6 +507,10 @@ internal fn Volume.start(edit self) {
 }
 
 fn Volume.save_record(edit self, file: FileNumber, contents: Contents?) {
+  proved require @backlog.has_change(file / records_per_block)
+
+  claim @contents == (old @contents).with_item_at(file, contents)
+
   @contents[file] = contents
   if contents is none { @vacant.add(file) } else { @vacant.remove(file) }
   @save_block(file / records_per_block)
@@ -467,15 +518,30 @@ fn Volume.save_record(edit self, file: FileNumber, contents: Contents?) {
 
 // Writes a block of records from memory, which saves every time that's held for any of them.
 fn Volume.save_block(edit self, record_block: Size) {
+  claim every block: Size {
+    @backlog.has_change(block)
+      == ((old @backlog).has_change(block) and (fails or block != record_block))
+  }
+
+  @disk.write(first_record_block + record_block, @encode_block(record_block))
+  @backlog.forget(record_block)
+}
+
+fn Volume.encode_block(self, record_block: Size) -> Block {
+  claim every file in 0..@contents.size {
+    if file / records_per_block == record_block { summary_in(result, file) == @summary(file) }
+  }
+
   var bytes = [u8(0); block_size]
   (first_file, end_file) = @header.files_of(record_block)
   for file in first_file..end_file {
+    invariant every done in first_file..file { summary_in(bytes, done) == @summary(done) }
+
     at = (file - first_file) * record_size
     layout.encode_record(@timeline.peek(file), @contents[file], edit bytes[at..at + record_size])
   }
 
-  @disk.write(first_record_block + record_block, bytes)
-  @backlog.forget(record_block)
+  bytes
 }
 
 fn save_header(header: Header) {
@@ -524,6 +590,19 @@ fn load_volume(take disk: Disk, header: Header, options: Options) -> Volume {
   var space = FreeSpace(header.first_data_block(), header.block_count)
   var bytes = [u8(0); block_size]
   for file in 0..Int(header.file_count) {
+    invariant disk.loaded == first_record_block + file.ceil_div(records_per_block)
+    invariant times.size == file and contents.size == file
+    invariant disk.histories[layout.map_block] == durable(map.marks)
+    invariant file == 0 or disk.histories[disk.loaded - 1] == durable(bytes)
+    invariant every block in first_record_block..disk.loaded {
+      disk.histories[block] == durable(disk.histories[block].latest)
+    }
+
+    invariant every done in 0..file {
+      summary_in(disk.histories[first_record_block + done / records_per_block].latest, done)
+        == layout.summarize(times[done], contents[done])
+    }
+
     at = file % records_per_block * record_size
     if at == 0 {
       disk.load(first_record_block + file / records_per_block, edit bytes)
@@ -546,31 +625,5 @@ fn load_volume(take disk: Disk, header: Header, options: Options) -> Volume {
     contents,
     vacant,
     space,
-  }
-}
-
-// Lets the laws in proved.stet speak of a volume's times.
-internal spec fn Volume.times(self) -> Timeline { @timeline }
-
-// Whether a backup that has this checkpoint has to hear of this file.
-internal spec fn Volume.owes(self, file: Size, checkpoint: Checkpoint) -> Bool {
-  file < @timeline.file_count()
-    and (@timeline.peek(file).mount, Int(@timeline.peek(file).changed))
-      > (checkpoint.mount, Int(checkpoint.stamp))
-}
-
-// Whether every change to come will be after this checkpoint.
-internal spec fn Volume.is_past(self, checkpoint: Checkpoint) -> Bool {
-  given = (checkpoint.mount, checkpoint.stamp)
-  reached = (@timeline.mount, @timeline.latest)
-  given < reached or (given == reached and @timeline.were_all_looked_at())
-}
-
-// If someone had looked at the file's change time, it's now strictly later.
-spec fn is_later_if_seen(before: Timeline, after: Timeline, file: Size) -> Bool {
-  if before.was_looked_at(file) {
-    file < after.file_count() and after.peek(file).changed > before.peek(file).changed
-  } else {
-    true
   }
 }

@@ -41,6 +41,11 @@ pub fn Disk.write(edit self, block: Size, bytes: Block) {
 
   claim blocks.write.calls.size == 1 and blocks.write(block, bytes) called
   claim if succeeds { blocks.write returned _ }
+  claim @histories.size == old @histories.size
+  claim every other, history in @histories {
+    history
+      == if other == block { (old @histories)[other].then(bytes) } else { (old @histories)[other] }
+  }
 
   @histories = proof_only(@histories.with_item_at(block, @histories[block].then(bytes)))
   blocks.write(block, bytes)
@@ -55,6 +60,11 @@ pub fn Disk.write_contents(self, block: Size, bytes: [u8]) {
 
 pub fn Disk.flush(edit self) {
   claim if succeeds { blocks.flush returned _ }
+  claim @histories.size == old @histories.size
+  claim every block, history in @histories {
+    history
+      == if succeeds { durable((old @histories)[block].latest) } else { (old @histories)[block] }
+  }
 
   blocks.flush()
   @histories = proof_only(@histories.map(history => durable(history.latest)))
@@ -64,4 +74,16 @@ pub spec fn durable(bytes: Block) -> History { History { latest: bytes, versions
 
 pub spec fn History.then(self, bytes: Block) -> History {
   History { latest: bytes, versions: @versions + [bytes] }
+}
+
+// Whether only one block has been written since `before`, though there may have been a flush.
+pub spec fn Disk.keeps_all_but(self, before: Disk, written: Size) -> Bool {
+  @histories.size == before.histories.size and every block, history in @histories {
+    was = before.histories[block]
+    block == written or history == was or history == durable(was.latest)
+  }
+}
+
+pub spec fn Disk.is_flushed_but(self, written: Size) -> Bool {
+  every block, history in @histories { block == written or history == durable(history.latest) }
 }

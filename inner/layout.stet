@@ -166,6 +166,14 @@ pub spec fn summarize(times: Times, contents: Contents?) -> Summary {
   }
 }
 
+// What a file's record says, in one version of its block.
+pub spec fn summary_in(block: [u8; block_size], file: Size) -> Summary {
+  opaque
+
+  at = file % records_per_block * record_size
+  summary_of(block[at..at + record_size])
+}
+
 spec fn summary_of(record: [u8]) -> Summary {
   require record.size == record_size
 

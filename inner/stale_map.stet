@@ -36,6 +36,9 @@ pub fn StaleMap.is_marked(self, group: Size) -> Bool {
 
 // Call this before each change. It only writes for a group's first one.
 pub fn StaleMap.mark(edit self, edit disk: Disk, group: Size, now: Moment) {
+  proved require @is_durable(disk)
+
+  claim @is_durable(disk) and disk.keeps_all_but(old disk, map_block)
   claim if succeeds { @has(group) }
   claim every other in 0..max_groups {
     @has(other) == ((old self).has(other) or (succeeds and other == group))
@@ -57,10 +60,20 @@ pub fn StaleMap.mark(edit self, edit disk: Disk, group: Size, now: Moment) {
 // Makes all writes so far durable, and only then unmarks the groups. The caller has to have written
 // their changed records.
 pub fn StaleMap.flush_and_unmark(edit self, edit disk: Disk, groups: [Size]) {
-  claim before Device.write(_, _) { Device.flush returned :done }
+  proved require @is_durable(disk)
+
+  claim @is_durable(disk) and disk.keeps_all_but(old disk, map_block)
   claim every group in 0..max_groups {
-    if not groups.has(group) { @has(group) == (old self).has(group) }
+    if @has(group) != (old self).has(group) {
+      groups.has(group) and not @has(group) and disk.is_flushed_but(map_block)
+    }
   }
+
+  claim if succeeds {
+    every group in groups { not @has(group) }
+  }
+
+  claim before Device.write(_, _) { Device.flush returned :done }
 
   disk.flush()
   if groups.is_empty() { return }
@@ -103,7 +116,20 @@ fn save(edit disk: Disk, marks: Block) {
 
 pub spec fn StaleMap.has(self, group: Int) -> Bool { has_mark(@marks, group) }
 
+pub spec fn StaleMap.group_count(self) -> Int { @last_change.size }
+
+// Whether each of these marks would survive a power cut.
+pub spec fn StaleMap.is_durable(self, disk: Disk) -> Bool {
+  map_block < disk.histories.size and every version in disk.histories[map_block].versions {
+    every group in 0..max_groups {
+      if @has(group) { has_mark(version, group) }
+    }
+  }
+}
+
 // Whether a version of the map's block marks this group.
 pub spec fn has_mark(marks: Block, group: Int) -> Bool {
+  opaque
+
   0 <= group < max_groups and ((marks[group / 8] >> (group % 8)) & 1) == 1
 }

@@ -140,6 +140,12 @@ fn Timeline.coarse_stamp(self, now: Moment) -> Stamp {
   if micros <= @latest { @latest } else { max(micros - micros % @tick.micros(), @latest) }
 }
 
+pub spec fn Timeline.times_of(self, file: Size) -> Times {
+  require file < @entries.size
+
+  @entries[file].times
+}
+
 // Whether anyone has looked at this file since it last changed.
 pub spec fn Timeline.was_looked_at(self, file: Size) -> Bool {
   file < @entries.size and @entries[file].is_seen
