@@ -96,6 +96,10 @@ pub unique type Volume {
       or every version in @history_of(file).versions { summary_in(version, file) == @summary(file) }
   }
 
+  claim every version in @disk.histories[layout.header_block].versions {
+    layout.describes(version, @header) and layout.mount_in(version) >= Int(@header.mount) - 1
+  }
+
   // The backlog knows of each record that has fallen behind memory, and keeps its group marked.
   claim every file in 0..@contents.size {
     @backlog.has_change(file / records_per_block)
@@ -106,6 +110,9 @@ pub unique type Volume {
   }
 
   claim every method { @header == old @header and @max_age == old @max_age }
+  claim every method {
+    if (old self).is_started() { @is_started() }
+  }
   claim every method { @timeline.follows(old @timeline) }
   claim every method except [stat, changes_since] { @timeline.has_no_look_since(old @timeline) }
 
@@ -144,6 +151,9 @@ pub fn mount(options: Options = Options {}) -> Volume fails Problem uses Device 
   claim if succeeds {
     result.timeline.were_all_looked_at() == (result.header.mount > 1)
   }
+
+  claim if succeeds { result.is_started() }
+  claim never uses Device except [load, Volume.start]
 
   var volume = load(options)
   volume.start()
@@ -302,7 +312,7 @@ pub fn Volume.changes_since(edit self, last: Checkpoint?) -> Changes fails Probl
   claim fails == (@needs_remount or (last is some(since) and not (old self).has_reached(since)))
   claim if fails { identical(self, old self) }
   claim if succeeds {
-    @has_reached(result.checkpoint) and @is_past(result.checkpoint)
+    @has_reached(result.checkpoint) and (@is_past(result.checkpoint) or not @is_started())
   }
 
   claim if succeeds {
@@ -500,6 +510,8 @@ fn Volume.doubt_marked_groups(edit self) {
 
 // Makes a mount's first writes.
 internal fn Volume.start(edit self) {
+  claim if succeeds { @is_started() }
+
   // The mount's number is durable before any record or caller has it, so it's never used twice.
   @disk.write(layout.header_block, layout.encode_header(@header))
   @disk.flush()
@@ -552,6 +564,7 @@ fn save_header(header: Header) {
 // Reads a volume for its next mount, and doubts the files that a crash may have left stale.
 internal fn load(options: Options) -> Volume {
   claim Device.write never called
+  claim if succeeds { result.is_just_loaded() }
   claim if succeeds {
     result.timeline.tick == options.tick and result.max_age == options.max_age
   }
@@ -578,6 +591,11 @@ fn load_header(edit disk: Disk) -> Header {
 }
 
 fn load_volume(take disk: Disk, header: Header, options: Options) -> Volume {
+  proved require disk.histories.size == 1 and disk.histories[0] == durable(disk.histories[0].latest)
+  proved require layout.describes(disk.histories[0].latest, header)
+  proved require layout.mount_in(disk.histories[0].latest) == Int(header.mount) - 1
+
+  claim if succeeds { result.agrees_with_loaded_blocks() }
   claim if succeeds {
     result.header == header and result.max_age == options.max_age
   }
@@ -592,6 +610,7 @@ fn load_volume(take disk: Disk, header: Header, options: Options) -> Volume {
   for file in 0..Int(header.file_count) {
     invariant disk.loaded == first_record_block + file.ceil_div(records_per_block)
     invariant times.size == file and contents.size == file
+    invariant disk.histories[layout.header_block] == (old disk).histories[layout.header_block]
     invariant disk.histories[layout.map_block] == durable(map.marks)
     invariant file == 0 or disk.histories[disk.loaded - 1] == durable(bytes)
     invariant every block in first_record_block..disk.loaded {

@@ -1,6 +1,6 @@
 // Laws about several calls. This file is only here for its proofs, and users can't import it.
 import ./inner/timeline { Position, Timeline }
-import ./lazytime { Checkpoint, Volume }
+import ./lazytime { Checkpoint, Options, Volume }
 
 // This brings every pub module under lazytime's claim about who may write to the device.
 import ./simulated_disk
@@ -19,6 +19,8 @@ pub type Call =
   | flush_aged(Moment)
   | sync_contents
   | sync
+
+pub type Event = call(Call) | crash(Options)
 
 // Every way to change a file that exists.
 pub type Change = write(Size, List<u8>) | resize(Size) | touch | remove
@@ -54,38 +56,66 @@ pub fn stat_twice(
 }
 
 // A file that changes after a backup is in the next one's list, whatever other calls succeed or
-// fail.
+// fail, and however often the power fails. A crash during a call is a call that fails, then a
+// crash.
 pub fn back_up_twice(
-  edit volume: Volume,
+  options: Options,
   file: Size,
-  earlier: [Call],
+  earlier: [Event],
   change: Change,
   now: Moment,
-  later: [Call],
-) -> Bool {
+  later: [Event],
+) -> ProofOnly<Bool> {
   claim if succeeds { result }
 
+  var volume = lazytime.mount(options)
   checkpoint = volume.changes_since(none).checkpoint
-  for call in earlier {
-    invariant volume.is_past(checkpoint)
-
-    make_call(edit volume, call) catch _ {}
-  }
-
-  if not make_change(edit volume, file, change, now) { return true }
-  for call in later {
-    invariant volume.is_past(checkpoint) and volume.owes(file, checkpoint)
-
-    make_call(edit volume, call) catch _ {}
-  }
-
+  was_honest = live_through(edit volume, earlier)
+  if not make_change(edit volume, file, change, now) { return proof_only(true) }
+  stayed_honest = live_through(edit volume, later)
   changes = volume.changes_since(checkpoint)
-  changes.present.has(file) or changes.gone.has(file)
+  proof_only(
+    if was_honest and stayed_honest { changes.present.has(file) or changes.gone.has(file) }
+  )
+}
+
+// Returns whether each crash left what a power cut could.
+fn live_through(edit volume: Volume, events: [Event]) -> ProofOnly<Bool> {
+  claim if result { volume.keeps_debts_of(old volume) }
+
+  spec var is_honest = true
+  for event in events {
+    invariant if is_honest { volume.keeps_debts_of(old volume) }
+
+    match event {
+      :call(call) => make_call(edit volume, call) catch _ {}
+      :crash(options) => {
+        was_honest = crash(edit volume, options)
+        spec is_honest = is_honest and was_honest
+      }
+    }
+  }
+
+  proof_only(is_honest)
+}
+
+// Cuts the power and mounts the volume again, as `mount` does, and either half of that may fail.
+// Returns whether the device kept its promises, by giving back what a power cut could have left.
+fn crash(edit volume: Volume, options: Options) -> ProofOnly<Bool> {
+  claim if result { volume.keeps_debts_of(old volume) }
+
+  next = lazytime.load(options) catch _ { return proof_only(true) }
+  spec is_honest = volume.could_leave(next)
+  proof if is_honest { lazytime.crash_keeps_debts(volume, next) }
+  volume = next
+  volume.start() catch _ {}
+  proof_only(is_honest)
 }
 
 // Returns false if there was nothing to do.
 fn make_change(edit volume: Volume, file: Size, change: Change, now: Moment) -> Bool {
   claim volume.times().follows((old volume).times())
+  claim volume.keeps_debts_of(old volume)
   claim if succeeds and result and (old volume).times().was_looked_at(file) {
     volume.times().peek(file).changed > (old volume).times().peek(file).changed
   }
@@ -112,6 +142,7 @@ fn make_change(edit volume: Volume, file: Size, change: Change, now: Moment) -> 
 
 fn make_call(edit volume: Volume, call: Call) {
   claim volume.times().follows((old volume).times())
+  claim volume.keeps_debts_of(old volume)
 
   match call {
     :create(now) => _ = volume.create(now)

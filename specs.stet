@@ -11,11 +11,13 @@ internal spec fn Volume.owes(self, file: Size, checkpoint: Checkpoint) -> Bool {
       > (checkpoint.mount, Int(checkpoint.stamp))
 }
 
-// Whether every change to come will be after this checkpoint.
+// Whether every change to come will be after this checkpoint, in this mount or a later one.
 internal spec fn Volume.is_past(self, checkpoint: Checkpoint) -> Bool {
   given = (checkpoint.mount, checkpoint.stamp)
   reached = (@timeline.mount, @timeline.latest)
-  given < reached or (given == reached and @timeline.were_all_looked_at())
+  checkpoint.volume_id == @header.volume_id
+    and (given < reached or (given == reached and @timeline.were_all_looked_at()))
+    and (checkpoint.mount < @header.mount or @is_started())
 }
 
 // If someone had looked at the file's change time, it's now strictly later.
@@ -38,4 +40,94 @@ spec fn Volume.history_of(self, file: Size) -> History {
   require first_record_block + file / records_per_block < @disk.histories.size
 
   @disk.histories[first_record_block + file / records_per_block]
+}
+
+// Whether this mount's number is durable.
+internal spec fn Volume.is_started(self) -> Bool {
+  every version in @disk.histories[layout.header_block].versions {
+    layout.mount_in(version) >= @header.mount
+  }
+}
+
+spec fn Volume.agrees_with_loaded_blocks(self) -> Bool {
+  layout.mount_in(@disk.histories[layout.header_block].latest) == Int(@header.mount) - 1
+    and @stale_map.marks == @disk.histories[layout.map_block].latest
+}
+
+internal spec fn Volume.is_just_loaded(self) -> Bool {
+  @agrees_with_loaded_blocks() and every file in 0..@contents.size {
+    if @stale_map.has(@header.group_of(file)) { @timeline.is_doubted(file) }
+  }
+}
+
+// Whether each backup that had to hear of a file still has to, and still will of changes to come.
+internal spec fn Volume.keeps_debts_of(self, before: Volume) -> Bool {
+  every checkpoint: Checkpoint {
+    if before.is_past(checkpoint) {
+      @is_past(checkpoint) and every file: Size {
+        if before.owes(file, checkpoint) { @owes(file, checkpoint) }
+      }
+    }
+  }
+}
+
+// Whether `next` read what a power cut could have left of this volume.
+internal spec fn Volume.could_leave(self, next: Volume) -> Bool { @disk.could_leave(next.disk) }
+
+// After a crash, each file is either in doubt, or has just the change time and size that it had in
+// memory.
+internal proof fn crash_hides_nothing(before: Volume, after: Volume) {
+  require after.is_just_loaded() and before.could_leave(after)
+
+  claim after.header == Header { ..before.header, mount: after.header.mount }
+  claim after.header.mount >= Int(before.header.mount) + if before.is_started() { 1 } else { 0 }
+  claim every file in 0..before.contents.size {
+    after.timeline.is_doubted(file) or after.summary(file) == before.summary(file)
+  }
+
+  header_survives(before, after)
+  prove every file in 0..before.contents.size {
+    after.timeline.is_doubted(file) or after.summary(file) == before.summary(file)
+  } by {
+    file_survives(before, after, file)
+  }
+}
+
+internal proof fn crash_keeps_debts(before: Volume, after: Volume) {
+  require after.is_just_loaded() and before.could_leave(after)
+
+  claim after.keeps_debts_of(before)
+
+  crash_hides_nothing(before, after)
+}
+
+proof fn header_survives(before: Volume, after: Volume) {
+  require after.is_just_loaded() and before.could_leave(after)
+
+  claim after.header == Header { ..before.header, mount: after.header.mount }
+  claim after.header.mount >= Int(before.header.mount) + if before.is_started() { 1 } else { 0 }
+
+  found = after.disk.histories[layout.header_block].latest
+  version = before.disk.histories[layout.header_block].source_of(found, 0)
+  prove found[..32] == version[..32]
+}
+
+proof fn file_survives(before: Volume, after: Volume, file: Size) {
+  require after.is_just_loaded() and before.could_leave(after)
+  require after.header == Header { ..before.header, mount: after.header.mount }
+  require file < before.contents.size
+
+  claim after.timeline.is_doubted(file) or after.summary(file) == before.summary(file)
+
+  group = before.header.group_of(file)
+  if before.stale_map.has(group) {
+    stale_map.mark_survives(before.disk.histories[layout.map_block], after.stale_map.marks, group)
+  } else {
+    layout.record_survives(
+      before.history_of(file),
+      after.history_of(file).latest,
+      file,
+      before.summary(file),
+    )
+  }
 }

@@ -3,7 +3,7 @@
 //
 // This is the proofs' whole model of a crash, so check it against the promises in device.stet.
 
-import ../device { block_size }
+import ../device { block_size, sector_size }
 import ./blocks
 
 pub type Block = [u8; block_size]
@@ -76,6 +76,35 @@ pub spec fn History.then(self, bytes: Block) -> History {
   History { latest: bytes, versions: @versions + [bytes] }
 }
 
+// Whether a power cut could leave these bytes. Each sector may come from a different version.
+pub spec fn History.could_leave(self, bytes: Block) -> Bool {
+  every sector in 0..block_size / sector_size {
+    any version in @versions { is_same_sector(bytes, version, sector) }
+  }
+}
+
+// The version that a power cut left one sector of.
+pub spec fn History.source_of(self, bytes: Block, sector: Int) -> Block {
+  require @could_leave(bytes) and 0 <= sector < block_size / sector_size
+
+  claim @versions.has(result) and is_same_sector(bytes, result, sector)
+
+  @versions.first_where(version => is_same_sector(bytes, version, sector)) else bytes
+}
+
+pub spec fn is_same_sector(a: Block, b: Block, sector: Int) -> Bool {
+  every at in 0..block_size {
+    if at / sector_size == sector { a[at] == b[at] }
+  }
+}
+
+// Whether each block that `next` has loaded is one that a power cut could have left here.
+pub spec fn Disk.could_leave(self, next: Disk) -> Bool {
+  every block in 0..min(@histories.size, next.histories.size) {
+    @histories[block].could_leave(next.histories[block].latest)
+  }
+}
+
 // Whether only one block has been written since `before`, though there may have been a flush.
 pub spec fn Disk.keeps_all_but(self, before: Disk, written: Size) -> Bool {
   @histories.size == before.histories.size and every block, history in @histories {
@@ -86,4 +115,9 @@ pub spec fn Disk.keeps_all_but(self, before: Disk, written: Size) -> Bool {
 
 pub spec fn Disk.is_flushed_but(self, written: Size) -> Bool {
   every block, history in @histories { block == written or history == durable(history.latest) }
+}
+
+// Shows that the model isn't empty: losing every write is allowed, and so is keeping any one.
+pub proof fn any_version_could_be_left(history: History) {
+  claim every version in history.versions { history.could_leave(version) }
 }

@@ -7,7 +7,8 @@
 //
 // Neither the header nor a record crosses a sector, so a torn write leaves each one old or new.
 
-import ../device { block_size }
+import ../device { block_size, sector_size }
+import ./disk { Block, History }
 import ./problem { Problem }
 import ./timeline { Stamp, Times }
 
@@ -70,7 +71,7 @@ pub fn Header.files_of(self, record_block: Size) -> (Size, Size) {
 pub fn Header.first_data_block(self) -> Size { first_record_block + @record_blocks() }
 
 pub fn encode_header(header: Header) -> [u8; block_size] {
-  claim holds_header(result, header)
+  claim describes(result, header) and mount_in(result) == header.mount
 
   var bytes = [u8(0); block_size]
   bytes[..8].copy_from(magic)
@@ -86,7 +87,7 @@ pub fn decode_header(bytes: [u8]) -> Header {
   require bytes.size == block_size
 
   claim never panics
-  claim if succeeds { holds_header(bytes, result) }
+  claim if succeeds { describes(bytes, result) and mount_in(bytes) == result.mount }
 
   if not bytes.starts_with(magic) { fail Problem.not_formatted }
   header = Header {
@@ -167,7 +168,7 @@ pub spec fn summarize(times: Times, contents: Contents?) -> Summary {
 }
 
 // What a file's record says, in one version of its block.
-pub spec fn summary_in(block: [u8; block_size], file: Size) -> Summary {
+pub spec fn summary_in(block: Block, file: Size) -> Summary {
   opaque
 
   at = file % records_per_block * record_size
@@ -186,11 +187,29 @@ spec fn summary_of(record: [u8]) -> Summary {
   }
 }
 
-pub spec fn holds_header(bytes: [u8], header: Header) -> Bool {
+// Whether a version of the header's block agrees with this one on all but the mount's number.
+pub spec fn describes(bytes: [u8], header: Header) -> Bool {
   bytes.size == block_size
     and bytes.load_le64(8) == header.volume_id
     and bytes.load_le32(16) == header.block_count
     and bytes.load_le32(20) == header.file_count
     and bytes.load_le32(24) == header.blocks_per_group
-    and bytes.load_le32(28) == header.mount
+}
+
+pub spec fn mount_in(bytes: [u8]) -> Int {
+  require bytes.size == block_size
+
+  bytes.load_le32(28)
+}
+
+// A record lies within one sector, so a torn block can't show what no version of it said.
+pub proof fn record_survives(history: History, found: Block, file: Size, summary: Summary) {
+  require history.could_leave(found)
+  require every version in history.versions { summary_in(version, file) == summary }
+
+  claim summary_in(found, file) == summary
+
+  at = file % records_per_block * record_size
+  version = history.source_of(found, at / sector_size)
+  prove found[at..at + record_size] == version[at..at + record_size]
 }

@@ -3,9 +3,9 @@
 // A group's mark is durable before any of its files changes, and is only taken off once their
 // contents and records are durable too.
 
-import ../device { Device, block_size }
+import ../device { Device, block_size, sector_size }
 import ./backlog { is_old }
-import ./disk { Block, Disk, durable }
+import ./disk { Block, Disk, History, durable }
 import ./layout { map_block, max_groups }
 import ./problem { Problem }
 
@@ -132,4 +132,14 @@ pub spec fn has_mark(marks: Block, group: Int) -> Bool {
   opaque
 
   0 <= group < max_groups and ((marks[group / 8] >> (group % 8)) & 1) == 1
+}
+
+pub proof fn mark_survives(history: History, found: Block, group: Size) {
+  require history.could_leave(found) and group < max_groups
+  require every version in history.versions { has_mark(version, group) }
+
+  claim has_mark(found, group)
+
+  version = history.source_of(found, group / 8 / sector_size)
+  prove found[group / 8] == version[group / 8]
 }
