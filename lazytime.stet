@@ -109,6 +109,11 @@ pub unique type Volume {
     if @backlog.has_change(block) { @stale_map.has(block / @header.blocks_per_group) }
   }
 
+  claim if @disk.has_failed { @needs_remount }
+  claim every pub method {
+    if old @needs_remount { fails and @needs_remount }
+  }
+
   claim every method { @header == old @header and @max_age == old @max_age }
   claim every method {
     if (old self).is_started() { @is_started() }
@@ -238,6 +243,7 @@ pub fn Volume.read_all(edit self, file: FileNumber, now: Moment) -> List<u8> fai
 pub fn Volume.write(edit self, file: FileNumber, at: Size, bytes: [u8], now: Moment) fails Problem
     uses Device {
   claim if succeeds and not bytes.is_empty() { @timeline.is_change_of(old @timeline, file, now) }
+  claim if Disk.write_contents called { @timeline.is_change_of(old @timeline, file, now) }
   claim if succeeds and not bytes.is_empty() { is_later_if_seen(old @timeline, @timeline, file) }
   claim before blocks.write(block, _) {
     block == layout.map_block or Volume.begin_change(file: file) returned _
@@ -260,6 +266,7 @@ pub fn Volume.resize(edit self, file: FileNumber, size: Size, now: Moment) fails
       and is_later_if_seen(old @timeline, @timeline, file)
   }
 
+  claim if Disk.write_contents called { @timeline.is_change_of(old @timeline, file, now) }
   claim before blocks.write(block, _) {
     block == layout.map_block or Volume.begin_change(file: file) returned _
   }
@@ -351,6 +358,12 @@ pub fn Volume.changes_since(edit self, last: Checkpoint?) -> Changes fails Probl
 
 // Returns the files whose change time a crash may have left stale, in order.
 pub fn Volume.stale_files(self) -> List<FileNumber> fails Problem {
+  claim if succeeds {
+    every file, contents in @contents {
+      result.has(file) == (contents is not none and @timeline.times_of(file).may_be_stale)
+    }
+  }
+
   @files().filter(file => @timeline.peek(file).may_be_stale)
 }
 
@@ -412,15 +425,23 @@ fn Volume.begin_writing(edit self) {
   @needs_remount = true
 }
 
-fn Volume.end_writing(edit self) { @needs_remount = false }
+fn Volume.end_writing(edit self) {
+  proved require not @disk.has_failed
+
+  @needs_remount = false
+}
 
 // Every change to a file starts here, and ends with `end_writing`.
 fn Volume.begin_change(edit self, file: FileNumber, now: Moment) {
   proved require file < @contents.size
 
   claim if succeeds { @stale_map.has(@header.group_of(file)) }
-  claim if succeeds { @backlog.has_change(file / records_per_block) }
+  claim if succeeds {
+    @is_writing() and @backlog.has_change(file / records_per_block)
+  }
+
   claim if succeeds { @timeline.is_change_of(old @timeline, file, now) }
+  claim before blocks.write(block, _) { block == layout.map_block }
 
   @begin_writing()
   @stale_map.mark(edit @disk, @header.group_of(file), now)
@@ -439,7 +460,10 @@ fn Volume.grow(
 ) {
   proved require file < @contents.size
 
-  claim if succeeds { @timeline.is_change_of(old @timeline, file, now) }
+  claim if succeeds or Disk.write_contents called {
+    @timeline.is_change_of(old @timeline, file, now)
+  }
+
   claim before blocks.write(block, _) {
     block == layout.map_block or Volume.begin_change(file: file) returned _
   }
@@ -457,6 +481,10 @@ fn Volume.grow(
 
 // Frees the blocks that a file's record has just given up.
 fn Volume.release_blocks(edit self, old_contents: Contents, size: layout.FileSize) {
+  proved require @is_writing()
+
+  claim if succeeds { @is_writing() }
+
   if extents.extent_count(size) == extents.extent_count(old_contents.size) { return }
 
   // Until that record is durable, a crash would give the blocks back to this file.
@@ -465,9 +493,12 @@ fn Volume.release_blocks(edit self, old_contents: Contents, size: layout.FileSiz
 }
 
 fn Volume.flush_and_unmark(edit self, groups: [Size]) {
+  proved require @is_writing()
   proved require every block in 0..@header.record_blocks() {
     if @backlog.has_change(block) { not groups.has(block / @header.blocks_per_group) }
   }
+
+  claim if succeeds { @is_writing() }
 
   @stale_map.flush_and_unmark(edit @disk, groups)
 }
@@ -513,14 +544,18 @@ internal fn Volume.start(edit self) {
   claim if succeeds { @is_started() }
 
   // The mount's number is durable before any record or caller has it, so it's never used twice.
+  @begin_writing()
   @disk.write(layout.header_block, layout.encode_header(@header))
   @disk.flush()
+  @end_writing()
   if not @stale_map.groups().is_empty() { @sync() }
 }
 
 fn Volume.save_record(edit self, file: FileNumber, contents: Contents?) {
-  proved require @backlog.has_change(file / records_per_block)
+  proved require @is_writing() and @backlog.has_change(file / records_per_block)
 
+  claim if succeeds { @is_writing() }
+  claim before blocks.write(block, _) { block == first_record_block + file / records_per_block }
   claim @contents == (old @contents).with_item_at(file, contents)
 
   @contents[file] = contents
@@ -530,6 +565,9 @@ fn Volume.save_record(edit self, file: FileNumber, contents: Contents?) {
 
 // Writes a block of records from memory, which saves every time that's held for any of them.
 fn Volume.save_block(edit self, record_block: Size) {
+  proved require @is_writing()
+
+  claim if succeeds { @is_writing() }
   claim every block: Size {
     @backlog.has_change(block)
       == ((old @backlog).has_change(block) and (fails or block != record_block))
@@ -591,6 +629,7 @@ fn load_header(edit disk: Disk) -> Header {
 }
 
 fn load_volume(take disk: Disk, header: Header, options: Options) -> Volume {
+  proved require not disk.has_failed
   proved require disk.histories.size == 1 and disk.histories[0] == durable(disk.histories[0].latest)
   proved require layout.describes(disk.histories[0].latest, header)
   proved require layout.mount_in(disk.histories[0].latest) == Int(header.mount) - 1

@@ -1,4 +1,5 @@
 // Laws about several calls. This file is only here for its proofs, and users can't import it.
+import ./inner/disk { Disk }
 import ./inner/timeline { Position, Timeline }
 import ./lazytime { Checkpoint, Options, Volume }
 
@@ -120,8 +121,16 @@ fn make_change(edit volume: Volume, file: Size, change: Change, now: Moment) -> 
     volume.times().peek(file).changed > (old volume).times().peek(file).changed
   }
 
+  // A change that's made has to be listed.
   claim every checkpoint: Checkpoint {
     if succeeds and result and (old volume).is_past(checkpoint) { volume.owes(file, checkpoint) }
+  }
+
+  // So does one that's cut short, if it got as far as the file's bytes.
+  claim if Disk.write_contents called {
+    every checkpoint: Checkpoint {
+      if (old volume).is_past(checkpoint) { volume.owes(file, checkpoint) }
+    }
   }
 
   match change {

@@ -7,7 +7,7 @@ internal spec fn Volume.times(self) -> Timeline { @timeline }
 // Whether a backup that has this checkpoint has to hear of this file.
 internal spec fn Volume.owes(self, file: Size, checkpoint: Checkpoint) -> Bool {
   file < @timeline.file_count()
-    and (@timeline.peek(file).mount, Int(@timeline.peek(file).changed))
+    and (@timeline.times_of(file).mount, Int(@timeline.times_of(file).changed))
       > (checkpoint.mount, Int(checkpoint.stamp))
 }
 
@@ -23,11 +23,14 @@ internal spec fn Volume.is_past(self, checkpoint: Checkpoint) -> Bool {
 // If someone had looked at the file's change time, it's now strictly later.
 spec fn is_later_if_seen(before: Timeline, after: Timeline, file: Size) -> Bool {
   if before.was_looked_at(file) {
-    file < after.file_count() and after.peek(file).changed > before.peek(file).changed
+    file < after.file_count() and after.times_of(file).changed > before.times_of(file).changed
   } else {
     true
   }
 }
+
+// Whether a change is under way, and the device hasn't failed it.
+spec fn Volume.is_writing(self) -> Bool { @needs_remount and not @disk.has_failed }
 
 // A file's change time and size, as they stand in memory.
 spec fn Volume.summary(self, file: Size) -> Summary {

@@ -15,11 +15,15 @@ pub type Disk {
   // The blocks before this one have a history. The rest hold the files' contents.
   pub readonly loaded: Size,
   pub readonly histories: ProofOnly<List<History>>,
+  // Whether a write to one of those blocks, or a flush, has failed.
+  pub readonly has_failed: ProofOnly<Bool>,
 }
   claim @histories.size == @loaded
   claim every history in @histories { history.versions.has(history.latest) }
 
-pub fn Disk.new() -> Disk { Disk { loaded: 0, histories: proof_only([]) } }
+pub fn Disk.new() -> Disk {
+  Disk { loaded: 0, histories: proof_only([]), has_failed: proof_only(false) }
+}
 
 // Reads a block, and starts its history. Blocks are loaded in order.
 pub fn Disk.load(edit self, block: Size, edit bytes: Block) {
@@ -38,7 +42,9 @@ pub fn Disk.load(edit self, block: Size, edit bytes: Block) {
 
 pub fn Disk.write(edit self, block: Size, bytes: Block) {
   require block < @loaded
+  proved require not @has_failed
 
+  claim @has_failed == fails
   claim blocks.write.calls.size == 1 and blocks.write(block, bytes) called
   claim if succeeds { blocks.write returned _ }
   claim @histories.size == old @histories.size
@@ -48,7 +54,9 @@ pub fn Disk.write(edit self, block: Size, bytes: Block) {
   }
 
   @histories = proof_only(@histories.with_item_at(block, @histories[block].then(bytes)))
+  @has_failed = proof_only(true)
   blocks.write(block, bytes)
+  @has_failed = proof_only(false)
 }
 
 pub fn Disk.write_contents(self, block: Size, bytes: [u8]) {
@@ -59,6 +67,10 @@ pub fn Disk.write_contents(self, block: Size, bytes: [u8]) {
 }
 
 pub fn Disk.flush(edit self) {
+  // After a failure, a flush may succeed without the writes that were lost.
+  proved require not @has_failed
+
+  claim @has_failed == fails
   claim if succeeds { blocks.flush returned _ }
   claim @histories.size == old @histories.size
   claim every block, history in @histories {
@@ -66,7 +78,9 @@ pub fn Disk.flush(edit self) {
       == if succeeds { durable((old @histories)[block].latest) } else { (old @histories)[block] }
   }
 
+  @has_failed = proof_only(true)
   blocks.flush()
+  @has_failed = proof_only(false)
   @histories = proof_only(@histories.map(history => durable(history.latest)))
 }
 

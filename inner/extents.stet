@@ -111,6 +111,8 @@ pub fn read(contents: Contents, at: Size, edit into: [u8]) {
 pub fn write(disk: Disk, contents: Contents, old_size: Size, at: Size, bytes: [u8]) {
   require at + bytes.size <= contents.size
 
+  claim before blocks.write(block, _) { block >= disk.loaded }
+
   end = at + bytes.size
   for index in min(at, old_size) / block_size..end.ceil_div(block_size) {
     block = disk_block(contents, index)

@@ -36,8 +36,9 @@ pub fn StaleMap.is_marked(self, group: Size) -> Bool {
 
 // Call this before each change. It only writes for a group's first one.
 pub fn StaleMap.mark(edit self, edit disk: Disk, group: Size, now: Moment) {
-  proved require @is_durable(disk)
+  proved require @is_durable(disk) and not disk.has_failed
 
+  claim disk.has_failed == fails
   claim @is_durable(disk) and disk.keeps_all_but(old disk, map_block)
   claim if succeeds { @has(group) }
   claim every other in 0..max_groups {
@@ -60,8 +61,9 @@ pub fn StaleMap.mark(edit self, edit disk: Disk, group: Size, now: Moment) {
 // Makes all writes so far durable, and only then unmarks the groups. The caller has to have written
 // their changed records.
 pub fn StaleMap.flush_and_unmark(edit self, edit disk: Disk, groups: [Size]) {
-  proved require @is_durable(disk)
+  proved require @is_durable(disk) and not disk.has_failed
 
+  claim disk.has_failed == fails
   claim @is_durable(disk) and disk.keeps_all_but(old disk, map_block)
   claim every group in 0..max_groups {
     if @has(group) != (old self).has(group) {
@@ -110,6 +112,8 @@ fn set_mark(edit marks: Block, group: Size, is_on: Bool) {
 }
 
 fn save(edit disk: Disk, marks: Block) {
+  proved require not disk.has_failed
+
   disk.write(map_block, marks)
   disk.flush()
 }

@@ -153,7 +153,7 @@ pub spec fn Timeline.was_looked_at(self, file: Size) -> Bool {
 
 // Whether this mount found that a crash may have lost a change to this file.
 pub spec fn Timeline.is_doubted(self, file: Size) -> Bool {
-  file < @entries.size and @peek(file).may_be_stale and @peek(file).mount == @mount
+  file < @entries.size and @times_of(file).may_be_stale and @times_of(file).mount == @mount
 }
 
 // Whether a position has been taken since any file last changed.
@@ -166,7 +166,7 @@ pub spec fn Timeline.plain_stamp(self, now: Moment) -> Int {
 
 // Whether a change to this file would repeat a time that was looked at, if it got this stamp.
 pub spec fn Timeline.has_shown(self, file: Size, stamp: Int) -> Bool {
-  (@was_looked_at(file) and stamp == @peek(file).changed)
+  (@was_looked_at(file) and stamp == @times_of(file).changed)
     or (@were_all_looked_at() and stamp == @latest)
 }
 
@@ -176,8 +176,8 @@ pub spec fn Timeline.is_change_of(self, before: Timeline, file: Size, now: Momen
   stamp = if before.has_shown(file, plain) { max(now.micros(), before.latest + 1) } else { plain }
   file < @entries.size
     and @entries.size == before.entries.size
-    and @peek(file).changed == stamp
-    and @peek(file).mount == @mount
+    and @times_of(file).changed == stamp
+    and @times_of(file).mount == @mount
     and @latest == stamp
     and not @was_looked_at(file)
     and not @were_all_looked_at()
