@@ -249,6 +249,10 @@ pub fn Volume.write(edit self, file: FileNumber, at: Size, bytes: [u8], now: Mom
     block == layout.map_block or Volume.begin_change(file: file) returned _
   }
 
+  claim if old @contents.get(file) is some(some(before)) and at + bytes.size <= before.size {
+    Volume.save_block never called
+  }
+
   contents = @contents_of(file)
   if bytes.is_empty() { return }
   if at + bytes.size > contents.size { return @grow(file, contents, at, bytes, now) }
@@ -285,6 +289,7 @@ pub fn Volume.resize(edit self, file: FileNumber, size: Size, now: Moment) fails
 pub fn Volume.touch(edit self, file: FileNumber, now: Moment) fails Problem uses Device {
   claim if succeeds { @timeline.is_change_of(old @timeline, file, now) }
   claim if succeeds { is_later_if_seen(old @timeline, @timeline, file) }
+  claim before blocks.write(block, _) { block == layout.map_block }
 
   _ = @contents_of(file)
   @begin_change(file, now)
@@ -370,9 +375,27 @@ pub fn Volume.stale_files(self) -> List<FileNumber> fails Problem {
 // Saves the times that have been held for `max_age`, in block order, and unmarks the groups that
 // have gone that long without a change. Nothing else looks at ages, so call this from a timer.
 pub fn Volume.flush_aged(edit self, now: Moment) fails Problem uses Device {
+  claim before Volume.save_block(_, block) {
+    (old @backlog).is_due(block, old @max_age, now)
+      and every Volume.save_block(_, earlier) returned _ { earlier < block }
+  }
+
+  claim if succeeds {
+    every block: Size { not @backlog.is_due(block, @max_age, now) }
+  }
+
   @begin_writing()
   due = @backlog.due(@max_age, now)
-  for record_block in due { @save_block(record_block) }
+  for at, record_block in due {
+    invariant every block: Size {
+      if @backlog.is_due(block, @max_age, now) { due[at..].has(block) }
+    }
+
+    invariant every Volume.save_block(_, earlier) returned _ { due[..at].has(earlier) }
+
+    @save_block(record_block)
+  }
+
   settled = @stale_map.quiet_groups(@max_age, now).filter(group => not @holds_change_in(group))
   if not due.is_empty() or not settled.is_empty() { @flush_and_unmark(settled) }
   @end_writing()
@@ -380,6 +403,8 @@ pub fn Volume.flush_aged(edit self, now: Moment) fails Problem uses Device {
 
 // Makes every file's contents and size durable, but leaves the held times in memory.
 pub fn Volume.sync_contents(edit self) fails Problem uses Device {
+  claim if succeeds { Device.flush returned :done }
+
   @begin_writing()
   @disk.flush()
   @end_writing()
@@ -387,6 +412,12 @@ pub fn Volume.sync_contents(edit self) fails Problem uses Device {
 
 // Makes everything durable, including the held times.
 pub fn Volume.sync(edit self) fails Problem uses Device {
+  claim if succeeds {
+    every file in 0..@contents.size {
+      every version in @history_of(file).versions { summary_in(version, file) == @summary(file) }
+    }
+  }
+
   @begin_writing()
   held = @backlog.all()
   for at, record_block in held {
@@ -468,6 +499,10 @@ fn Volume.grow(
     block == layout.map_block or Volume.begin_change(file: file) returned _
   }
 
+  claim before Volume.save_record {
+    after extents.write returned _ { Disk.flush returned _ }
+  }
+
   size = layout.FileSize.of(at + bytes.size) else fail Problem.file_too_large
   grown = @space.grow(contents, size)
   @begin_change(file, now)
@@ -484,6 +519,7 @@ fn Volume.release_blocks(edit self, old_contents: Contents, size: layout.FileSiz
   proved require @is_writing()
 
   claim if succeeds { @is_writing() }
+  claim before FreeSpace.shrink { Disk.flush returned _ }
 
   if extents.extent_count(size) == extents.extent_count(old_contents.size) { return }
 
@@ -498,7 +534,13 @@ fn Volume.flush_and_unmark(edit self, groups: [Size]) {
     if @backlog.has_change(block) { not groups.has(block / @header.blocks_per_group) }
   }
 
-  claim if succeeds { @is_writing() }
+  claim if succeeds {
+    @is_writing() and every group in groups { not @stale_map.has(group) }
+  }
+
+  claim every group: Size {
+    if @stale_map.has(group) { (old @stale_map).has(group) }
+  }
 
   @stale_map.flush_and_unmark(edit @disk, groups)
 }

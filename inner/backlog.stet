@@ -50,6 +50,9 @@ pub fn Backlog.all(self) -> List<Size> { @held.list() }
 
 // Returns the blocks that have been held for `max_age`, in order.
 pub fn Backlog.due(self, max_age: Duration, now: Moment) -> List<Size> {
+  claim every at in 1..result.size { result[at - 1] < result[at] }
+  claim every block: Size { result.has(block) == @is_due(block, max_age, now) }
+
   var due = @all()
   due.retain(block => is_old(@held_since[block], max_age, now))
   due
@@ -59,4 +62,10 @@ pub fn Backlog.due(self, max_age: Duration, now: Moment) -> List<Size> {
 // of a year would hold a time for a year.
 pub fn is_old(since: Moment, max_age: Duration, now: Moment) -> Bool {
   now < since or now - since >= max_age
+}
+
+pub spec fn Backlog.is_due(self, block: Size, max_age: Duration, now: Moment) -> Bool {
+  @held.has(block)
+    and block < @held_since.size
+    and not (0 <= now.micros() - @held_since[block].micros() < max_age.micros())
 }

@@ -5,6 +5,7 @@
 
 import ../device { Device, block_size, sector_size }
 import ./backlog { is_old }
+import ./blocks
 import ./disk { Block, Disk, History, durable }
 import ./layout { map_block, max_groups }
 import ./problem { Problem }
@@ -41,7 +42,8 @@ pub fn StaleMap.mark(edit self, edit disk: Disk, group: Size, now: Moment) {
   claim disk.has_failed == fails
   claim @is_durable(disk) and disk.keeps_all_but(old disk, map_block)
   claim if succeeds { @has(group) }
-  claim every other in 0..max_groups {
+  claim before blocks.write(block, _) { block == map_block }
+  claim every other: Size {
     @has(other) == ((old self).has(other) or (succeeds and other == group))
   }
 
@@ -134,6 +136,8 @@ pub spec fn StaleMap.is_durable(self, disk: Disk) -> Bool {
 // Whether a version of the map's block marks this group.
 pub spec fn has_mark(marks: Block, group: Int) -> Bool {
   opaque
+
+  claim if result { 0 <= group < max_groups }
 
   0 <= group < max_groups and ((marks[group / 8] >> (group % 8)) & 1) == 1
 }
