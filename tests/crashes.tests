@@ -13,6 +13,7 @@ const clock_moves = [0s, 0s, 0s, 1us, 3ms, 4s, 11s, -1ms, -15s]
 const options = Options { max_age: 10s }
 
 type Files = Map<Size, List<u8>>
+type Version = List<u8>?
 type Backup { files: Files = Map(), checkpoint: Checkpoint? = none, edited: Set<Size> = Set() }
 type Look { stamp: Int, has_changed: Bool = false }
 
@@ -20,7 +21,8 @@ type Model {
   rng: random.Rng,
   now: Moment = Moment.from_seconds(1_800_000_000),
   files: Files = Map(),
-  unsynced: Set<Size> = Set(),
+  // For each number that has changed since the last sync, what it held then and at each step since.
+  unsynced: Map<Size, List<Version>> = Map(),
   looks: Map<Size, Look> = Map(),
   backups: [Backup; 2] = [Backup {}, Backup {}],
 }
@@ -56,31 +58,45 @@ fn Model.take_step(edit self, edit volume: Volume) {
   }
 }
 
+// Call this before the change, since a crash may keep part of one that fails.
+fn Model.allow(edit self, file: Size, version: Version) {
+  @unsynced.get_or_insert(file, [@files.get(file)]).push(version)
+}
+
 fn Model.change(edit self, edit volume: Volume, picked: Size) {
-  if not @files.has(picked) { return @create(edit volume) }
-  @unsynced.add(picked)
+  var stored = copy @files.get(picked) else return @create(edit volume)
   size = @pick(sizes)
   match @rng.below(8) {
     0 => volume.touch(picked, @now)
     1 => {
+      @allow(picked, none)
       volume.remove(picked, @now)
       _ = @files.swap_remove(picked)
     }
     2 | 3 => {
-      volume.resize(picked, size, @now)
-      edit stored = @files.get(picked) else panic("it was there above")
-      if stored.size == size { return }
+      if stored.size == size { return volume.resize(picked, size, @now) }
+
+      // If a crash undoes the cut, later growth may already have zeroed what was cut off.
+      if size < stored.size {
+        stored[size..].fill(0)
+        @allow(picked, stored)
+      }
+
       stored.truncate(size)
       stored.grow_to(size, 0)
+      @allow(picked, stored)
+      volume.resize(picked, size, @now)
+      @files[picked] = stored
     }
     else => {
       at = @pick([0, 0, 1, 4096])
       bytes = @bytes_for(picked, size)
-      volume.write(picked, at, bytes, @now)
-      if size == 0 { return }
-      edit stored = @files.get(picked) else panic("it was there above")
+      if size == 0 { return volume.write(picked, at, bytes, @now) }
       stored.grow_to(at + size, 0)
       stored[at..at + size].copy_from(bytes)
+      @allow(picked, stored)
+      volume.write(picked, at, bytes, @now)
+      @files[picked] = stored
     }
   }
 
@@ -89,7 +105,7 @@ fn Model.change(edit self, edit volume: Volume, picked: Size) {
 
 fn Model.create(edit self, edit volume: Volume) {
   file = busy_files.first_where(number => not @files.has(number)) else panic("one is missing")
-  @unsynced.add(file)
+  @allow(file, List<u8>())
   created = volume.create(@now)
   expect created == file
   @files[file] = []
@@ -118,11 +134,28 @@ fn Model.back_up(edit self, edit volume: Volume, which: Size) {
   backup.checkpoint = changes.checkpoint
 }
 
+// Whether a file has the size of one of its versions, and in each place a byte that one had there.
+// The versions on the other side of a removal are another file's.
+fn is_mix_of(found: Version, versions: [Version]) -> Bool {
+  if versions.has(found) { return true }
+  bytes = found else return false
+  versions.split_where(version => version is none).any(life => {
+    life.any(version => version?.size == bytes.size)
+      and List
+        .filled_by(bytes.size, at => at)
+        .all(at => life.any(version => version?.get(at) == bytes[at]))
+  })
+}
+
 // Checks what survived a crash, and carries on from that.
 fn Model.check_recovery(edit self, edit volume: Volume) {
   found = Map.of(volume.files(), file => (file, volume.read_all(file, @now)))
   for file in 0..file_count {
-    if not @unsynced.has(file) { expect found.get(file) == @files.get(file) }
+    if @unsynced.get(file) is some(versions) {
+      expect is_mix_of(found.get(file), versions)
+    } else {
+      expect found.get(file) == @files.get(file)
+    }
   }
 
   stale = volume.stale_files()
