@@ -58,6 +58,46 @@ fn check_crash(
   checkpoint = changes.checkpoint
 }
 
+data MissedEdit { file_count: u32, file: Size, calls: Size }
+
+// Overwrites files all over the map and syncs, with the power failing at each call to the device in
+// turn, and tearing what's in its cache. A file whose bytes then differ has to be listed.
+fn check_every_cut(edit disk: SimulatedDisk, shape: Shape) {
+  last = Int(shape.file_count) - 1
+  files: List<Size> = [0, last / 2, last]
+  var calls = 0, is_finished = false
+  while not is_finished {
+    var volume = with Device = edit disk { lazytime.mount() }
+    checkpoint = with Device = edit disk {
+      for file in files { volume.write(file, 0, "old", start) }
+      volume.sync()
+      volume.changes_since(none).checkpoint
+    }
+
+    disk.fail_after(calls)
+    with Device = edit disk {
+      {
+        for file in files { volume.write(file, 0, "new", start) }
+        volume.sync()
+        is_finished = true
+      } catch :device_failed {}
+    }
+
+    disk.cut_power(:random(u64(calls)))
+    with Device = edit disk {
+      volume = lazytime.mount()
+      listed = volume.changes_since(checkpoint).present
+      for file in files {
+        if volume.read_all(file, start) != "old".bytes and not listed.has(file) {
+          fail MissedEdit { file_count: shape.file_count, file, calls }
+        }
+      }
+    }
+
+    calls += 1
+  }
+}
+
 fn all_files(shape: Shape) -> List<Size> { List.filled_by(shape.file_count, file => file) }
 
 fn fill(shape: Shape) -> Volume {
@@ -88,5 +128,7 @@ fn main() {
       held = files.filter(_ => rng.below(shape.files_per_group * 2) == 0)
       check_crash(edit disk, shape, edit checkpoint, saved, held)
     }
+
+    check_every_cut(edit disk, shape)
   }
 }
