@@ -360,3 +360,33 @@ test "a backup that's refused hasn't looked at any time" {
   volume.touch(0, at(123us))
   expect volume.stat(0).changed == 0
 }
+
+test "a recovery is durable, so the next crash doesn't doubt the same files again" {
+  var volume = volume_with_files(1)
+  volume.touch(0, at(1s))
+  Device.cut_power(:lose_all)
+  volume = mount()
+  before = volume.changes_since(none).checkpoint
+
+  Device.cut_power(:lose_all)
+  volume = mount()
+  expect volume.changes_since(before).present == []
+}
+
+test "a format is durable, and keeps none of the old volume's marks" {
+  var volume = volume_with_files(100)
+  volume.touch(99, at(1s))
+  format(1, 2)
+  Device.cut_power(:lose_all)
+  volume = mount()
+  expect volume.changes_since(none).checkpoint.volume_id == 2
+}
+
+test "once a change has failed, even the calls that only look are refused" {
+  var volume = volume_with_files(1)
+  Device.flush.answer_next(:failed)
+  expect volume.touch(0, at(1s)) fails :device_failed
+  expect volume.files() fails :needs_remount and volume.stale_files() fails :needs_remount
+  expect volume.changes_since(none) fails :needs_remount
+  expect volume.read_all(0, at(1s)) fails :needs_remount
+}

@@ -76,3 +76,14 @@ test "a freed block joins the free ones before it, even if a search has passed t
   space.shrink(singles[1], 0)
   expect space.grow(singles[2], 2 * block_size).starts[1] == 0
 }
+
+test "a file isn't adopted if only the end of an extent is taken, or outside the free space" {
+  var space = FreeSpace(10, 20), other = Contents { size: 1 }
+  other.starts[0] = 15
+  space.adopt(other)
+
+  var contents = Contents { size: 2 * block_size }
+  contents.starts[0] = 10
+  contents.starts[1] = each(14, 19)
+  expect space.adopt(contents) fails :damaged
+}
