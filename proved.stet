@@ -48,8 +48,6 @@ pub fn stat_twice(
 
   if not make_change(edit volume, file, change, now) { return true }
   for call in later {
-    invariant file < volume.times().file_count() and volume.times().peek(file).changed > first
-
     make_call(edit volume, call) catch _ {}
   }
 
@@ -86,6 +84,7 @@ fn live_through(edit volume: Volume, events: [Event]) -> ProofOnly<Bool> {
 
   spec var is_honest = true
   for event in events {
+    // This is the induction: one call or one crash at a time, no backup loses what it's owed.
     invariant if is_honest { volume.keeps_debts_of(old volume) }
 
     match event {

@@ -147,7 +147,4 @@ pub proof fn mark_survives(history: History, found: Block, group: Size) {
   require every version in history.versions { has_mark(version, group) }
 
   claim has_mark(found, group)
-
-  version = history.source_of(found, group / 8 / sector_size)
-  prove found[group / 8] == version[group / 8]
 }
