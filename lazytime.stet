@@ -302,6 +302,11 @@ pub fn Volume.stat(edit self, file: FileNumber) -> Status fails Problem {
     result.changed == @timeline.peek(file).changed and @timeline.was_looked_at(file)
   }
 
+  claim @timeline.were_all_looked_at() == (old @timeline).were_all_looked_at()
+  claim every other: Size {
+    other == file or @timeline.was_looked_at(other) == (old @timeline).was_looked_at(other)
+  }
+
   size = @contents_of(file).size
   times = @timeline.look(file)
   Status {

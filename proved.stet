@@ -23,8 +23,8 @@ pub type Call =
 
 pub type Event = call(Call) | crash(Options)
 
-// Every way to change a file that exists.
-pub type Change = write(Size, List<u8>) | resize(Size) | touch | remove
+// Every way to change what a file's number holds.
+pub type Change = create | write(Size, List<u8>) | resize(Size) | touch | remove
 
 // A file shows a later time after a change, whatever other calls succeed or fail in between. If the
 // change removes it, the second time is that of the next file to get its number.
@@ -58,21 +58,27 @@ pub fn stat_twice(
 // fail, and however often the power fails. A crash during a call is a call that fails, then a
 // crash.
 pub fn back_up_twice(
-  options: Options,
+  edit volume: Volume,
+  last: Checkpoint?,
   file: Size,
   earlier: [Event],
   change: Change,
   now: Moment,
   later: [Event],
 ) -> ProofOnly<Bool> {
+  // `mount` claims this, and every method keeps it.
+  proved require volume.is_started()
+
   claim if succeeds { result }
 
-  var volume = lazytime.mount(options)
-  checkpoint = volume.changes_since(none).checkpoint
+  checkpoint = volume.changes_since(last).checkpoint
   was_honest = live_through(edit volume, earlier)
   if not make_change(edit volume, file, change, now) { return proof_only(true) }
   stayed_honest = live_through(edit volume, later)
-  changes = volume.changes_since(checkpoint)
+  changes = volume.changes_since(checkpoint) catch :foreign_checkpoint {
+    return proof_only(not (was_honest and stayed_honest))
+  }
+
   proof_only(
     if was_honest and stayed_honest { changes.present.has(file) or changes.gone.has(file) }
   )
@@ -133,6 +139,7 @@ fn make_change(edit volume: Volume, file: Size, change: Change, now: Moment) -> 
   }
 
   match change {
+    :create => return volume.create(now) == file
     :write(at, bytes) => {
       volume.write(file, at, bytes, now)
       return not bytes.is_empty()

@@ -34,6 +34,7 @@ pub type Timeline {
   claim every entry in @entries {
     entry.times.changed <= @latest and entry.times.mount <= @mount
   }
+  claim @latest == 0 or any entry in @entries { entry.times.changed == @latest }
 
 pub fn Timeline.new(saved: [Times], mount: u32, tick: Tick) -> Timeline {
   proved require every times in saved { times.mount <= mount }
