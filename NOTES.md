@@ -25,11 +25,13 @@
 
 ## Other rules
 - Writing no bytes, or resizing to the same size, isn't a change. A call that's refused changes
-  nothing.
+  nothing, and doesn't count as a look.
 - Writing past the end, or resizing upward, fills the gap with zeros.
 - A new file gets the lowest free number, which may be a removed file's.
 - If the device fails during any call but a read, every later call fails with `needs_remount`. The
   next mount treats it as a crash, and the interrupted change may be partly done.
+- After a crash, a file that changed since the last sync may have any size that it had since, and a
+  mix of the bytes that it had. If a cut is undone, what was cut off may read as zeros.
 - A file can't grow if there's no free run as long as its next extent, even with enough free blocks.
 - The latest change time on the volume counts removed files too. It starts at 1970, so no stamp is
   earlier.
