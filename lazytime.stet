@@ -344,6 +344,10 @@ pub fn Volume.changes_since(edit self, last: Checkpoint?) -> Changes fails Probl
     }
   }
 
+  claim if succeeds {
+    every file in result.present + result.gone { file < @contents.size }
+  }
+
   @check_usable()
   if last is some(since) and not @has_reached(since) { fail Problem.foreign_checkpoint }
   position = @timeline.look_at_all()
@@ -505,7 +509,7 @@ fn Volume.grow(
   }
 
   claim before Volume.save_record {
-    after extents.write returned _ { Disk.flush returned _ }
+    extents.write returned _ and after extents.write returned _ { Disk.flush returned _ }
   }
 
   size = layout.FileSize.of(at + bytes.size) else fail Problem.file_too_large

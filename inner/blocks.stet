@@ -6,13 +6,17 @@ import ./problem { Problem }
 pub fn read(block: Size, edit bytes: [u8]) {
   require bytes.size == block_size
 
+  claim if succeeds {
+    any Device.read(asked, found) returned :done { asked == block and found == bytes }
+  }
+
   if Device.read(block, edit bytes) is not :done { fail Problem.device_failed }
 }
 
 pub fn write(block: Size, bytes: [u8]) {
   require bytes.size == block_size
 
-  claim if succeeds { Device.write(block) returned :done }
+  claim if succeeds { Device.write(block, bytes) returned :done }
 
   if Device.write(block, bytes) is not :done { fail Problem.device_failed }
 }
