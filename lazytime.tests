@@ -204,6 +204,24 @@ test "a file that's read all day has its time saved once an hour" {
   expect Device.writes == writes + 24
 }
 
+test "an aged time survives a crash, even if it was saved with a neighbor's record" {
+  var volume = volume_with_files(2)
+  volume.resize(1, 0, at(0s))
+  _ = volume.read_all(0, at(1m))
+
+  // A lock file comes and goes all day, so no block is ever due and the group is never quiet.
+  for minute in 10..=24 * 60 by 10 {
+    now = at(minute * 1m)
+    volume.remove(1, now)
+    _ = volume.create(now)
+    volume.flush_aged(now)
+  }
+
+  Device.cut_power(:lose_all)
+  volume = mount()
+  expect volume.stat(0).accessed == 1m.micros()
+}
+
 test "setting the clock back doesn't keep a time in memory" {
   var volume = volume_with_files(1)
   _ = volume.read_all(0, at(9000h))
