@@ -393,6 +393,9 @@ pub fn Volume.flush_aged(edit self, now: Moment) fails Problem uses Device {
     every block: Size { not @backlog.is_due(block, @max_age, now) }
   }
 
+  // A time that's no longer held is safe from a power cut, however it came to be saved.
+  claim if succeeds { @disk.is_flushed() }
+
   @begin_writing()
   due = @backlog.due(@max_age, now)
   for at, record_block in due {

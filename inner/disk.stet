@@ -127,6 +127,11 @@ pub spec fn Disk.keeps_all_but(self, before: Disk, written: Size) -> Bool {
   }
 }
 
+// Whether a power cut would leave the header, the map and every record as they were last written.
+pub spec fn Disk.is_flushed(self) -> Bool {
+  every history in @histories { history == durable(history.latest) }
+}
+
 pub spec fn Disk.is_flushed_but(self, written: Size) -> Bool {
   every block, history in @histories { block == written or history == durable(history.latest) }
 }
