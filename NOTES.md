@@ -2,7 +2,8 @@
 
 ## Open questions
 - **Does the map cover access times?** It can't, since marking a group is a write and a read may not
-  cause one. So the map covers change times, and a crash may quietly lose recent access times.
+  cause one. So the map covers change times, and a crash may quietly lose the access times that were
+  younger than `max_age` at the last `flush_aged`.
 - **How much of a file system is wanted?** The spec is about times, so files have numbers, contents
   and two times, but no names, folders or owners.
 - **What if the clock is set far ahead, and then corrected?** Change times never go back, even at
@@ -15,7 +16,8 @@
    whenever the power failed in between.
 3. Reading a file never writes to the disk.
 4. A change that only moves a time doesn't write the file's record. The time is saved with a
-   neighbor's record, or once it's old enough, in block order.
+   neighbor's record, or once it's old enough, in block order. Either way, `flush_aged` leaves it
+   durable once it's that old.
 5. A stamp is the clock rounded down to the mount's tick, or the latest change time on the volume if
    that's later, even if that's another file's fine one. There's one exception: a change that would
    repeat a time that was looked at gets a new fine stamp. That's the clock's exact time, or a

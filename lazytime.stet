@@ -381,8 +381,9 @@ pub fn Volume.stale_files(self) -> List<FileNumber> fails Problem {
   @files().filter(file => @timeline.peek(file).may_be_stale)
 }
 
-// Saves the times that have been held for `max_age`, in block order, and unmarks the groups that
-// have gone that long without a change. Nothing else looks at ages, so call this from a timer.
+// Saves the times that have been held for `max_age`, in block order, and makes every saved time
+// durable. It also unmarks the groups that have gone that long without a change. Nothing else looks
+// at ages, so call this from a timer.
 pub fn Volume.flush_aged(edit self, now: Moment) fails Problem uses Device {
   claim before Volume.save_block(_, block) {
     (old @backlog).is_due(block, old @max_age, now)
@@ -409,7 +410,9 @@ pub fn Volume.flush_aged(edit self, now: Moment) fails Problem uses Device {
   }
 
   settled = @stale_map.quiet_groups(@max_age, now).filter(group => not @holds_change_in(group))
-  if not due.is_empty() or not settled.is_empty() { @flush_and_unmark(settled) }
+
+  // Even if nothing was due, an old time may have been saved with a neighbor and not flushed.
+  if @disk.is_dirty or not settled.is_empty() { @flush_and_unmark(settled) }
   @end_writing()
 }
 
@@ -550,6 +553,7 @@ fn Volume.flush_and_unmark(edit self, groups: [Size]) {
     @is_writing() and every group in groups { not @stale_map.has(group) }
   }
 
+  claim if succeeds { @disk.is_flushed() }
   claim every group: Size {
     if @stale_map.has(group) { (old @stale_map).has(group) }
   }

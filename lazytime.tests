@@ -222,6 +222,14 @@ test "an aged time survives a crash, even if it was saved with a neighbor's reco
   expect volume.stat(0).accessed == 1m.micros()
 }
 
+test "a record that's been flushed isn't flushed again" {
+  var volume = volume_with_files(1)
+  volume.resize(0, 2, at(1m))
+  expected = (Device.writes, Device.flushes + 1)
+  for _ in 0..3 { volume.flush_aged(at(2m)) }
+  expect (Device.writes, Device.flushes) == expected
+}
+
 test "setting the clock back doesn't keep a time in memory" {
   var volume = volume_with_files(1)
   _ = volume.read_all(0, at(9000h))

@@ -17,9 +17,12 @@ pub type Disk {
   pub readonly histories: ProofOnly<List<History>>,
   // Whether a write to one of those blocks, or a flush, has failed.
   pub readonly has_failed: ProofOnly<Bool>,
+  // Whether one of those blocks has been written since the last flush.
+  pub readonly is_dirty: Bool = false,
 }
   claim @histories.size == @loaded
   claim every history in @histories { history.versions.has(history.latest) }
+  claim @is_dirty or @is_flushed()
 
 pub fn Disk.new() -> Disk {
   Disk { loaded: 0, histories: proof_only([]), has_failed: proof_only(false) }
@@ -55,6 +58,7 @@ pub fn Disk.write(edit self, block: Size, bytes: Block) {
 
   @histories = proof_only(@histories.with_item_at(block, @histories[block].then(bytes)))
   @has_failed = proof_only(true)
+  @is_dirty = true
   blocks.write(block, bytes)
   @has_failed = proof_only(false)
 }
@@ -81,6 +85,7 @@ pub fn Disk.flush(edit self) {
   @has_failed = proof_only(true)
   blocks.flush()
   @has_failed = proof_only(false)
+  @is_dirty = false
   @histories = proof_only(@histories.map(history => durable(history.latest)))
 }
 

@@ -77,6 +77,7 @@ pub fn StaleMap.flush_and_unmark(edit self, edit disk: Disk, groups: [Size]) {
     every group in groups { not @has(group) }
   }
 
+  claim if succeeds { disk.is_flushed() }
   claim before Device.write(_, _) { Device.flush returned :done }
 
   disk.flush()
