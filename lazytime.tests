@@ -117,6 +117,19 @@ test "removed files give their blocks back" {
   expect volume.space.block_count() == 997
 }
 
+test "a file can be emptied and written again on a full disk" with Device = SimulatedDisk.new(8) {
+  // The last file's second extent ends up before its first, and all five data blocks are in use.
+  var volume = volume_with_files(4)
+  for file in 0..2 { volume.resize(file, 0, at(1s)) }
+  volume.resize(3, 2 * block_size, at(1s))
+  volume.resize(0, 1, at(1s))
+
+  bytes = volume.read_all(3, at(1s))
+  volume.resize(3, 0, at(1s))
+  expect volume.write(3, 0, bytes, at(1s)) succeeds
+  expect volume.read_all(3, at(1s)) == bytes
+}
+
 test "reads move the access time, and neither write nor flush" {
   var volume = volume_with_files(40)
   before = (Device.writes, Device.flushes)
