@@ -1,3 +1,4 @@
+import random
 import ../device { Device }
 import ../simulated_disk { SimulatedDisk }
 import ./layout
@@ -86,4 +87,55 @@ test "a file isn't adopted if only the end of an extent is taken, or outside the
   contents.starts[0] = 10
   contents.starts[1] = each(14, 19)
   expect space.adopt(contents) fails :damaged
+}
+
+// Whether these extents could all be put in the free blocks, by trying every place for each.
+fn can_place(is_free: [Bool], extents: [Int]) -> Bool {
+  extent = extents.first() else return true
+  for start in 0..=is_free.size - (1 << extent) {
+    end = start + (1 << extent)
+    if not is_free[start..end].all(it => it) { continue }
+    var left = copy is_free
+    left[start..end].fill(false)
+    if can_place(left, extents[1..]) { return true }
+  }
+
+  false
+}
+
+// Returns which blocks no file has, and expects that no two files share one.
+fn unused_blocks(files: [Contents], block_count: Size) -> List<Bool> {
+  var is_free = List.filled(block_count, true)
+  for contents in files {
+    for index in 0..(1 << extent_count(contents.size)) - 1 {
+      expect replace(edit is_free[disk_block(contents, index)], false)
+    }
+  }
+
+  is_free
+}
+
+test "growth is refused just when its extents can't be placed in the unused blocks" (seed: u64) {
+  var rng = random.new(seed), files = List.filled(8, Contents {})
+  block_count = 4 + rng.below(28)
+  var space = FreeSpace(0, block_count)
+  for _ in 0..100 {
+    is_free = unused_blocks(files, block_count)
+    expect space.block_count() == is_free.count(it => it)
+
+    edit contents = files[rng.below(files.size)]
+    size = [0, 0, 1, 1, 1, 2, 4, 8][rng.below(8)] * block_size
+    if size <= contents.size {
+      space.shrink(contents, size)
+      contents.size = size
+      continue
+    }
+
+    first_new = extent_count(contents.size)
+    if can_place(is_free, List.filled_by(extent_count(size) - first_new, at => first_new + at)) {
+      contents = space.grow(contents, size)
+    } else {
+      expect space.grow(contents, size) fails :disk_full
+    }
+  }
 }
