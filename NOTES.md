@@ -34,7 +34,8 @@
   next mount treats it as a crash, and the interrupted change may be partly done.
 - After a crash, a file that changed since the last sync may have any size that it had since, and a
   mix of the bytes that it had. If a cut is undone, what was cut off may read as zeros.
-- A file can't grow if there's no free run as long as its next extent, even with enough free blocks.
+- Each of a file's extents needs a free run of its own length, so growth can be refused even with
+  enough free blocks. It's only refused if there's no way to fit the new extents in those runs.
 - The latest change time on the volume counts removed files too. It starts at 1970, so no stamp is
   earlier.
 - If the clock goes back past the moment that a time was first held, that time is due at once.

@@ -36,10 +36,13 @@ pub fn FreeSpace.grow(edit self, contents: Contents, size: FileSize) -> Contents
   require size >= contents.size
 
   var grown = Contents { ..contents, size }
-  first_new = extent_count(contents.size)
-  for extent in first_new..extent_count(size) {
+  end_extent = extent_count(size)
+
+  // The longest goes first, or a short one could break up the only run that it fits in. Since each
+  // length divides the longer ones, this finds room whenever there's any way to.
+  for extent in reverse extent_count(contents.size)..end_extent {
     start = @find_run(@search_from[extent], 1 << extent) else {
-      @release(grown, first_new, extent)
+      @release(grown, extent + 1, end_extent)
       fail Problem.disk_full
     }
 
