@@ -160,6 +160,11 @@ pub fn mount(options: Options = Options {}) -> Volume fails Problem uses Device 
   claim if succeeds { result.is_started() }
   claim never uses Device except [load, Volume.start]
 
+  // The laws about a crash speak of what `load` returns, so the caller has to get just that.
+  claim if succeeds {
+    any load(_) returned loaded { result.has_same_files(loaded) }
+  }
+
   var volume = load(options)
   volume.start()
   volume
@@ -253,6 +258,10 @@ pub fn Volume.write(edit self, file: FileNumber, at: Size, bytes: [u8], now: Mom
     Volume.save_block never called
   }
 
+  claim before Volume.save_record {
+    extents.write returned _ and after extents.write returned _ { Disk.flush returned _ }
+  }
+
   contents = @contents_of(file)
   if bytes.is_empty() { return }
   if at + bytes.size > contents.size { return @grow(file, contents, at, bytes, now) }
@@ -273,6 +282,12 @@ pub fn Volume.resize(edit self, file: FileNumber, size: Size, now: Moment) fails
   claim if Disk.write_contents called { @timeline.is_change_of(old @timeline, file, now) }
   claim before blocks.write(block, _) {
     block == layout.map_block or Volume.begin_change(file: file) returned _
+  }
+
+  claim before Volume.save_record {
+    if old @contents.get(file) is some(some(before)) and size > before.size {
+      extents.write returned _ and after extents.write returned _ { Disk.flush returned _ }
+    }
   }
 
   contents = @contents_of(file)
@@ -600,6 +615,7 @@ fn Volume.doubt_marked_groups(edit self) {
 // Makes a mount's first writes.
 internal fn Volume.start(edit self) {
   claim if succeeds { @is_started() }
+  claim @has_same_files(old self)
 
   // The mount's number is durable before any record or caller has it, so it's never used twice.
   @begin_writing()

@@ -63,6 +63,11 @@ internal spec fn Volume.is_just_loaded(self) -> Bool {
   }
 }
 
+// Whether each number has the same times, doubt and contents in both.
+spec fn Volume.has_same_files(self, other: Volume) -> Bool {
+  @header == other.header and identical(@timeline, other.timeline) and @contents == other.contents
+}
+
 // Whether each backup that had to hear of a file still has to, and still will of changes to come.
 internal spec fn Volume.keeps_debts_of(self, before: Volume) -> Bool {
   every checkpoint: Checkpoint {
