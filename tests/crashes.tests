@@ -252,6 +252,32 @@ test "the promises hold wherever the power fails" {
   expect calls > 50
 }
 
+// The proofs leave this out, since they take what a mount reads to be durable.
+test "the promises hold if the program stops, and the power fails before the next one flushes" {
+  (first_model, first_disk) = start(u64(each(0..4)))
+  var calls = 0, is_finished = false
+  while not is_finished {
+    var model = copy first_model, disk = copy first_disk
+    disk.fail_after(calls)
+    is_finished = model.run_session(edit disk, 50)
+
+    // The mount reads the header, the map and three blocks of records, and writes the header.
+    flushes = disk.flushes
+    disk.fail_after(6)
+    expect not model.run_session(edit disk, 0) and disk.flushes == flushes + 1
+
+    for cut in [PowerCut.lose_all, :random(u64(calls)), :random(u64(calls + 1000))] {
+      var model_after = copy model, disk_after = copy disk
+      disk_after.cut_power(cut)
+      model_after.check_backups(edit disk_after)
+    }
+
+    calls += 1
+  }
+
+  expect calls > 50
+}
+
 test "a format that's cut short leaves the old volume, none, or the new one" (cut: PowerCut) {
   for calls in 0..=10 {
     var (_, disk) = start(0)
