@@ -1,13 +1,31 @@
 # Notes
 
 ## Open questions
+- **Should a backup be refused after the disk is restored from an image?** Today it's accepted as
+  soon as the volume has passed its checkpoint again, which one mount and one change can do, and the
+  list then misses what the restore undid. So is one from before a `format` that reused the id. That
+  breaks rule 2 unless the user starts again from `none`. Refusing them would take a random id for
+  each mount, on disk and in the checkpoint.
+- **Should a second mount of one device stop the first?** Nothing notices it, so both can write, and
+  a backup can then miss an edit. Reading the header before each write would notice, at the cost of
+  that read.
+- **Does a backup that compares times have to work across a crash?** Only `changes_since` does. A
+  crash can take a time back, and the file's next change takes it off `stale_files` and may give it
+  the very time that was seen before. Preventing that would take a limit on stamps that's saved
+  ahead of them, and so more writes.
+- **Does a mount count as a look?** Every one but the first does, since looks aren't saved. So a
+  change just after it may get a fine stamp though nobody looked. If it didn't count, a time that
+  was seen could be repeated in the next mount, which the spec allows.
+- **May a crash undo a cut, and leave zeros where the synced bytes were?** It may today, if the file
+  was written after the cut. Preventing it would take a flush for each cut.
 - **Does the map cover access times?** It can't, since marking a group is a write and a read may not
   cause one. So the map covers change times, and a crash may quietly lose the access times that were
   younger than `max_age` at the last `flush_aged`.
 - **How much of a file system is wanted?** The spec is about times, so files have numbers, contents
   and two times, but no names, folders or owners.
 - **What if the clock is set far ahead, and then corrected?** Change times never go back, even at
-  the next mount, so they stay ahead and advance a microsecond at a time. No edit is missed.
+  the next mount, so they stay ahead and advance a microsecond at a time. No edit is missed, but
+  until the clock catches up, a read of any file sets its access time to that future time too.
 
 ## Rules that must always hold
 1. If I look at a file's change time and the file then changes, I see a strictly later time, for as
@@ -42,6 +60,5 @@
 - A file's `may_be_stale` lasts through later mounts, until the file next changes.
 - After a crash, `gone` may have numbers that never held a file, since a lost `create` leaves no
   trace.
-- A checkpoint with another volume's id, or from later than the volume has reached, is refused. After
-  restoring an image of the disk, start backups again from `none`.
+- A checkpoint with another volume's id, or from later than the volume has reached, is refused.
 - Mounting writes to the disk, even if nothing else does.

@@ -121,9 +121,10 @@ pub unique type Volume {
   claim every method { @timeline.follows(old @timeline) }
   claim every method except [stat, changes_since] { @timeline.has_no_look_since(old @timeline) }
 
-// Erases the device, and makes a volume with room for `file_count` files. The id tells it from
-// other volumes, so choose it at random. Larger groups cost fewer writes to the map, and put more
-// files in doubt after a crash. They're made larger than asked if the map wouldn't fit in a block.
+// Makes a volume with room for `file_count` files, in place of any other, but doesn't wipe the old
+// files' bytes. The id tells it from other volumes, even earlier ones on this device, so choose it
+// at random. Larger groups cost fewer writes to the map, and put more files in doubt after a crash.
+// They're made larger than asked if the map wouldn't fit in a block.
 pub fn format(file_count: u32, volume_id: u64, blocks_per_group: GroupSize = 8) fails Problem
     uses Device {
   block_count = u32.of(Device.block_count()) else fail Problem.device_too_large
