@@ -9,23 +9,6 @@
 - **Should a second mount of one device stop the first?** Nothing notices it, so both can write, and
   a backup can then miss an edit. Reading the header before each write would notice, at the cost of
   that read.
-- **Does a backup that compares times have to work across a crash?** Only `changes_since` does. A
-  crash can take a time back, and the file's next change takes it off `stale_files` and may give it
-  the very time that was seen before. Preventing that would take a limit on stamps that's saved
-  ahead of them, and so more writes.
-- **Does a mount count as a look?** Every one but the first does, since looks aren't saved. So a
-  change just after it may get a fine stamp though nobody looked. If it didn't count, a time that
-  was seen could be repeated in the next mount, which the spec allows.
-- **May a crash undo a cut, and leave zeros where the synced bytes were?** It may today, if the file
-  was written after the cut. Preventing it would take a flush for each cut.
-- **Does the map cover access times?** It can't, since marking a group is a write and a read may not
-  cause one. So the map covers change times, and a crash may quietly lose the access times that were
-  younger than `max_age` at the last `flush_aged`.
-- **How much of a file system is wanted?** The spec is about times, so files have numbers, contents
-  and two times, but no names, folders or owners.
-- **What if the clock is set far ahead, and then corrected?** Change times never go back, even at
-  the next mount, so they stay ahead and advance a microsecond at a time. No edit is missed, but
-  until the clock catches up, a read of any file sets its access time to that future time too.
 
 ## Rules that must always hold
 1. If I look at a file's change time and the file then changes, I see a strictly later time, for as
@@ -41,7 +24,8 @@
    repeat a time that was looked at gets a new fine stamp. That's the clock's exact time, or a
    microsecond after the latest if that's later. `stat` looks at one file's time, and
    `changes_since` and every mount but the first look at the latest time on behalf of every file.
-6. A crash never costs me what I had synced, and never shows me another file's bytes.
+6. A crash never costs me what I had synced, except for bytes that I later overwrote, cut off or
+   removed. It never shows me another file's bytes.
 
 ## Other rules
 - Writing no bytes, or resizing to the same size, isn't a change. A call that's refused changes
@@ -56,7 +40,13 @@
   enough free blocks. It's only refused if there's no way to fit the new extents in those runs.
 - The latest change time on the volume counts removed files too. It starts at 1970, so no stamp is
   earlier.
+- If the clock is set far ahead and then corrected, change times stay ahead, even at the next mount,
+  and advance a microsecond at a time. Until the clock catches up, reads get that time too.
 - If the clock goes back past the moment that a time was first held, that time is due at once.
+- Only `changes_since` serves a backup across a crash. A crash can take a time back, and the file's
+  next change takes it off `stale_files` and may give it the very time that was seen before.
+- The map doesn't cover access times, so a crash may quietly lose those that were younger than
+  `max_age` at the last `flush_aged`.
 - A file's `may_be_stale` lasts through later mounts, until the file next changes.
 - After a crash, `gone` may have numbers that never held a file, since a lost `create` leaves no
   trace.
