@@ -13,6 +13,7 @@ pub table Problem    | message: Str {
   damaged            | "the volume is damaged"
   too_many_mounts    | "the volume has been mounted 2^32 - 1 times, which is the limit"
   foreign_checkpoint | "that checkpoint isn't from this volume's history"
+  superseded         | "the device has been mounted again or given another id since this mount"
 }
 
 pub Problem is Shown {
