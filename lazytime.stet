@@ -114,6 +114,18 @@ pub unique type Volume {
     if old @needs_remount { fails and @needs_remount }
   }
 
+  // A call only writes, flushes or reads a file's bytes once it has found its own mount's header on
+  // the device. `start` is what puts that there.
+  claim every pub method except [start] {
+    before Device.write { has_found((old self).header) }
+  }
+  claim every pub method except [start] {
+    before Device.flush { has_found((old self).header) }
+  }
+  claim every pub method {
+    before Device.read(block, _) { block == layout.header_block or has_found((old self).header) }
+  }
+
   claim every method { @header == old @header and @max_age == old @max_age }
   claim every method {
     if (old self).is_started() { @is_started() }
@@ -464,7 +476,11 @@ pub fn Volume.sync(edit self) fails Problem uses Device {
 }
 
 // Dropping a volume without this is the same as a crash.
-pub fn Volume.unmount(take self) fails Problem uses Device { @sync() }
+pub fn Volume.unmount(take self) fails Problem uses Device {
+  claim never uses Device except [Volume.sync]
+
+  @sync()
+}
 
 fn Volume.check_usable(self) {
   if @needs_remount { fail Problem.needs_remount }

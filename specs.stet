@@ -29,6 +29,15 @@ spec fn is_later_if_seen(before: Timeline, after: Timeline, file: Size) -> Bool 
   }
 }
 
+// Whether this call has read the device's header, and found this id and this mount's number there.
+spec fn has_found(header: Header) -> Bool {
+  any Device.read(block, bytes) returned :done {
+    block == layout.header_block
+      and layout.describes(bytes, header)
+      and layout.mount_in(bytes) == header.mount
+  }
+}
+
 // Whether a change is under way, and the device hasn't failed it.
 spec fn Volume.is_writing(self) -> Bool { @needs_remount and not @disk.has_failed }
 

@@ -278,6 +278,33 @@ test "the promises hold if the program stops, and the power fails before the nex
   expect calls > 50
 }
 
+test "the promises hold while earlier mounts go on making calls" (seed: u64) {
+  var (model, disk) = start(seed)
+
+  // Each has the model as it last knew it, which is what it may still answer from.
+  var earlier = List<(Model, Volume)>()
+  for _ in 0..6 {
+    var volume = with Device = edit disk { lazytime.mount(options) }
+    with Device = edit disk { model.check_recovery(edit volume) }
+    for _ in 0..15 {
+      with Device = edit disk { model.take_step(edit volume) }
+      for edit other in earlier {
+        if not model.rng.chance(0.2) { continue }
+        before = (disk.writes, disk.flushes)
+        with Device = edit disk {
+          other.0.take_step(edit other.1) catch :superseded {}
+        }
+
+        expect (disk.writes, disk.flushes) == before
+      }
+    }
+
+    earlier.push((model, volume))
+  }
+
+  model.check_backups(edit disk)
+}
+
 test "a format that's cut short leaves the old volume, none, or the new one" (cut: PowerCut) {
   for calls in 0..=10 {
     var (_, disk) = start(0)

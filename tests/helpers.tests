@@ -15,3 +15,5 @@ pub fn synced_volume() -> Volume {
 }
 
 pub fn ten_bytes(byte: u8) -> List<u8> { List.filled(10, byte) }
+
+pub fn files_below(end: Size) -> List<Size> { List.filled_by(end, file => file) }

@@ -1,8 +1,8 @@
 // Mounts one device twice. The newest mount wins.
-import lazytime
+import lazytime { Volume }
 import ../device { Device }
 import ../simulated_disk { SimulatedDisk }
-import ./helpers { start, synced_volume, ten_bytes }
+import ./helpers { files_below, start, synced_volume, ten_bytes }
 
 with Device = SimulatedDisk.new(100)
 
@@ -41,4 +41,98 @@ test "a mount can't write to the volume that a format put in its place" {
   lazytime.format(64, 8, blocks_per_group: 1)
   expect earlier.touch(0, start) fails :superseded
   expect lazytime.mount().files() == []
+}
+
+// Every call that reads or changes a file, or saves anything, apart from `unmount`.
+type Call =
+  | create
+  | remove
+  | overwrite
+  | append
+  | shorten
+  | lengthen
+  | touch
+  | read
+  | read_past_end
+  | read_all
+  | flush_nothing
+  | flush_aged
+  | sync_contents
+  | sync
+
+fn make_call(edit volume: Volume, call: Call, edit into: [u8]) {
+  match call {
+    :create => _ = volume.create(start)
+    :remove => volume.remove(0, start)
+    :overwrite => volume.write(0, 0, ten_bytes(3), start)
+    :append => volume.write(0, 10, ten_bytes(3), start)
+    :shorten => volume.resize(0, 5, start)
+    :lengthen => volume.resize(0, 5000, start)
+    :touch => volume.touch(0, start)
+    :read => _ = volume.read(0, 0, edit into, start)
+    :read_past_end => _ = volume.read(0, 10, edit into, start)
+    :read_all => _ = volume.read_all(0, start)
+    :flush_nothing => volume.flush_aged(start)
+    :flush_aged => volume.flush_aged(start + 2h)
+    :sync_contents => volume.sync_contents()
+    :sync => volume.sync()
+  }
+}
+
+// Checks that this call finds the mount superseded, and that every call after it is refused too.
+fn expect_superseded(take volume: Volume, first: Call) {
+  var into = ten_bytes(0)
+  before = (Device.writes, Device.flushes)
+  expect make_call(edit volume, first, edit into) fails :superseded
+
+  expect volume.stat(0) fails :superseded and volume.changes_since(none) fails :superseded
+  expect volume.files() fails :superseded and volume.stale_files() fails :superseded
+  expect volume.write(0, 0, "", start) fails :superseded
+  expect volume.touch(64, start) fails :superseded
+  for call in Call.all {
+    expect make_call(edit volume, call, edit into) fails :superseded
+  }
+
+  expect volume.unmount() fails :superseded
+  expect (Device.writes, Device.flushes) == before and into == ten_bytes(0)
+}
+
+test "every call of an earlier mount is refused, and the later one treats it as crashed" {
+  var earlier = synced_volume()
+  earlier.remove(63, start)
+  earlier.sync()
+  checkpoint = earlier.changes_since(none).checkpoint
+  earlier.write(0, 0, ten_bytes(2), start)
+
+  var later = lazytime.mount()
+  expect_superseded(earlier, each(Call.all))
+  changes = later.changes_since(checkpoint)
+  expect changes.present == files_below(32) and changes.gone == []
+}
+
+type Takeover = mount | unfinished_mount | format | unfinished_format
+
+test "every call is refused, whatever took the device and whatever the mount was holding" {
+  var earlier = synced_volume()
+  earlier.remove(63, start)
+  if each(false, true) { earlier.sync() }
+
+  match each(Takeover.all) {
+    :mount => lazytime.mount().unmount()
+    :unfinished_mount => {
+      Device.flush.answer_next(:failed)
+      expect lazytime.mount() fails :device_failed
+    }
+    :format => {
+      // The new volume's first mount has the same number as the old one's.
+      lazytime.format(64, 8, blocks_per_group: 1)
+      _ = lazytime.mount()
+    }
+    :unfinished_format => {
+      Device.flush.answer_next(:failed)
+      expect lazytime.format(64, 8) fails :device_failed
+    }
+  }
+
+  expect_superseded(earlier, each(Call.all))
 }
