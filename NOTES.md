@@ -6,9 +6,6 @@
   list then misses what the restore undid. So is one from before a `format` that reused the id. That
   breaks rule 2 unless the user starts again from `none`. Refusing them would take a random id for
   each mount, on disk and in the checkpoint.
-- **Should a second mount of one device stop the first?** Nothing notices it, so both can write, and
-  a backup can then miss an edit. Reading the header before each write would notice, at the cost of
-  that read.
 
 ## Rules that must always hold
 1. If I look at a file's change time and the file then changes, I see a strictly later time, for as
@@ -26,6 +23,7 @@
    `changes_since` and every mount but the first look at the latest time on behalf of every file.
 6. A crash never costs me what I had synced, except for bytes that I later overwrote, cut off or
    removed. It never shows me another file's bytes.
+7. A mount that has been superseded never writes to the disk, and never gives me a file's bytes.
 
 ## Other rules
 - Writing no bytes, or resizing to the same size, isn't a change. A call that's refused changes
@@ -52,3 +50,6 @@
   trace.
 - A checkpoint with another volume's id, or from later than the volume has reached, is refused.
 - Mounting writes to the disk, even if nothing else does.
+- A mount is superseded by any header on the device but its own. So a damaged header is enough, and
+  so is a mount or a format that fails after it has written there.
+- A superseded mount loses the times that it was holding, as in a crash.

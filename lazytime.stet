@@ -79,6 +79,8 @@ pub unique type Volume {
   // This is set while the disk is being changed, so it stays set if that fails. Memory and disk may
   // then disagree, and a flush that's tried again can succeed without the writes that it lost.
   needs_remount: Bool = false,
+  // Whether a call has found that the device is no longer this mount's.
+  is_superseded: Bool = false,
 }
   claim @timeline.file_count() == @header.file_count and @contents.size == @header.file_count
   claim @timeline.mount == @header.mount
@@ -109,9 +111,12 @@ pub unique type Volume {
     if @backlog.has_change(block) { @stale_map.has(block / @header.blocks_per_group) }
   }
 
-  claim if @disk.has_failed { @needs_remount }
+  claim if @disk.has_failed or @is_superseded { @needs_remount }
   claim every pub method {
     if old @needs_remount { fails and @needs_remount }
+  }
+  claim every pub method {
+    if old @is_superseded { fails Problem.superseded and @is_superseded }
   }
 
   // A call only writes, flushes or reads a file's bytes once it has found its own mount's header on
@@ -160,7 +165,8 @@ pub fn format(file_count: u32, volume_id: u64, blocks_per_group: GroupSize = 8) 
   save_header(header)
 }
 
-// Reads every record into memory, and recovers from a crash if there was one.
+// Reads every record into memory, and recovers from a crash if there was one. An earlier mount of
+// the device is superseded, and treated as crashed.
 pub fn mount(options: Options = Options {}) -> Volume fails Problem uses Device {
   claim if succeeds {
     result.timeline.tick == options.tick and result.max_age == options.max_age
@@ -239,6 +245,7 @@ pub fn Volume.read(edit self, file: FileNumber, at: Size, edit into: [u8], now: 
   }
 
   contents = @contents_of(file)
+  @check_newest()
   start = min(at, contents.size)
   length = min(into.size, contents.size - start)
   extents.read(contents, start, edit into[..length])
@@ -483,7 +490,17 @@ pub fn Volume.unmount(take self) fails Problem uses Device {
 }
 
 fn Volume.check_usable(self) {
+  if @is_superseded { fail Problem.superseded }
   if @needs_remount { fail Problem.needs_remount }
+}
+
+fn Volume.check_newest(edit self) {
+  claim if succeeds { has_found(@header) and identical(self, old self) }
+
+  if is_on_device(@header) { return }
+  @is_superseded = true
+  @needs_remount = true
+  fail Problem.superseded
 }
 
 fn Volume.contents_of(self, file: FileNumber) -> Contents {
@@ -499,12 +516,16 @@ fn Volume.has_reached(self, checkpoint: Checkpoint) -> Bool {
 }
 
 fn Volume.begin_writing(edit self) {
+  claim if succeeds { @is_writing() and has_found(@header) }
+  claim @needs_remount
+
   @check_usable()
   @needs_remount = true
+  @check_newest()
 }
 
 fn Volume.end_writing(edit self) {
-  proved require not @disk.has_failed
+  proved require not @disk.has_failed and not @is_superseded
 
   @needs_remount = false
 }
@@ -513,7 +534,10 @@ fn Volume.end_writing(edit self) {
 fn Volume.begin_change(edit self, file: FileNumber, now: Moment) {
   proved require file < @contents.size
 
-  claim if succeeds { @stale_map.has(@header.group_of(file)) }
+  claim if succeeds {
+    has_found(@header) and @stale_map.has(@header.group_of(file))
+  }
+
   claim if succeeds {
     @is_writing() and @backlog.has_change(file / records_per_block)
   }
@@ -537,6 +561,12 @@ fn Volume.grow(
   now: Moment,
 ) {
   proved require file < @contents.size
+
+  claim before Device.write { has_found((old self).header) }
+  claim before Device.flush { has_found((old self).header) }
+  claim before Device.read(block, _) {
+    block == layout.header_block or has_found((old self).header)
+  }
 
   claim if succeeds or Disk.write_contents called {
     @timeline.is_change_of(old @timeline, file, now)
@@ -634,8 +664,11 @@ internal fn Volume.start(edit self) {
   claim if succeeds { @is_started() }
   claim @has_same_files(old self)
 
+  // This is `begin_writing`, but the header that it looks for isn't there yet.
+  @check_usable()
+  @needs_remount = true
+
   // The mount's number is durable before any record or caller has it, so it's never used twice.
-  @begin_writing()
   @disk.write(layout.header_block, layout.encode_header(@header))
   @disk.flush()
   @end_writing()
@@ -683,6 +716,16 @@ fn Volume.encode_block(self, record_block: Size) -> Block {
   }
 
   bytes
+}
+
+// A mount or a format writes the header before any other block, and no two write the same one.
+fn is_on_device(header: Header) -> Bool {
+  claim if succeeds and result { has_found(header) }
+
+  var bytes = [u8(0); block_size]
+  blocks.read(layout.header_block, edit bytes)
+  found = layout.decode_header(bytes) catch _ { return false }
+  found == header
 }
 
 fn save_header(header: Header) {

@@ -140,8 +140,11 @@ test "reads move the access time, and neither write nor flush" {
 
 test "a read that the device fails leaves the volume usable" {
   var volume = volume_with_files(1)
-  Device.read.answer_next(:failed)
+
+  // The device fails to read either the header or the file's bytes.
+  Device.fail_after(each(0, 1))
   expect volume.read_all(0, at(1s)) fails :device_failed
+  Device.repair()
   expect volume.stat(0).accessed == 0 and volume.read_all(0, at(1s)) == "old".bytes
 }
 
@@ -384,8 +387,9 @@ test "a crash can't bring a file back after its blocks went to another" {
   volume.resize(1, 0, at(1s))
   if each(true, false) { volume.remove(0, at(1s)) } else { volume.resize(0, 0, at(1s)) }
 
-  // The other file's bytes reach the cache, and the power fails before they're flushed.
-  Device.fail_after(1)
+  // The header is read, the other file's bytes reach the cache, and the power fails before they're
+  // flushed.
+  Device.fail_after(2)
   expect volume.write(1, 0, "new", at(1s)) fails :device_failed
   Device.cut_power(:random(u64(each(0..20))))
   volume = mount()

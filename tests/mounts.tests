@@ -1,6 +1,7 @@
 // Mounts one device twice. The newest mount wins.
 import lazytime { Volume }
 import ../device { Device }
+import ../inner/layout { header_block }
 import ../simulated_disk { SimulatedDisk }
 import ./helpers { files_below, start, synced_volume, ten_bytes }
 
@@ -135,4 +136,40 @@ test "every call is refused, whatever took the device and whatever the mount was
   }
 
   expect_superseded(earlier, each(Call.all))
+}
+
+test "a change that can't read the header ends the mount, and writes nothing" {
+  var volume = synced_volume()
+  before = (Device.writes, Device.flushes)
+  Device.read.answer_next(each(:failed, :timed_out, :canceled, :malformed))
+  expect volume.touch(0, start) fails :device_failed
+  expect volume.touch(0, start) fails :needs_remount
+  expect (Device.writes, Device.flushes) == before
+}
+
+test "a call reads the header just once" {
+  var volume = synced_volume(), into = ten_bytes(0)
+  volume.remove(63, start)
+  reads = Device.read.calls.size
+  make_call(edit volume, each(Call.all), edit into)
+  expect Device.read.calls[reads..].count(call => call.args.block == header_block) == 1
+}
+
+test "a mount that fails before it writes doesn't supersede an earlier one" {
+  var earlier = synced_volume()
+  Device.fail_after(each(0..4))
+  expect lazytime.mount() fails :device_failed
+  Device.repair()
+  expect earlier.touch(0, start) succeeds
+}
+
+test "a checkpoint that an earlier mount gives from memory hides none of a later one's edits" {
+  var earlier = synced_volume()
+  earlier.touch(0, start + 9000h)
+  earlier.sync()
+  var later = lazytime.mount()
+  later.write(40, 0, ten_bytes(2), start)
+
+  checkpoint = earlier.changes_since(none).checkpoint
+  expect later.changes_since(checkpoint).present == [40]
 }
