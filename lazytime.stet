@@ -165,6 +165,9 @@ pub fn format(file_count: u32, volume_id: u64, blocks_per_group: GroupSize = 8) 
   save_header(header)
 }
 
+// Run this on a device that was restored from an image, before mounting it.
+pub fn renew_id(_volume_id: u64) fails Problem uses Device {}
+
 // Reads every record into memory, and recovers from a crash if there was one. An earlier mount of
 // the device is superseded, and treated as crashed.
 pub fn mount(options: Options = Options {}) -> Volume fails Problem uses Device {
