@@ -166,7 +166,18 @@ pub fn format(file_count: u32, volume_id: u64, blocks_per_group: GroupSize = 8) 
 }
 
 // Run this on a device that was restored from an image, before mounting it.
-pub fn renew_id(_volume_id: u64) fails Problem uses Device {}
+pub fn renew_id(volume_id: u64) fails Problem uses Device {
+  claim if succeeds {
+    Device.write returned :done and after Device.write returned _ { Device.flush returned :done }
+  }
+
+  // It only writes the header that it found, with another id, so a power cut can't cost a file.
+  claim before Device.write(block, written) {
+    block == layout.header_block and any Device.read(asked, found) returned :done {
+      asked == block and layout.renews(written, found, volume_id)
+    }
+  }
+}
 
 // Reads every record into memory, and recovers from a crash if there was one. An earlier mount of
 // the device is superseded, and treated as crashed.

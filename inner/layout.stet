@@ -196,6 +196,17 @@ pub spec fn describes(bytes: [u8], header: Header) -> Bool {
     and bytes.load_le32(24) == header.blocks_per_group
 }
 
+// Whether one version of the header's block has this id in place of another's, and the same other
+// fields.
+pub spec fn renews(after: [u8], before: [u8], volume_id: u64) -> Bool {
+  after.size == block_size
+    and before.size == block_size
+    and after.load_le64(8) == volume_id
+    and before.load_le64(8) != volume_id
+    and after[..8] == before[..8]
+    and every at in [16, 20, 24, 28] { after.load_le32(at) == before.load_le32(at) }
+}
+
 pub spec fn mount_in(bytes: [u8]) -> Int {
   require bytes.size == block_size
 

@@ -19,6 +19,7 @@ type Look { stamp: Int, has_changed: Bool = false }
 
 type Model {
   rng: random.Rng,
+  volume_id: u64,
   now: Moment = Moment.from_seconds(1_800_000_000),
   files: Files = Map(),
   // For each number that has changed since the last sync, what it held then and at each step since.
@@ -125,6 +126,11 @@ fn Model.look(edit self, edit volume: Volume, file: Size) {
 // A backup that copies only what it's told to has to end up equal to the volume.
 fn Model.back_up(edit self, edit volume: Volume, which: Size) {
   edit backup = @backups[which]
+  if backup.checkpoint is some(last) and last.volume_id != @volume_id {
+    expect volume.changes_since(last) fails :foreign_checkpoint
+    backup = Backup {}
+  }
+
   changes = volume.changes_since(backup.checkpoint)
   for file in changes.present { backup.files[file] = volume.read_all(file, @now) }
   for file in changes.gone { _ = backup.files.swap_remove(file) }
@@ -198,7 +204,7 @@ fn Model.check_backups(edit self, edit disk: SimulatedDisk) {
 }
 
 fn start(seed: u64) -> (Model, SimulatedDisk) {
-  var model = Model { rng: random.new(seed) }, disk = SimulatedDisk.new(100)
+  var model = Model { rng: random.new(seed), volume_id: seed }, disk = SimulatedDisk.new(100)
   with Device = edit disk {
     lazytime.format(file_count, seed, blocks_per_group: u32(1 + seed % 2))
     var volume = lazytime.mount(options)
@@ -215,6 +221,28 @@ fn stop(edit disk: SimulatedDisk, cut: PowerCut?) {
   if cut is some(power_cut) { disk.cut_power(power_cut) } else { disk.repair() }
 }
 
+fn Model.pick_cut(edit self) -> PowerCut? {
+  cuts: List<PowerCut?> = [none, :lose_all, :keep_all, :random(@rng.next())]
+  @pick(cuts)
+}
+
+// Gives the volume one new id after another, until the device lets that succeed.
+fn Model.renew_id(edit self, edit disk: SimulatedDisk) {
+  var is_renewed = false
+  while not is_renewed {
+    @volume_id +%= 1
+    disk.fail_after(@rng.below(5))
+    with Device = edit disk {
+      {
+        lazytime.renew_id(@volume_id)
+        is_renewed = true
+      } catch :device_failed {}
+    }
+
+    stop(edit disk, @pick_cut())
+  }
+}
+
 test "the promises hold through a long run without failures" (seed: u64) {
   var (model, disk) = start(seed)
   expect model.run_session(edit disk, 300)
@@ -226,8 +254,7 @@ test "the promises hold through one crash after another, even during recovery" (
   for _ in 0..12 {
     disk.fail_after(model.rng.below(model.pick([15, 150])))
     _ = model.run_session(edit disk, 40)
-    cuts: List<PowerCut?> = [none, :lose_all, :keep_all, :random(model.rng.next())]
-    stop(edit disk, model.pick(cuts))
+    stop(edit disk, model.pick_cut())
   }
 
   model.check_backups(edit disk)
@@ -300,6 +327,26 @@ test "the promises hold while earlier mounts go on making calls" (seed: u64) {
     }
 
     earlier.push((model, volume))
+  }
+
+  model.check_backups(edit disk)
+}
+
+test "the promises hold through restores of images that were taken at any moment" (seed: u64) {
+  var (model, disk) = start(seed)
+  var images = List<(Model, SimulatedDisk)>()
+  for _ in 0..8 {
+    disk.fail_after(model.rng.below(150))
+    _ = model.run_session(edit disk, 30)
+    stop(edit disk, model.pick_cut())
+    images.push((model, disk))
+    if model.rng.chance(0.5) { continue }
+
+    // The files go back to the image's, and the backups hear nothing of it.
+    (imaged, image) = model.pick(images)
+    model = Model { ..model, files: imaged.files, unsynced: imaged.unsynced, looks: imaged.looks }
+    disk = image
+    model.renew_id(edit disk)
   }
 
   model.check_backups(edit disk)
