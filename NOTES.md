@@ -1,11 +1,11 @@
 # Notes
 
 ## Open questions
-- **Should a backup be refused after the disk is restored from an image?** Today it's accepted as
-  soon as the volume has passed its checkpoint again, which one mount and one change can do, and the
-  list then misses what the restore undid. So is one from before a `format` that reused the id. That
-  breaks rule 2 unless the user starts again from `none`. Refusing them would take a random id for
-  each mount, on disk and in the checkpoint.
+- **Should `changes_since` find out that its mount is superseded?** It answers from memory, as the
+  owner allowed, until another call has found that. So a backup on such a mount can get an empty
+  list though the newer mount has made edits, even from a checkpoint with an id that's since been
+  renewed. Its next list on a current mount has those edits, or is refused. Finding out would cost a
+  block read, and its callers would need a `Device` around it.
 
 ## Rules that must always hold
 1. If I look at a file's change time and the file then changes, I see a strictly later time, for as
@@ -24,6 +24,8 @@
 6. A crash never costs me what I had synced, except for bytes that I later overwrote, cut off or
    removed. It never shows me another file's bytes.
 7. A mount that has been superseded never writes to the disk, and never gives me a file's bytes.
+8. After `renew_id`, no backup carries on from a checkpoint with the old id, and no file is lost,
+   wherever the power fails.
 
 ## Other rules
 - Writing no bytes, or resizing to the same size, isn't a change. A call that's refused changes
@@ -51,5 +53,5 @@
 - A checkpoint with another volume's id, or from later than the volume has reached, is refused.
 - Mounting writes to the disk, even if nothing else does.
 - A mount is superseded by any header on the device but its own. So a damaged header is enough, and
-  so is a mount or a format that fails after it has written there.
+  so is a mount, a format or a `renew_id` that fails after it has written there.
 - A superseded mount loses the times that it was holding, as in a crash.

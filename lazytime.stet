@@ -18,7 +18,7 @@ import ./inner/problem
 import ./inner/stale_map { StaleMap }
 import ./inner/timeline { Position, Timeline, Times }
 
-// Every write to a mounted volume goes through its Disk, which is where the proofs see it.
+// Every write to a formatted volume goes through a Disk, which is where the proofs see it.
 claim never uses Device.write except [Disk.write, Disk.write_contents, format]
 
 pub type Problem = problem.Problem
@@ -165,7 +165,9 @@ pub fn format(file_count: u32, volume_id: u64, blocks_per_group: GroupSize = 8) 
   save_header(header)
 }
 
-// Run this on a device that was restored from an image, before mounting it.
+// Gives the volume another id, so that every earlier checkpoint is refused and every earlier mount
+// is superseded. Run this on a device that was restored from an image, before mounting it. Choose
+// the id at random, and choose another if the call has to be tried again.
 pub fn renew_id(volume_id: u64) fails Problem uses Device {
   claim if succeeds {
     Device.write returned :done and after Device.write returned _ { Device.flush returned :done }
@@ -173,10 +175,17 @@ pub fn renew_id(volume_id: u64) fails Problem uses Device {
 
   // It only writes the header that it found, with another id, so a power cut can't cost a file.
   claim before Device.write(block, written) {
-    block == layout.header_block and any Device.read(asked, found) returned :done {
-      asked == block and layout.renews(written, found, volume_id)
-    }
+    block == layout.header_block
+      and any Device.read(asked, found) returned :done {
+        asked == block and layout.renews(written, found, volume_id)
+      }
   }
+
+  var disk = Disk.new()
+  header = load_header(edit disk)
+  if header.volume_id == volume_id { fail Problem.same_volume_id }
+  disk.write(layout.header_block, layout.encode_header(Header { ..header, volume_id }))
+  disk.flush()
 }
 
 // Reads every record into memory, and recovers from a crash if there was one. An earlier mount of
@@ -732,7 +741,7 @@ fn Volume.encode_block(self, record_block: Size) -> Block {
   bytes
 }
 
-// A mount or a format writes the header before any other block, and no two write the same one.
+// Whatever supersedes a mount changes the header before any other block.
 fn is_on_device(header: Header) -> Bool {
   claim if succeeds and result { has_found(header) }
 

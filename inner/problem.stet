@@ -14,6 +14,7 @@ pub table Problem    | message: Str {
   too_many_mounts    | "the volume has been mounted 2^32 - 1 times, which is the limit"
   foreign_checkpoint | "that checkpoint isn't from this volume's history"
   superseded         | "the device has been mounted again or given another id since this mount"
+  same_volume_id     | "the volume already has that id"
 }
 
 pub Problem is Shown {

@@ -128,9 +128,11 @@ fn Model.back_up(edit self, edit volume: Volume, which: Size) {
   edit backup = @backups[which]
   if backup.checkpoint is some(last) and last.volume_id != @volume_id {
     expect volume.changes_since(last) fails :foreign_checkpoint
-    backup = Backup {}
+    backup.checkpoint = none
   }
 
+  // A list from none has every file, and doesn't say what's gone.
+  if backup.checkpoint is none { backup = Backup {} }
   changes = volume.changes_since(backup.checkpoint)
   for file in changes.present { backup.files[file] = volume.read_all(file, @now) }
   for file in changes.gone { _ = backup.files.swap_remove(file) }

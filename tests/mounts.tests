@@ -44,6 +44,13 @@ test "a mount can't write to the volume that a format put in its place" {
   expect lazytime.mount().files() == []
 }
 
+test "a new id supersedes a mount, and keeps its files" {
+  var earlier = synced_volume()
+  lazytime.renew_id(8)
+  expect earlier.touch(0, start) fails :superseded
+  expect lazytime.mount().files() == files_below(64)
+}
+
 // Every call that reads or changes a file, or saves anything, apart from `unmount`.
 type Call =
   | create
@@ -111,7 +118,7 @@ test "every call of an earlier mount is refused, and the later one treats it as 
   expect changes.present == files_below(32) and changes.gone == []
 }
 
-type Takeover = mount | unfinished_mount | format | unfinished_format
+type Takeover = mount | unfinished_mount | format | unfinished_format | renew_id
 
 test "every call is refused, whatever took the device and whatever the mount was holding" {
   var earlier = synced_volume()
@@ -133,6 +140,7 @@ test "every call is refused, whatever took the device and whatever the mount was
       Device.flush.answer_next(:failed)
       expect lazytime.format(64, 8) fails :device_failed
     }
+    :renew_id => lazytime.renew_id(8)
   }
 
   expect_superseded(earlier, each(Call.all))
