@@ -386,6 +386,13 @@ pub fn Volume.files(self) -> List<FileNumber> fails Problem {
 pub fn Volume.changes_since(edit self, last: Checkpoint?) -> Changes fails Problem {
   claim fails == (@needs_remount or (last is some(since) and not (old self).has_reached(since)))
   claim if fails { identical(self, old self) }
+
+  // This doesn't use `has_reached`, so that a slip there can't get past it.
+  claim if succeeds and last is some(since) {
+    since.volume_id == @header.volume_id
+      and (since.mount, since.stamp) <= (result.checkpoint.mount, result.checkpoint.stamp)
+  }
+
   claim if succeeds {
     @has_reached(result.checkpoint) and (@is_past(result.checkpoint) or not @is_started())
   }

@@ -1,5 +1,5 @@
 // Restores images of a disk, and gives volumes new ids.
-import lazytime
+import lazytime { Checkpoint }
 import ../device { Device, block_size }
 import ../inner/layout { header_block }
 import ../simulated_disk { PowerCut, SimulatedDisk }
@@ -118,4 +118,17 @@ test "a damaged header can't be given an id" with Device = SimulatedDisk.new(100
   before = (Device.writes, Device.flushes)
   expect lazytime.renew_id(each(7, 8)) fails :damaged and lazytime.mount() fails :damaged
   expect (Device.writes, Device.flushes) == before
+}
+
+test "ids that differ in any one bit are different ids" with Device = SimulatedDisk.new(100) {
+  var volume = synced_volume()
+  real = volume.changes_since(none).checkpoint
+  other_id = real.volume_id ^ (1 << each(0..64))
+  expect volume.changes_since(Checkpoint { ..real, volume_id: other_id }) fails :foreign_checkpoint
+
+  lazytime.renew_id(other_id)
+  expect volume.touch(0, start) fails :superseded
+  volume = lazytime.mount()
+  expect volume.changes_since(real) fails :foreign_checkpoint
+  expect volume.changes_since(none).checkpoint.volume_id == other_id
 }
