@@ -547,6 +547,7 @@ fn Volume.has_reached(self, checkpoint: Checkpoint) -> Bool {
 
 fn Volume.begin_writing(edit self) {
   claim if succeeds { @is_writing() and has_found(@header) }
+  claim if old @is_superseded { fails Problem.superseded and @is_superseded }
   claim @needs_remount
 
   @check_usable()
