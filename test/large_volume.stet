@@ -55,6 +55,20 @@ fn work(edit volume: Volume) {
   report("flush_aged, all due", 1, edit since)
 }
 
+// Gives the device a new id under a mount, and returns the next one.
+fn renew(take earlier: Volume) -> Volume {
+  var since = Clock.monotonic()
+  lazytime.renew_id(2)
+  report("renew_id", 1, edit since)
+  var is_superseded = false
+  earlier.touch(file_count - 1, start) catch :superseded { is_superseded = true }
+  ensure(is_superseded, "an earlier mount changed a file")
+
+  volume = lazytime.mount()
+  ensure(volume.files().size == file_count, "a file was lost")
+  volume
+}
+
 fn main() {
   var disk = SimulatedDisk.new(200_000)
   checkpoint = with Device = edit disk {
@@ -78,6 +92,8 @@ fn main() {
     // The edits end inside a group of 256 files, which is listed whole.
     expected = List.filled_by((file_count / 2).round_up(256), file => file)
     ensure(changes.present == expected, "the wrong files were listed")
+    volume = renew(volume)
+    since = Clock.monotonic()
     for file in 0..file_count { volume.remove(file, start + 4h) }
     report("remove", file_count, edit since)
     ensure(volume.files().is_empty(), "a file was left")
