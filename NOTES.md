@@ -1,18 +1,15 @@
 # Notes
 
 ## Open questions
-- **Should `changes_since` find out that its mount is superseded?** It answers from memory, as the
-  owner allowed, until another call has found that. So a backup on such a mount can get an empty
-  list though the newer mount has made edits, even from a checkpoint with an id that's since been
-  renewed. Its next list on a current mount has those edits, or is refused. Finding out would cost a
-  block read, and its callers would need a `Device` around it.
+None.
 
 ## Rules that must always hold
 1. If I look at a file's change time and the file then changes, I see a strictly later time, for as
    long as the volume is mounted and whatever the clock does.
-2. My next incremental backup is told of every file that differs from my last one, however often and
+2. My next incremental backup is told of every file and folder that differs from my last one, and
+   ends up with the same tree and bytes as the volume, whatever was moved, and however often and
    whenever the power failed in between.
-3. Reading a file never writes to the disk.
+3. Reading, listing and looking up never write to the disk.
 4. A change that only moves a time doesn't write the file's record. The time is saved with a
    neighbor's record, or once it's old enough, in block order. Either way, `flush_aged` leaves it
    durable once it's that old.
@@ -21,19 +18,34 @@
    repeat a time that was looked at gets a new fine stamp. That's the clock's exact time, or a
    microsecond after the latest if that's later. `stat` looks at one file's time, and
    `changes_since` and every mount but the first look at the latest time on behalf of every file.
-6. A crash never costs me what I had synced, except for bytes that I later overwrote, cut off or
-   removed. It never shows me another file's bytes.
-7. A mount that has been superseded never writes to the disk, and never gives me a file's bytes.
+6. A crash never costs me what I had synced, except for bytes that I later overwrote, cut off,
+   removed or replaced. It never shows me another file's bytes.
+7. A mount that has been superseded never writes to the disk, and never gives me a file's bytes, a
+   folder's listing or a backup's list.
 8. After `renew_id`, no backup carries on from a checkpoint with the old id, and no file is lost,
    wherever the power fails.
+9. Wherever the power fails, every named file has exactly one path, and a document that I saved by
+   replacing it is the old one or the new one, whole. The tree is one that the volume really had, no
+   earlier than its last sync of either kind, with no stray file and no space lost.
+10. Removing a file or an empty folder never needs free space.
+11. A volume from before there were names still mounts, with its checkpoints good. One that never
+    uses names needs no more writes or space than it did then.
 
 ## Other rules
 - Writing no bytes, or resizing to the same size, isn't a change. A call that's refused changes
   nothing, and doesn't count as a look.
 - Writing past the end, or resizing upward, fills the gap with zeros.
-- A new file gets the lowest free number, which may be a removed file's.
-- If the device fails during any call but a read, every later call fails with `needs_remount`. The
-  next mount treats it as a crash, and the interrupted change may be partly done.
+- A new file or folder gets the lowest free number, which may be a removed one's.
+- If the device fails during any call but a read, a listing or `changes_since`, every later call
+  fails with `needs_remount`. The next mount treats it as a crash, and the interrupted change may be
+  partly done.
+- A call that changes several numbers stamps them in turn: its own number, the folder that it
+  leaves, the folder that it enters, and then the file that it replaces.
+- A path is checked whole before any of it is looked up, so `/nowhere/..` is a bad path. Only a name
+  has a limit, so a path may be of any length or depth.
+- Moving a folder onto a taken name inside itself is refused as a move into itself.
+- A folder has a size of 0, and can be touched. Writing no bytes to one is refused, and so is
+  resizing it to 0.
 - After a crash, a file that changed since the last sync may have any size that it had since, and a
   mix of the bytes that it had. If a cut is undone, what was cut off may read as zeros.
 - Each of a file's extents needs a free run of its own length, so growth can be refused even with
