@@ -383,9 +383,15 @@ pub fn Volume.files(self) -> List<FileNumber> fails Problem {
 
 // Lists the files that may differ from how they were at a checkpoint, or every file if there's none
 // yet. A change that's made while the caller copies them is in the next list.
-pub fn Volume.changes_since(edit self, last: Checkpoint?) -> Changes fails Problem {
-  claim fails == (@needs_remount or (last is some(since) and not (old self).has_reached(since)))
-  claim if fails { identical(self, old self) }
+pub fn Volume.changes_since(edit self, last: Checkpoint?) -> Changes fails Problem uses Device {
+  claim Device.write never called
+  claim Device.flush never called
+  claim if succeeds { has_found(@header) }
+  claim fails
+    == (not Volume.check_newest returned _ or (last is some(since) and not @has_reached(since)))
+
+  claim if not old @needs_remount { Volume.check_newest called }
+  claim if fails and (old @is_superseded or not @is_superseded) { identical(self, old self) }
 
   // This doesn't use `has_reached`, so that a slip there can't get past it.
   claim if succeeds and last is some(since) {
@@ -414,6 +420,9 @@ pub fn Volume.changes_since(edit self, last: Checkpoint?) -> Changes fails Probl
   }
 
   @check_usable()
+
+  // This comes first, or a newer mount's checkpoint would be called foreign and thrown away.
+  @check_newest()
   if last is some(since) and not @has_reached(since) { fail Problem.foreign_checkpoint }
   position = @timeline.look_at_all()
   checkpoint = Checkpoint {

@@ -127,8 +127,9 @@ fn Model.look(edit self, edit volume: Volume, file: Size) {
 fn Model.back_up(edit self, edit volume: Volume, which: Size) {
   edit backup = @backups[which]
   if backup.checkpoint is some(last) and last.volume_id != @volume_id {
-    expect volume.changes_since(last) fails :foreign_checkpoint
-    backup.checkpoint = none
+    // If the header can't be read, that ends the session, as it does in any other call.
+    _ = volume.changes_since(last) catch :foreign_checkpoint { backup.checkpoint = none }
+    expect backup.checkpoint is none
   }
 
   // A list from none has every file, and doesn't say what's gone.

@@ -51,7 +51,7 @@ test "a new id supersedes a mount, and keeps its files" {
   expect lazytime.mount().files() == files_below(64)
 }
 
-// Every call that reads or changes a file, or saves anything, apart from `unmount`.
+// Every call that reads the header, apart from `unmount`.
 type Call =
   | create
   | remove
@@ -63,6 +63,7 @@ type Call =
   | read
   | read_past_end
   | read_all
+  | changes_since
   | flush_nothing
   | flush_aged
   | sync_contents
@@ -80,6 +81,7 @@ fn make_call(edit volume: Volume, call: Call, edit into: [u8]) {
     :read => _ = volume.read(0, 0, edit into, start)
     :read_past_end => _ = volume.read(0, 10, edit into, start)
     :read_all => _ = volume.read_all(0, start)
+    :changes_since => _ = volume.changes_since(none)
     :flush_nothing => volume.flush_aged(start)
     :flush_aged => volume.flush_aged(start + 2h)
     :sync_contents => volume.sync_contents()
@@ -171,13 +173,23 @@ test "a mount that fails before it writes doesn't supersede an earlier one" {
   expect earlier.touch(0, start) succeeds
 }
 
-test "a checkpoint that an earlier mount gives from memory hides none of a later one's edits" {
+test "an earlier mount gives a backup no list, and its last checkpoint hides no later edit" {
   var earlier = synced_volume()
   earlier.touch(0, start + 9000h)
   earlier.sync()
+  checkpoint = earlier.changes_since(none).checkpoint
   var later = lazytime.mount()
   later.write(40, 0, ten_bytes(2), start)
 
-  checkpoint = earlier.changes_since(none).checkpoint
-  expect later.changes_since(checkpoint).present == [40]
+  changes = later.changes_since(checkpoint)
+  expect changes.present == [40]
+  expect earlier.changes_since(each(checkpoint, changes.checkpoint)) fails :superseded
+}
+
+test "a backup's list that can't read the header isn't a look, and can be tried again" {
+  var volume = synced_volume()
+  Device.read.answer_next(each(:failed, :timed_out, :canceled, :malformed))
+  expect volume.changes_since(none) fails :device_failed
+  volume.touch(0, start + 1us)
+  expect volume.stat(0).changed == 0 and volume.changes_since(none).present == files_below(64)
 }
