@@ -15,6 +15,9 @@ pub table Problem    | message: Str {
   foreign_checkpoint | "that checkpoint isn't from this volume's history"
   superseded         | "the device has been mounted again or given another id since this mount"
   same_volume_id     | "the volume already has that id"
+  bad_path           | "that isn't a path of names, each after a slash"
+  no_such_path       | "there's nothing at that path"
+  not_a_folder       | "the path has a file where it needs a folder"
 }
 
 pub Problem is Shown {

@@ -1,0 +1,98 @@
+// The names of a volume's files and folders, as they stand in memory.
+
+import ./paths { Name }
+import ./problem { Problem }
+
+pub type Kind = file | folder
+
+// Where a file or a folder is. The top folder has no number, so `folder` is none there.
+pub data Place { folder: Size?, name: Name }
+
+// All that's kept about a name. It only says which folder it's in, so moving a folder changes
+// nothing inside it.
+pub data Link { kind: Kind, place: Place }
+
+// One line of a folder's listing.
+pub data Entry { name: Text, number: Size, kind: Kind }
+
+pub type Tree {
+  links: Map<Size, Link> = Map(),
+  // The numbers in each folder that isn't empty, by name.
+  folders: Map<Size?, Map<Text, Size>> = Map(),
+}
+
+pub fn Tree.new() -> Tree { Tree {} }
+
+pub fn Tree.link_of(self, number: Size) -> read Link? { @links.get(number) }
+
+// Only a file can be without a name.
+pub fn Tree.kind_of(self, number: Size) -> Kind { @links.get(number)?.kind else :file }
+
+pub fn Tree.number_at(self, folder: Size?, name: Str) -> Size? {
+  names = try @folders.get(folder)
+  try names.get(name)
+}
+
+pub fn Tree.has_names_in(self, folder: Size) -> Bool { @folders.has(folder) }
+
+pub fn Tree.path_of(self, number: Size) -> Text? {
+  var names = List<Str>(), next: Size? = number
+  while next is some(current) {
+    link = try @links.get(current)
+    names.push(link.place.name)
+    next = link.place.folder
+  }
+
+  names.reverse()
+  paths.top + names.join("/")
+}
+
+// Returns the place that a path leads to, whether or not anything is there.
+pub fn Tree.find_place(self, path: Str) -> Place {
+  (folder_names, name) = paths.split(path)
+  var folder: Size? = none
+  for folder_name in folder_names {
+    number = @number_at(folder, folder_name) else fail Problem.no_such_path
+    if @kind_of(number) != :folder { fail Problem.not_a_folder }
+    folder = number
+  }
+
+  Place { folder, name }
+}
+
+pub fn Tree.look_up(self, path: Str) -> Size {
+  place = @find_place(path)
+  @number_at(place.folder, place.name) else fail Problem.no_such_path
+}
+
+// Returns none for the top folder.
+pub fn Tree.find_folder(self, path: Str) -> Size? {
+  if path == paths.top { return none }
+  number = @look_up(path)
+  if @kind_of(number) != :folder { fail Problem.not_a_folder }
+  number
+}
+
+// Returns what a folder holds, in the byte order of the names.
+pub fn Tree.list(self, folder: Size?) -> List<Entry> {
+  names = @folders.get(folder) else return []
+  var entries = names.map((name, number) => Entry { name, number, kind: @kind_of(number) })
+  entries.sort_by(entry => entry.name[..])
+  entries
+}
+
+// Puts a number that has no name in a place that's free.
+pub fn Tree.add(edit self, number: Size, take link: Link) {
+  require not @links.has(number) and @number_at(link.place.folder, link.place.name) is none
+
+  @folders.get_or_insert(link.place.folder, Map())[link.place.name] = number
+  @links[number] = link
+}
+
+// Takes away a number's name, if it has one. What's in a folder stays in it.
+pub fn Tree.remove(edit self, number: Size) {
+  link = @links.swap_remove(number) else return
+  edit names = @folders[link.place.folder]
+  names.swap_remove(link.place.name)
+  if names.is_empty() { @folders.swap_remove(link.place.folder) }
+}

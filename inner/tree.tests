@@ -1,0 +1,48 @@
+fn Tree.put(edit self, number: Size, kind: Kind, path: Str) {
+  @add(number, Link { kind, place: @find_place(path) })
+}
+
+fn sample() -> Tree {
+  var tree = Tree.new()
+  tree.put(0, :folder, "/docs")
+  tree.put(1, :file, "/docs/a.txt")
+  tree.put(2, :folder, "/docs/sub")
+  tree.put(3, :file, "/docs/sub/b.txt")
+  tree
+}
+
+test "a number's path leads back to it" {
+  tree = sample()
+  expect tree.path_of(3) == "/docs/sub/b.txt" and tree.path_of(4) is none
+  number = each(0..4)
+  expect tree.path_of(number) is some(path) and tree.look_up(path) == number
+}
+
+test "a path can only go through folders that exist" {
+  tree = sample()
+  expect tree.find_place("/docs/new") == Place { folder: 0, name: "new" }
+  expect tree.find_place("/nowhere/x") fails :no_such_path
+  expect tree.find_place("/nowhere/..") fails :bad_path
+  expect tree.find_place("/docs/a.txt/x") fails :not_a_folder
+  expect tree.look_up("/Docs") fails :no_such_path and tree.look_up("/") fails :bad_path
+  expect tree.find_folder("/") is none and tree.find_folder("/docs/sub") == 2
+  expect tree.find_folder("/docs/a.txt") fails :not_a_folder
+}
+
+test "a listing is in byte order" {
+  var tree = sample()
+
+  // These last two are the other way around in UTF-16.
+  for at, name in ["é", "a", "Z", "a.txt ", "😀", "～"] { tree.put(4 + at, :file, "/docs/{name}") }
+  names = tree.list(0).map(entry => entry.name)
+  expect names == ["Z", "a", "a.txt", "a.txt ", "sub", "é", "～", "😀"]
+  expect tree.list(none) == [Entry { name: "docs", number: 0, kind: :folder }]
+}
+
+test "a folder is empty once its last name is taken away" {
+  var tree = sample()
+  expect tree.has_names_in(2)
+  tree.remove(3)
+  expect not tree.has_names_in(2) and tree.list(2) == [] and tree.link_of(3) is none
+  expect tree.look_up("/docs/sub/b.txt") fails :no_such_path
+}
