@@ -1,17 +1,21 @@
-// Stores files' contents in extents, and tracks which blocks are free.
+// Stores files' contents in extents, and tracks which blocks and names' sectors are free.
 
 import bitset { BitSet }
 import ../device { block_size }
 import ./blocks
 import ./disk { Disk }
-import ./layout { Contents, FileSize, max_extents }
+import ./layout { Contents, FileSize, Sector, max_extents, sectors_per_block }
 import ./problem { Problem }
+
+const all_sectors: u8 = 0xff
 
 // This isn't saved. Each mount works it out from the records, so a crash can't leak blocks.
 pub type FreeSpace {
   free: BitSet,
   // For each extent's length, no free run that long starts before this block.
   search_from: [Size; max_extents] = [0; max_extents],
+  // For each block of names that has room for more, a bit for each free sector.
+  free_sectors: Map<Size, u8> = Map(),
 }
 
 pub fn FreeSpace.new(first_block: Size, end_block: Size) -> FreeSpace {
@@ -22,14 +26,46 @@ pub fn FreeSpace.new(first_block: Size, end_block: Size) -> FreeSpace {
 
 pub fn FreeSpace.block_count(self) -> Size { @free.count() }
 
-// Takes the blocks of a file that was found on disk.
+// Takes the blocks and the name's sector of a file that was found on disk.
 pub fn FreeSpace.adopt(edit self, contents: Contents) {
   for extent in 0..extent_count(contents.size) {
     start = contents.starts[extent]
     if not @is_free(start, 1 << extent) { fail Problem.damaged }
     @take_run(start, 1 << extent)
   }
+
+  if contents.name_sector is some(sector) { @adopt_sector(sector) }
 }
+
+// Takes a sector for a name. It only starts a block of names if the others are full.
+pub fn FreeSpace.take_sector(edit self) -> Sector {
+  if @free_sectors.is_empty() { @free_sectors[@grow(Contents {}, 1).starts[0]] = all_sectors }
+  first_free = @free_sectors.value_at(0).trailing_zeros()
+  sector = Sector(@free_sectors.key_at(0) * sectors_per_block + first_free)
+  @adopt_sector(sector)
+  sector
+}
+
+// Frees a name's sector, and its block too if that has no other name.
+pub fn FreeSpace.release_sector(edit self, sector: Sector) {
+  block = sector / sectors_per_block
+  edit sectors = @free_sectors.get_or_insert(block, 0)
+  sectors |= bit_of(sector)
+  if sectors != all_sectors { return }
+  @free_sectors.swap_remove(block)
+  @release_run(block, 1)
+}
+
+fn FreeSpace.adopt_sector(edit self, sector: Sector) {
+  block = sector / sectors_per_block
+  if @free.remove(block) { @free_sectors[block] = all_sectors }
+  edit sectors = @free_sectors.get(block) else fail Problem.damaged
+  if (sectors & bit_of(sector)) == 0 { fail Problem.damaged }
+  sectors &= ~bit_of(sector)
+  if sectors == 0 { @free_sectors.swap_remove(block) }
+}
+
+fn bit_of(sector: Sector) -> u8 { 1 << (sector % sectors_per_block) }
 
 // Returns the contents with a larger size, and the extents for it. A failure takes no blocks.
 pub fn FreeSpace.grow(edit self, contents: Contents, size: FileSize) -> Contents {
@@ -60,11 +96,12 @@ pub fn FreeSpace.shrink(edit self, contents: Contents, size: FileSize) {
 }
 
 fn FreeSpace.release(edit self, contents: Contents, first_extent: Size, end_extent: Size) {
-  for extent in first_extent..end_extent {
-    start = Int(contents.starts[extent])
-    _ = @free.add_range(start, start + (1 << extent))
-    for other, edit block in @search_from { block = min(block, max(start - (1 << other), 0)) }
-  }
+  for extent in first_extent..end_extent { @release_run(contents.starts[extent], 1 << extent) }
+}
+
+fn FreeSpace.release_run(edit self, start: Size, length: Size) {
+  _ = @free.add_range(start, start + length)
+  for extent, edit block in @search_from { block = min(block, max(start - (1 << extent), 0)) }
 }
 
 // Returns the lowest run that fits, so that small files don't break up the long runs.

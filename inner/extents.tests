@@ -43,6 +43,30 @@ test "a file whose blocks are taken, or outside the free space, isn't adopted" {
   expect space.adopt(contents) fails :damaged
 }
 
+test "eight names share a block, which is free again once they've all gone" {
+  var space = FreeSpace(10, 12)
+  for sector in 80..96 { expect space.take_sector() == sector }
+  expect space.take_sector() fails :disk_full
+
+  for sector in 81..89 { space.release_sector(sector) }
+  expect space.grow(Contents {}, 1) fails :disk_full
+  space.release_sector(80)
+  expect space.grow(Contents {}, 1).starts[0] == 10 and space.take_sector() == 88
+}
+
+test "a name whose sector is taken, or isn't in a block of names, isn't adopted" {
+  var space = FreeSpace(10, 20), contents = Contents { size: 1, name_sector: 89 }
+  contents.starts[0] = 10
+  space.adopt(contents)
+  space.adopt(Contents { name_sector: 88 })
+  expect space.block_count() == 8
+
+  expect space.adopt(Contents { name_sector: each(1, 79, 80, 89, 160) }) fails :damaged
+  contents.starts[0] = 11
+  expect space.adopt(Contents { ..contents, name_sector: none }) fails :damaged
+  expect space.take_sector() == 90
+}
+
 // These steps reach the edges of blocks and of extents.
 type Place = Int where 0 <= it <= 9
 const places = [0, 1, 100, 4095, 4096, 4097, 8192, 12_287, 12_288, 12_289]

@@ -3,14 +3,16 @@
 //     block 0      the header
 //     block 1      the stale map, with a bit for each group of record blocks
 //     then         the records, 32 to a block
-//     the rest     the files' contents
+//     the rest     the files' contents, and blocks of names, which have a sector each
 //
-// Neither the header nor a record crosses a sector, so a torn write leaves each one old or new.
+// No header, record or name crosses a sector, so a torn write leaves each one old or new.
 
 import ../device { block_size, sector_size }
 import ./disk { Block, History }
+import ./paths { Name }
 import ./problem { Problem }
 import ./timeline { Stamp, Times }
+import ./tree { Kind, Link, Place }
 
 pub const header_block = 0
 pub const map_block = 1
@@ -19,6 +21,7 @@ pub const max_groups = block_size * 8
 
 pub const record_size = 128
 pub const records_per_block = block_size / record_size
+pub const sectors_per_block = block_size / sector_size
 
 // Extent k of a file is a run of 2^k blocks, so a file of any size needs no block of pointers.
 pub const max_extents = 24
@@ -28,11 +31,22 @@ const magic = "lazytim1"
 const exists_flag: u32 = 1
 const stale_flag: u32 = 2
 
+// A record had no field to spare for its name's sector. So the low three bytes of that are above
+// the flags, and the rest are above the size. They're all zero if there's no name.
+const flags_limit = 1 << 8
+const size_limit = 1 << 40
+const low_sector_limit = 1 << 24
+
+const name_start = 12
+
 // No clock gives a time above 2^59, so this leaves room for any number of fine stamps.
 const max_saved_stamp: u64 = 1 << 62
 
 pub type FileSize = Int where 0 <= it <= max_file_size
 pub type GroupSize = u32 where it >= 1
+
+// Counts from the start of the device, where the header is.
+pub type Sector = Int where 1 <= it < (1 << 32) * sectors_per_block
 
 pub data Header {
   volume_id: u64,
@@ -42,8 +56,13 @@ pub data Header {
   mount: u32,
 }
 
-// Where a file's bytes are. `starts` has the first block of each extent that the size calls for.
-pub data Contents { size: FileSize = 0, starts: [u32; max_extents] = [0; max_extents] }
+// Where a file's bytes and name are. `starts` has the first block of each extent that the size
+// calls for. A folder has a name and no bytes.
+pub data Contents {
+  size: FileSize = 0,
+  starts: [u32; max_extents] = [0; max_extents],
+  name_sector: Sector? = none,
+}
 
 // A removed file keeps its times, so that a backup hears of the removal.
 pub data Record { times: Times, contents: Contents? }
@@ -114,8 +133,9 @@ pub fn encode_record(times: Times, contents: Contents?, edit bytes: [u8]) {
   bytes.fill(0)
   var flags = if times.may_be_stale { stale_flag } else { 0 }
   if contents is some(present) {
-    flags |= exists_flag
-    bytes.store_le64(24, u64(present.size))
+    sector: Int = present.name_sector else 0
+    flags += exists_flag + u32(sector % low_sector_limit * flags_limit)
+    bytes.store_le64(24, u64(present.size + sector / low_sector_limit * size_limit))
     for extent, start in present.starts { bytes.store_le32(32 + extent * 4, start) }
   }
 
@@ -133,7 +153,8 @@ pub fn decode_record(bytes: [u8]) -> Record {
     summary_of(bytes) == summarize(result.times, result.contents)
   }
 
-  flags = bytes.load_le32(0)
+  flags = bytes.load_le32(0) % flags_limit
+  low_sector = Int(bytes.load_le32(0) / flags_limit)
   if flags > (exists_flag | stale_flag) { fail Problem.damaged }
   times = Times {
     accessed: decode_stamp(bytes.load_le64(8)),
@@ -142,10 +163,19 @@ pub fn decode_record(bytes: [u8]) -> Record {
     may_be_stale: (flags & stale_flag) != 0,
   }
 
-  if (flags & exists_flag) == 0 { return Record { times, contents: none } }
-  size = bytes.load_le64(24)
+  if (flags & exists_flag) == 0 {
+    if low_sector != 0 { fail Problem.damaged }
+    return Record { times, contents: none }
+  }
+
+  size = bytes.load_le64(24) % size_limit
   if size > max_file_size { fail Problem.damaged }
   var contents = Contents { size: Int(size) }
+  sector = Int(bytes.load_le64(24) / size_limit) * low_sector_limit + low_sector
+  if sector != 0 {
+    contents.name_sector = Sector.of(sector) else fail Problem.damaged
+  }
+
   for extent in 0..max_extents { contents.starts[extent] = bytes.load_le32(32 + extent * 4) }
   Record { times, contents }
 }
@@ -153,6 +183,35 @@ pub fn decode_record(bytes: [u8]) -> Record {
 fn decode_stamp(saved: u64) -> Stamp {
   if saved > max_saved_stamp { fail Problem.damaged }
   Int(saved)
+}
+
+pub fn encode_link(link: Link, edit bytes: [u8]) {
+  require bytes.size == sector_size
+
+  name = link.place.name
+  bytes.fill(0)
+  bytes[0] = if link.kind == :file { 'f' } else { 'd' }
+  bytes[1] = u8(name.size)
+  bytes.store_le32(4, if link.place.folder is some(folder) { u32(folder + 1) } else { 0 })
+  bytes[name_start..name_start + name.size].copy_from(name)
+}
+
+pub fn decode_link(bytes: [u8]) -> Link {
+  require bytes.size == sector_size
+
+  claim never panics
+
+  kind: Kind = match bytes[0] {
+    'f' => :file
+    'd' => :folder
+    else => fail Problem.damaged
+  }
+
+  text = bytes[name_start..name_start + Int(bytes[1])].utf8() else fail Problem.damaged
+  name = Name.of(text) else fail Problem.damaged
+
+  // The top folder is saved as 0, and any other as one more than its number.
+  Link { kind, place: Place { folder: Size.of(Int(bytes.load_le32(4)) - 1), name } }
 }
 
 // The parts of a record that a backup relies on. A vacant one has no size.
@@ -183,7 +242,7 @@ spec fn summary_of(record: [u8]) -> Summary {
     mount: record.load_le32(4),
     changed: record.load_le64(16),
     may_be_stale: flags / 2 % 2 == 1,
-    size: if flags % 2 == 1 { record.load_le64(24) } else { none },
+    size: if flags % 2 == 1 { record.load_le64(24) % size_limit } else { none },
   }
 }
 

@@ -60,3 +60,41 @@ test "a record with an unknown flag or an impossible size is refused" {
   bytes.store_le64(24, max_file_size + 1)
   expect decode_record(bytes) fails :damaged
 }
+
+test "a name's sector is in bits that the version before names refuses" {
+  var bytes = [u8(0); record_size]
+  contents = Contents { size: max_file_size, name_sector: 1 << each(0..35) }
+  encode_record(Times {}, contents, edit bytes)
+  expect decode_record(bytes).contents == contents
+  expect bytes.load_le32(0) > 3 or bytes.load_le64(24) > max_file_size
+}
+
+test "a record with a name but no file, or a sector past any device, is refused" {
+  var bytes = [u8(0); record_size]
+  bytes[1] = 8
+  expect decode_record(bytes) fails :damaged
+
+  bytes[0] = 1
+  expect decode_record(bytes).contents == Contents { name_sector: 8 }
+  bytes[30] = 8
+  expect decode_record(bytes) fails :damaged
+}
+
+test "a name reads back as it was written" {
+  var bytes = [u8(0xff); sector_size]
+  folders: List<Size?> = [none, 0, 0xffff_fffe]
+  name = Name(each("a", "é.txt", "x".repeat(255)))
+  link = Link { kind: each(Kind.all), place: Place { folder: each(folders), name } }
+  encode_link(link, edit bytes)
+  expect decode_link(bytes) == link
+}
+
+test "a name's fields are where volumes on disk have them, and a bad one is refused" {
+  var bytes = [u8(0); sector_size]
+  encode_link(Link { kind: :folder, place: Place { folder: 4, name: ".a" } }, edit bytes)
+  expect bytes[..15] == ['d', 2, 0, 0, 5, 0, 0, 0, 0, 0, 0, 0, '.', 'a', 0]
+
+  (at, byte) = each((0, 0), (1, 0), (1, 1), (1, 3), (13, 0x2e), (13, 0x2f), (13, 0xff))
+  bytes[at] = u8(byte)
+  expect decode_link(bytes) fails :damaged
+}
