@@ -3,7 +3,7 @@
 
 pub module
 
-part specs
+part naming, specs
 
 import bitset { BitSet }
 import ./device { Device, block_size }
@@ -12,11 +12,14 @@ import ./inner/blocks
 import ./inner/disk { Block, Disk, History, durable }
 import ./inner/extents { FreeSpace }
 import ./inner/layout {
-  Contents, Header, Summary, first_record_block, record_size, records_per_block, summary_in,
+  Contents, Header, Sector, Summary, first_record_block, record_size, records_per_block, summary_in,
 }
+import ./inner/name_blocks
+import ./inner/paths
 import ./inner/problem
 import ./inner/stale_map { StaleMap }
 import ./inner/timeline { Position, Timeline, Times }
+import ./inner/tree { Link, Tree }
 
 // Every write to a formatted volume goes through a Disk, which is where the proofs see it.
 claim never uses Device.write except [Disk.write, Disk.write_contents, format]
@@ -29,8 +32,18 @@ pub type Tick = timeline.Tick
 // Microseconds since the start of 1970.
 pub type Stamp = timeline.Stamp
 
-// A file's place among the records. As with an inode, a new file may get a removed one's number.
+// A file's or a folder's place among the records. As with an inode, a new one may get a removed
+// one's number.
 pub type FileNumber = Size
+
+// Either `:file` or `:folder`.
+pub type Kind = tree.Kind
+
+// 1 to 255 bytes of text, with no slash or zero byte, and neither `.` nor `..`.
+pub type Name = paths.Name
+
+// A `name`, and the number of the `folder` that it's in, which is none for the top one.
+pub type Place = tree.Place
 
 // A number of record blocks, each of which holds 32 files' records.
 pub type GroupSize = layout.GroupSize
@@ -76,6 +89,7 @@ pub unique type Volume {
   // No record before this one is vacant.
   first_vacant: Size = 0,
   space: FreeSpace,
+  tree: Tree,
   // This is set while the disk is being changed, so it stays set if that fails. Memory and disk may
   // then disagree, and a flush that's tried again can succeed without the writes that it lost.
   needs_remount: Bool = false,
@@ -188,8 +202,8 @@ pub fn renew_id(volume_id: u64) fails Problem uses Device {
   disk.flush()
 }
 
-// Reads every record into memory, and recovers from a crash if there was one. An earlier mount of
-// the device is superseded, and treated as crashed.
+// Reads every record and name into memory, and recovers from a crash if there was one. An earlier
+// mount of the device is superseded, and treated as crashed.
 pub fn mount(options: Options = Options {}) -> Volume fails Problem uses Device {
   claim if succeeds {
     result.timeline.tick == options.tick and result.max_age == options.max_age
@@ -212,7 +226,7 @@ pub fn mount(options: Options = Options {}) -> Volume fails Problem uses Device 
   volume
 }
 
-// Makes an empty file, with the lowest free number.
+// Makes an empty file that has no name, with the lowest free number.
 pub fn Volume.create(edit self, now: Moment) -> FileNumber fails Problem uses Device {
   claim if succeeds {
     (old @contents)[result] is none and @contents[result] == Contents {}
@@ -233,7 +247,7 @@ pub fn Volume.create(edit self, now: Moment) -> FileNumber fails Problem uses De
   }
 
   @check_usable()
-  file = @vacant.first_from(@first_vacant) else fail Problem.no_free_record
+  file = @lowest_vacant()
   @begin_change(file, now)
   _ = @timeline.note_access(file, now)
   @first_vacant = file + 1
@@ -242,6 +256,7 @@ pub fn Volume.create(edit self, now: Moment) -> FileNumber fails Problem uses De
   file
 }
 
+// Removes a file or an empty folder, and frees its name. This never needs free space.
 pub fn Volume.remove(edit self, file: FileNumber, now: Moment) fails Problem uses Device {
   claim if succeeds { @timeline.is_change_of(old @timeline, file, now) }
   claim if succeeds { is_later_if_seen(old @timeline, @timeline, file) }
@@ -250,10 +265,10 @@ pub fn Volume.remove(edit self, file: FileNumber, now: Moment) fails Problem use
   }
 
   contents = @contents_of(file)
+  if @tree.has_names_in(file) { fail Problem.folder_not_empty }
   @begin_change(file, now)
-  @save_record(file, none)
-  @release_blocks(contents, 0)
-  @first_vacant = min(@first_vacant, file)
+  if @tree.link_of(file)?.place.folder is some(folder) { @note_change(folder, now) }
+  @discard(file, contents)
   @end_writing()
 }
 
@@ -267,7 +282,7 @@ pub fn Volume.read(edit self, file: FileNumber, at: Size, edit into: [u8], now: 
     @timeline.peek(file).accessed == (old @timeline).plain_stamp(now)
   }
 
-  contents = @contents_of(file)
+  contents = @file_contents_of(file)
   @check_newest()
   start = min(at, contents.size)
   length = min(into.size, contents.size - start)
@@ -305,7 +320,7 @@ pub fn Volume.write(edit self, file: FileNumber, at: Size, bytes: [u8], now: Mom
     extents.write returned _ and after extents.write returned _ { Disk.flush returned _ }
   }
 
-  contents = @contents_of(file)
+  contents = @file_contents_of(file)
   if bytes.is_empty() { return }
   if at + bytes.size > contents.size { return @grow(file, contents, at, bytes, now) }
 
@@ -333,7 +348,7 @@ pub fn Volume.resize(edit self, file: FileNumber, size: Size, now: Moment) fails
     }
   }
 
-  contents = @contents_of(file)
+  contents = @file_contents_of(file)
   if size == contents.size { return }
   if size > contents.size { return @grow(file, contents, size, [], now) }
 
@@ -375,7 +390,7 @@ pub fn Volume.stat(edit self, file: FileNumber) -> Status fails Problem {
   }
 }
 
-// Returns the number of every file, in order.
+// Returns the number of every file and folder, in order.
 pub fn Volume.files(self) -> List<FileNumber> fails Problem {
   @check_usable()
   @vacant.complement(@contents.size).list()
@@ -548,6 +563,17 @@ fn Volume.contents_of(self, file: FileNumber) -> Contents {
   @contents[file] else fail Problem.no_such_file
 }
 
+// The same, for a call that a folder refuses.
+fn Volume.file_contents_of(self, file: FileNumber) -> Contents {
+  contents = @contents_of(file)
+  if @tree.kind_of(file) == :folder { fail Problem.is_a_folder }
+  contents
+}
+
+fn Volume.lowest_vacant(self) -> FileNumber {
+  @vacant.first_from(@first_vacant) else fail Problem.no_free_record
+}
+
 // Going by a checkpoint of another volume, or of a later time, would skip changes.
 fn Volume.has_reached(self, checkpoint: Checkpoint) -> Bool {
   checkpoint.volume_id == @header.volume_id
@@ -570,7 +596,7 @@ fn Volume.end_writing(edit self) {
   @needs_remount = false
 }
 
-// Every change to a file starts here, and ends with `end_writing`.
+// Starts a change to a file, which ends with `end_writing`.
 fn Volume.begin_change(edit self, file: FileNumber, now: Moment) {
   proved require file < @contents.size
 
@@ -586,6 +612,11 @@ fn Volume.begin_change(edit self, file: FileNumber, now: Moment) {
   claim before blocks.write(block, _) { block == layout.map_block }
 
   @begin_writing()
+  @note_change(file, now)
+}
+
+// Every change to a file or a folder is marked and stamped here, before any of it is written.
+fn Volume.note_change(edit self, file: FileNumber, now: Moment) {
   @stale_map.mark(edit @disk, @header.group_of(file), now)
   @timeline.note_change(file, now)
   @backlog.hold_change(file / records_per_block, now)
@@ -629,6 +660,14 @@ fn Volume.grow(
   @disk.flush()
   @save_record(file, grown)
   @end_writing()
+}
+
+// Makes a number vacant, and frees its blocks and its name.
+fn Volume.discard(edit self, file: FileNumber, contents: Contents) {
+  @save_record(file, none)
+  @release_blocks(contents, 0)
+  if contents.name_sector is some(sector) { @release_name(file, sector) }
+  @first_vacant = min(@first_vacant, file)
 }
 
 // Frees the blocks that a file's record has just given up.
@@ -847,6 +886,7 @@ fn load_volume(take disk: Disk, header: Header, options: Options) -> Volume {
     contents.push(record.contents)
   }
 
+  names = name_blocks.load(contents)
   Volume {
     disk,
     header,
@@ -857,5 +897,6 @@ fn load_volume(take disk: Disk, header: Header, options: Options) -> Volume {
     contents,
     vacant,
     space,
+    tree: names,
   }
 }

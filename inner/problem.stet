@@ -18,6 +18,9 @@ pub table Problem    | message: Str {
   bad_path           | "that isn't a path of names, each after a slash"
   no_such_path       | "there's nothing at that path"
   not_a_folder       | "the path has a file where it needs a folder"
+  name_taken         | "there's already something at that path"
+  folder_not_empty   | "a folder has to be empty to be removed"
+  is_a_folder        | "a folder has no bytes to read, write or resize"
 }
 
 pub Problem is Shown {

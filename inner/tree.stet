@@ -28,10 +28,7 @@ pub fn Tree.link_of(self, number: Size) -> read Link? { @links.get(number) }
 // Only a file can be without a name.
 pub fn Tree.kind_of(self, number: Size) -> Kind { @links.get(number)?.kind else :file }
 
-pub fn Tree.number_at(self, folder: Size?, name: Str) -> Size? {
-  names = try @folders.get(folder)
-  try names.get(name)
-}
+pub fn Tree.number_at(self, place: Place) -> Size? { @number_in(place.folder, place.name) }
 
 pub fn Tree.has_names_in(self, folder: Size) -> Bool { @folders.has(folder) }
 
@@ -52,7 +49,7 @@ pub fn Tree.find_place(self, path: Str) -> Place {
   (folder_names, name) = paths.split(path)
   var folder: Size? = none
   for folder_name in folder_names {
-    number = @number_at(folder, folder_name) else fail Problem.no_such_path
+    number = @number_in(folder, folder_name) else fail Problem.no_such_path
     if @kind_of(number) != :folder { fail Problem.not_a_folder }
     folder = number
   }
@@ -60,9 +57,14 @@ pub fn Tree.find_place(self, path: Str) -> Place {
   Place { folder, name }
 }
 
-pub fn Tree.look_up(self, path: Str) -> Size {
+pub fn Tree.find_free_place(self, path: Str) -> Place {
   place = @find_place(path)
-  @number_at(place.folder, place.name) else fail Problem.no_such_path
+  if @number_at(place) is not none { fail Problem.name_taken }
+  place
+}
+
+pub fn Tree.look_up(self, path: Str) -> Size {
+  @number_at(@find_place(path)) else fail Problem.no_such_path
 }
 
 // Returns none for the top folder.
@@ -81,9 +83,23 @@ pub fn Tree.list(self, folder: Size?) -> List<Entry> {
   entries
 }
 
+// Whether every name can be reached from the top, through folders alone.
+pub fn Tree.is_connected(self) -> Bool {
+  var reached = 0, waiting: List<Size?> = [none]
+  while waiting.pop() is some(folder) {
+    names = @folders.get(folder) else continue
+    reached += names.size
+    for _, number in names {
+      if @kind_of(number) == :folder { waiting.push(number) }
+    }
+  }
+
+  reached == @links.size
+}
+
 // Puts a number that has no name in a place that's free.
 pub fn Tree.add(edit self, number: Size, take link: Link) {
-  require not @links.has(number) and @number_at(link.place.folder, link.place.name) is none
+  require not @links.has(number) and @number_at(link.place) is none
 
   @folders.get_or_insert(link.place.folder, Map())[link.place.name] = number
   @links[number] = link
@@ -95,4 +111,9 @@ pub fn Tree.remove(edit self, number: Size) {
   edit names = @folders[link.place.folder]
   names.swap_remove(link.place.name)
   if names.is_empty() { @folders.swap_remove(link.place.folder) }
+}
+
+fn Tree.number_in(self, folder: Size?, name: Str) -> Size? {
+  names = try @folders.get(folder)
+  try names.get(name)
 }

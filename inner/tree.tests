@@ -46,3 +46,11 @@ test "a folder is empty once its last name is taken away" {
   expect not tree.has_names_in(2) and tree.list(2) == [] and tree.link_of(3) is none
   expect tree.look_up("/docs/sub/b.txt") fails :no_such_path
 }
+
+test "a name in a file, in no folder or in a loop of folders isn't connected" {
+  var tree = sample()
+  expect tree.is_connected()
+  tree.remove(2)
+  tree.add(2, Link { kind: :folder, place: Place { folder: each(1, 2, 9), name: "sub" } })
+  expect not tree.is_connected()
+}

@@ -1,0 +1,68 @@
+// The calls that give files and folders names, and find them by name.
+//
+// A change to the tree takes effect in a write to one sector. The group of every number that it
+// changes is marked first, and it's flushed before the call returns. So a crash can only undo the
+// change that was under way, and a backup hears of that either way.
+part of lazytime
+
+// Makes an empty file or folder, with the lowest free number, in a folder that exists.
+pub fn Volume.make(edit self, kind: Kind, path: Str, now: Moment) -> FileNumber fails Problem
+    uses Device {
+  // This comes before any refusal, since a superseded mount's names may be out of date.
+  @begin_writing()
+  (place, file, sector) = {
+    (@tree.find_free_place(path), @lowest_vacant(), @space.take_sector())
+  } catch refusal {
+    @end_writing()
+    fail refusal
+  }
+
+  @note_change(file, now)
+  _ = @timeline.note_access(file, now)
+  if place.folder is some(folder) { @note_change(folder, now) }
+  @first_vacant = file + 1
+  @save_name(file, sector, Link { kind, place })
+  @save_record(file, Contents { name_sector: sector })
+  @disk.flush()
+  @end_writing()
+  file
+}
+
+pub fn Volume.look_up(self, path: Str) -> FileNumber fails Problem {
+  @check_usable()
+  @tree.look_up(path)
+}
+
+pub fn Volume.kind_of(self, file: FileNumber) -> Kind fails Problem {
+  _ = @contents_of(file)
+  @tree.kind_of(file)
+}
+
+// Returns a number's folder and name, or none for a file that has no name.
+pub fn Volume.place_of(self, file: FileNumber) -> Place? fails Problem {
+  _ = @contents_of(file)
+  @tree.link_of(file)?.place
+}
+
+// Returns none for a file that has no name.
+pub fn Volume.path_of(self, file: FileNumber) -> Text? fails Problem {
+  _ = @contents_of(file)
+  @tree.path_of(file)
+}
+
+// Makes a name durable, in place of any that the number had. A record mustn't point to a new sector
+// until then, or a crash could show what the sector held before.
+fn Volume.save_name(edit self, file: FileNumber, sector: Sector, take link: Link) {
+  name_blocks.save(@disk, sector, link)
+  @disk.flush()
+  @tree.remove(file)
+  @tree.add(file, link)
+}
+
+// Frees the name of a file whose record has just been written as vacant.
+fn Volume.release_name(edit self, file: FileNumber, sector: Sector) {
+  // Until that record is durable, a crash would give the sector back to this file.
+  if @disk.is_dirty { @disk.flush() }
+  @space.release_sector(sector)
+  @tree.remove(file)
+}
