@@ -45,6 +45,9 @@ pub type Name = paths.Name
 // A `name`, and the number of the `folder` that it's in, which is none for the top one.
 pub type Place = tree.Place
 
+// A `name` in a folder's listing, with its `number` and `kind`.
+pub type Entry = tree.Entry
+
 // A number of record blocks, each of which holds 32 files' records.
 pub type GroupSize = layout.GroupSize
 
@@ -287,7 +290,7 @@ pub fn Volume.read(edit self, file: FileNumber, at: Size, edit into: [u8], now: 
   start = min(at, contents.size)
   length = min(into.size, contents.size - start)
   extents.read(contents, start, edit into[..length])
-  if @timeline.note_access(file, now) { @backlog.hold(file / records_per_block, now) }
+  @note_access(file, now)
   length
 }
 
@@ -620,6 +623,10 @@ fn Volume.note_change(edit self, file: FileNumber, now: Moment) {
   @stale_map.mark(edit @disk, @header.group_of(file), now)
   @timeline.note_change(file, now)
   @backlog.hold_change(file / records_per_block, now)
+}
+
+fn Volume.note_access(edit self, file: FileNumber, now: Moment) {
+  if @timeline.note_access(file, now) { @backlog.hold(file / records_per_block, now) }
 }
 
 // Extends a file so that it ends with `bytes`, which start at `at`.

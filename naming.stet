@@ -28,6 +28,19 @@ pub fn Volume.make(edit self, kind: Kind, path: Str, now: Moment) -> FileNumber 
   file
 }
 
+// Returns what a folder holds, in the byte order of the names. The new access time stays in memory.
+pub fn Volume.list(edit self, path: Str, now: Moment) -> List<Entry> fails Problem uses Device {
+  claim Device.write never called
+  claim Device.flush never called
+  claim if succeeds { has_found(@header) }
+
+  @check_usable()
+  @check_newest()
+  folder = @tree.find_folder(path)
+  if folder is some(number) { @note_access(number, now) }
+  @tree.list(folder)
+}
+
 pub fn Volume.look_up(self, path: Str) -> FileNumber fails Problem {
   @check_usable()
   @tree.look_up(path)

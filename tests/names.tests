@@ -1,5 +1,5 @@
 // Makes, finds and removes files and folders by name.
-import lazytime { Place, Status }
+import lazytime { Entry, Place, Status }
 import ../device { Device, block_size }
 import ../inner/layout { first_record_block, record_size }
 import ../inner/tree { Link }
@@ -7,6 +7,46 @@ import ../simulated_disk { SimulatedDisk }
 import ./helpers { fill_disk, listed, office, start }
 
 with Device = SimulatedDisk.new(100)
+
+test "a listing is in byte order, and only moves the folder's access time" {
+  var (volume, checkpoint) = office()
+  before = (Device.writes, Device.flushes)
+  expect volume.list("/", start) == [
+    Entry { name: "archive", number: 4, kind: :folder },
+    Entry { name: "docs", number: 0, kind: :folder },
+  ]
+
+  expect volume.list("/docs", start + 1s).size == 2 and volume.list("/archive", start) == []
+  expect volume.stat(0) == Status { size: 0, accessed: 1s.micros(), changed: 0 }
+  expect volume.stat(1).accessed == 0 and volume.stat(2).accessed == 0
+  expect (Device.writes, Device.flushes) == before and listed(edit volume, checkpoint) == ([], [])
+
+  expect volume.make(:file, "/docs/é", start) == 5 and volume.make(:file, "/docs/A.txt", start) == 6
+  expect volume.list("/docs", start) == [
+    Entry { name: "A.txt", number: 6, kind: :file },
+    Entry { name: "a.txt", number: 1, kind: :file },
+    Entry { name: "sub", number: 2, kind: :folder },
+    Entry { name: "é", number: 5, kind: :file },
+  ]
+
+  expect listed(edit volume, checkpoint) == ([0, 5, 6], [])
+}
+
+test "a listing's access time is saved by age" {
+  var (volume, _) = office()
+  _ = volume.list("/docs", start + 1s)
+  volume.flush_aged(start + 2h)
+  Device.cut_power(:lose_all)
+  volume = lazytime.mount()
+  expect volume.stat(0).accessed == 1s.micros()
+}
+
+test "a listing that can't read the header moves no time, and can be tried again" {
+  var (volume, _) = office()
+  Device.read.answer_next(:failed)
+  expect volume.list("/docs", start + 1s) fails :device_failed
+  expect volume.stat(0).accessed == 0 and volume.list("/docs", start + 1s).size == 2
+}
 
 test "looking up and asking write nothing, move no time and aren't looks" {
   var (volume, checkpoint) = office()
@@ -90,6 +130,9 @@ test "each refusal has its own problem, and writes nothing" {
   expect volume.look_up("/Docs") fails :no_such_path
   expect volume.make(kind, "/docs/a.txt/x", start) fails :not_a_folder
   expect volume.make(kind, each("/docs/sub", "/docs/a.txt"), start) fails :name_taken
+  expect volume.list("/docs/a.txt", start) fails :not_a_folder
+  expect volume.list("/Docs", start) fails :no_such_path
+  expect volume.list("/docs/", start) fails :bad_path and volume.list("", start) fails :bad_path
   expect volume.remove(2, start) fails :folder_not_empty
   expect volume.read(0, 0, edit buffer, start) fails :is_a_folder
   expect volume.read_all(0, start) fails :is_a_folder
