@@ -44,6 +44,8 @@ None.
 - A path is checked whole before any of it is looked up, so `/nowhere/..` is a bad path. Only a name
   has a limit, so a path may be of any length or depth.
 - Moving a folder onto a taken name inside itself is refused as a move into itself.
+- A name takes 512 bytes, in a block that it shares with up to seven others. So on a full disk,
+  `make` and a file's first move may be refused with `disk_full`. Other moves need no space.
 - A folder has a size of 0, and can be touched. Writing no bytes to one is refused, and so is
   resizing it to 0.
 - After a crash, a file that changed since the last sync may have any size that it had since, and a

@@ -270,7 +270,7 @@ pub fn Volume.remove(edit self, file: FileNumber, now: Moment) fails Problem use
   contents = @contents_of(file)
   if @tree.has_names_in(file) { fail Problem.folder_not_empty }
   @begin_change(file, now)
-  if @tree.link_of(file)?.place.folder is some(folder) { @note_change(folder, now) }
+  if @tree.folder_of(file) is some(folder) { @note_change(folder, now) }
   @discard(file, contents)
   @end_writing()
 }

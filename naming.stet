@@ -28,6 +28,35 @@ pub fn Volume.make(edit self, kind: Kind, path: Str, now: Moment) -> FileNumber 
   file
 }
 
+// Gives a file or a folder another path, or a file its first. It keeps its number, its bytes and
+// its access time.
+pub fn Volume.move(edit self, file: FileNumber, path: Str, now: Moment) fails Problem uses Device {
+  contents = @contents_of(file)
+  @begin_writing()
+  (link, sector) = {
+    planned = @tree.plan_move(file, path) else return @end_writing()
+    (planned, contents.name_sector else @space.take_sector())
+  } catch refusal {
+    @end_writing()
+    fail refusal
+  }
+
+  left = @tree.folder_of(file)
+  @note_change(file, now)
+  if left is some(folder) { @note_change(folder, now) }
+  if link.place.folder is some(folder) and folder != left { @note_change(folder, now) }
+
+  // If the name got there first, a crash could show it with only some of the file's bytes.
+  @disk.flush()
+  @save_name(file, sector, link)
+  if contents.name_sector is none {
+    @save_record(file, Contents { ..contents, name_sector: sector })
+    @disk.flush()
+  }
+
+  @end_writing()
+}
+
 // Returns what a folder holds, in the byte order of the names. The new access time stays in memory.
 pub fn Volume.list(edit self, path: Str, now: Moment) -> List<Entry> fails Problem uses Device {
   claim Device.write never called

@@ -19,6 +19,7 @@ pub table Problem    | message: Str {
   no_such_path       | "there's nothing at that path"
   not_a_folder       | "the path has a file where it needs a folder"
   name_taken         | "there's already something at that path"
+  into_itself        | "a folder can't be moved into itself"
   folder_not_empty   | "a folder has to be empty to be removed"
   is_a_folder        | "a folder has no bytes to read, write or resize"
 }

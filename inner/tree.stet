@@ -30,6 +30,9 @@ pub fn Tree.kind_of(self, number: Size) -> Kind { @links.get(number)?.kind else 
 
 pub fn Tree.number_at(self, place: Place) -> Size? { @number_in(place.folder, place.name) }
 
+// Returns none for a number that's in the top folder, or has no name.
+pub fn Tree.folder_of(self, number: Size) -> Size? { @links.get(number)?.place.folder }
+
 pub fn Tree.has_names_in(self, folder: Size) -> Bool { @folders.has(folder) }
 
 pub fn Tree.path_of(self, number: Size) -> Text? {
@@ -73,6 +76,20 @@ pub fn Tree.find_folder(self, path: Str) -> Size? {
   number = @look_up(path)
   if @kind_of(number) != :folder { fail Problem.not_a_folder }
   number
+}
+
+// Returns the link that a move would give a number, or none if it already has that path.
+pub fn Tree.plan_move(self, number: Size, path: Str) -> Link? {
+  place = @find_place(path)
+  var above = place.folder
+  while above is some(folder) {
+    if folder == number { fail Problem.into_itself }
+    above = @folder_of(folder)
+  }
+
+  other = @number_at(place) else return Link { kind: @kind_of(number), place }
+  if other == number { return none }
+  fail Problem.name_taken
 }
 
 // Returns what a folder holds, in the byte order of the names.

@@ -4,7 +4,7 @@ import lazytime { Checkpoint }
 import sha256 { Sha256 }
 import ../device { Device, block_size }
 import ../simulated_disk { SimulatedDisk }
-import ./helpers { start }
+import ./helpers { listed, start }
 
 with Device = SimulatedDisk.new(100)
 
@@ -39,4 +39,26 @@ test "a volume without names gets the same bytes as it used to, in as many write
   expect write_old_volume() == Checkpoint { volume_id: 7, mount: 1, stamp: 5m.micros() }
   expect Device.writes == 208 and Device.flushes == 74
   expect digest_of_disk() == "c2dc41940a9356e5a23a865aa0ee233c67f2c3995be2915014e13d3227a9bd83"
+}
+
+test "an old volume mounts with its checkpoint good, and takes names without a vacant number" {
+  checkpoint = write_old_volume()
+  var volume = lazytime.mount()
+  expect volume.list("/", start) == [] and volume.place_of(40) is none
+  expect volume.make(:folder, "/docs", start) fails :no_free_record
+  volume.move(40, "/report", start)
+  expect listed(edit volume, checkpoint) == ([40], [])
+
+  volume.unmount()
+  volume = lazytime.mount()
+  expect volume.look_up("/report") == 40 and volume.read_all(40, start) == "file 40".bytes
+}
+
+test "an old volume takes a name with its last free block" with Device = SimulatedDisk.new(70) {
+  _ = write_old_volume()
+  var volume = lazytime.mount()
+  volume.resize(5, 1, start)
+  expect volume.move(40, "/report", start) fails :disk_full
+  volume.resize(5, 0, start)
+  expect volume.move(40, "/report", start) succeeds
 }
