@@ -92,7 +92,7 @@ pub unique type Volume {
   // No record before this one is vacant.
   first_vacant: Size = 0,
   space: FreeSpace,
-  tree: Tree,
+  tree: Tree = Tree.new(),
   // This is set while the disk is being changed, so it stays set if that fails. Memory and disk may
   // then disagree, and a flush that's tried again can succeed without the writes that it lost.
   needs_remount: Bool = false,
@@ -267,11 +267,11 @@ pub fn Volume.remove(edit self, file: FileNumber, now: Moment) fails Problem use
     block == layout.map_block or Volume.begin_change(file: file) returned _
   }
 
-  contents = @contents_of(file)
+  _ = @contents_of(file)
   if @tree.has_names_in(file) { fail Problem.folder_not_empty }
   @begin_change(file, now)
   if @tree.folder_of(file) is some(folder) { @note_change(folder, now) }
-  @discard(file, contents)
+  @discard(file)
   @end_writing()
 }
 
@@ -670,7 +670,8 @@ fn Volume.grow(
 }
 
 // Makes a number vacant, and frees its blocks and its name.
-fn Volume.discard(edit self, file: FileNumber, contents: Contents) {
+fn Volume.discard(edit self, file: FileNumber) {
+  contents = @contents[file] else panic("the number isn't vacant")
   @save_record(file, none)
   @release_blocks(contents, 0)
   if contents.name_sector is some(sector) { @release_name(file, sector) }
@@ -836,6 +837,7 @@ internal fn load(options: Options) -> Volume {
   header.mount = header.mount.checked_add(1) else fail Problem.too_many_mounts
   var volume = load_volume(disk, header, options)
   volume.doubt_marked_groups()
+  volume.load_names()
   volume
 }
 
@@ -893,7 +895,6 @@ fn load_volume(take disk: Disk, header: Header, options: Options) -> Volume {
     contents.push(record.contents)
   }
 
-  names = name_blocks.load(contents)
   Volume {
     disk,
     header,
@@ -904,6 +905,5 @@ fn load_volume(take disk: Disk, header: Header, options: Options) -> Volume {
     contents,
     vacant,
     space,
-    tree: names,
   }
 }

@@ -29,7 +29,7 @@ pub fn Volume.make(edit self, kind: Kind, path: Str, now: Moment) -> FileNumber 
 }
 
 // Gives a file or a folder another path, or a file its first. It keeps its number, its bytes and
-// its access time.
+// its access time. A file that's moved onto another file replaces and removes it.
 pub fn Volume.move(edit self, file: FileNumber, path: Str, now: Moment) fails Problem uses Device {
   contents = @contents_of(file)
   @begin_writing()
@@ -42,9 +42,11 @@ pub fn Volume.move(edit self, file: FileNumber, path: Str, now: Moment) fails Pr
   }
 
   left = @tree.folder_of(file)
+  replaced = @tree.number_at(link.place)
   @note_change(file, now)
   if left is some(folder) { @note_change(folder, now) }
   if link.place.folder is some(folder) and folder != left { @note_change(folder, now) }
+  if replaced is some(other) { @note_change(other, now) }
 
   // If the name got there first, a crash could show it with only some of the file's bytes.
   @disk.flush()
@@ -54,6 +56,8 @@ pub fn Volume.move(edit self, file: FileNumber, path: Str, now: Moment) fails Pr
     @disk.flush()
   }
 
+  // The move is durable by now, so if a crash stops this, `load_names` finishes it.
+  if replaced is some(other) { @discard(other) }
   @end_writing()
 }
 
@@ -97,8 +101,7 @@ pub fn Volume.path_of(self, file: FileNumber) -> Text? fails Problem {
 fn Volume.save_name(edit self, file: FileNumber, sector: Sector, take link: Link) {
   name_blocks.save(@disk, sector, link)
   @disk.flush()
-  @tree.remove(file)
-  @tree.add(file, link)
+  @tree.put(file, link)
 }
 
 // Frees the name of a file whose record has just been written as vacant.
@@ -107,4 +110,19 @@ fn Volume.release_name(edit self, file: FileNumber, sector: Sector) {
   if @disk.is_dirty { @disk.flush() }
   @space.release_sector(sector)
   @tree.remove(file)
+}
+
+// Reads the tree, and removes a file that a crash left half replaced. The move marked its group, so
+// it's in doubt, and `start` saves its record before anything can use its number or its space.
+fn Volume.load_names(edit self) {
+  (names, replaced) = name_blocks.load(@contents)
+  @tree = names
+  for file in replaced {
+    if not @backlog.has_change(file / records_per_block) { fail Problem.damaged }
+    contents = @contents_of(file)
+    @space.shrink(contents, 0)
+    if contents.name_sector is some(sector) { @space.release_sector(sector) }
+    @contents[file] = none
+    @vacant.add(file)
+  }
 }

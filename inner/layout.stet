@@ -193,6 +193,7 @@ pub fn encode_link(link: Link, edit bytes: [u8]) {
   bytes[0] = if link.kind == :file { 'f' } else { 'd' }
   bytes[1] = u8(name.size)
   bytes.store_le32(4, if link.place.folder is some(folder) { u32(folder + 1) } else { 0 })
+  bytes.store_le32(8, link.generation)
   bytes[name_start..name_start + name.size].copy_from(name)
 }
 
@@ -211,7 +212,8 @@ pub fn decode_link(bytes: [u8]) -> Link {
   name = Name.of(text) else fail Problem.damaged
 
   // The top folder is saved as 0, and any other as one more than its number.
-  Link { kind, place: Place { folder: Size.of(Int(bytes.load_le32(4)) - 1), name } }
+  folder = Size.of(Int(bytes.load_le32(4)) - 1)
+  Link { kind, place: Place { folder, name }, generation: bytes.load_le32(8) }
 }
 
 // The parts of a record that a backup relies on. A vacant one has no size.

@@ -84,15 +84,17 @@ test "a name reads back as it was written" {
   var bytes = [u8(0xff); sector_size]
   folders: List<Size?> = [none, 0, 0xffff_fffe]
   name = Name(each("a", "é.txt", "x".repeat(255)))
-  link = Link { kind: each(Kind.all), place: Place { folder: each(folders), name } }
+  place = Place { folder: each(folders), name }
+  link = Link { kind: each(Kind.all), place, generation: each(0, 0xffff_ffff) }
   encode_link(link, edit bytes)
   expect decode_link(bytes) == link
 }
 
 test "a name's fields are where volumes on disk have them, and a bad one is refused" {
   var bytes = [u8(0); sector_size]
-  encode_link(Link { kind: :folder, place: Place { folder: 4, name: ".a" } }, edit bytes)
-  expect bytes[..15] == ['d', 2, 0, 0, 5, 0, 0, 0, 0, 0, 0, 0, '.', 'a', 0]
+  place = Place { folder: 4, name: ".a" }
+  encode_link(Link { kind: :folder, place, generation: 9 }, edit bytes)
+  expect bytes[..15] == ['d', 2, 0, 0, 5, 0, 0, 0, 9, 0, 0, 0, '.', 'a', 0]
 
   (at, byte) = each((0, 0), (1, 0), (1, 1), (1, 3), (13, 0x2e), (13, 0x2f), (13, 0xff))
   bytes[at] = u8(byte)

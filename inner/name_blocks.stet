@@ -19,9 +19,11 @@ pub fn save(disk: Disk, sector: Sector, link: Link) {
   disk.write_contents(sector / sectors_per_block, bytes)
 }
 
-// Returns the tree of the names that these records point to.
-pub fn load(records: [Contents?]) -> Tree {
-  var tree = Tree.new(), bytes = [u8(0); block_size], loaded: Size? = none
+// Returns the tree of the names that these records point to. It also returns any file that was
+// replaced just before a crash, and still has its record. That isn't in the tree.
+pub fn load(records: [Contents?]) -> (Tree, List<Size>) {
+  var tree = Tree.new(), replaced = List<Size>()
+  var bytes = [u8(0); block_size], loaded: Size? = none
   for (sector, number) in sectors_in_order(records) {
     block = sector / sectors_per_block
     if loaded != block { blocks.read(block, edit bytes) }
@@ -29,12 +31,22 @@ pub fn load(records: [Contents?]) -> Tree {
 
     at = sector % sectors_per_block * sector_size
     link = layout.decode_link(bytes[at..at + sector_size])
-    if tree.number_at(link.place) is not none { fail Problem.damaged }
-    tree.add(number, link)
+    if tree.number_at(link.place) is some(other) {
+      other_link = tree.link_of(other) else panic("a number that's in a place has a link")
+      if other_link.replaces(link) {
+        replaced.push(number)
+        continue
+      }
+
+      if not link.replaces(other_link) { fail Problem.damaged }
+      replaced.push(other)
+    }
+
+    tree.put(number, link)
   }
 
   if not tree.is_connected() { fail Problem.damaged }
-  tree
+  (tree, replaced)
 }
 
 // Returns each name's sector with its number, so that each block is only read once.

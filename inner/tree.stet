@@ -10,7 +10,17 @@ pub data Place { folder: Size?, name: Name }
 
 // All that's kept about a name. It only says which folder it's in, so moving a folder changes
 // nothing inside it.
-pub data Link { kind: Kind, place: Place }
+pub data Link {
+  kind: Kind,
+  place: Place,
+  // One more than that of the file that it replaced, if any. A crash can leave both files with the
+  // name, and this tells which one keeps it.
+  generation: u32 = 0,
+}
+
+pub fn Link.replaces(self, other: Link) -> Bool {
+  @kind == :file and other.kind == :file and @generation == other.generation +% 1
+}
 
 // One line of a folder's listing.
 pub data Entry { name: Text, number: Size, kind: Kind }
@@ -87,9 +97,11 @@ pub fn Tree.plan_move(self, number: Size, path: Str) -> Link? {
     above = @folder_of(folder)
   }
 
-  other = @number_at(place) else return Link { kind: @kind_of(number), place }
+  kind = @kind_of(number)
+  other = @number_at(place) else return Link { kind, place }
   if other == number { return none }
-  fail Problem.name_taken
+  if kind == :folder or @kind_of(other) == :folder { fail Problem.name_taken }
+  Link { kind, place, generation: @links[other].generation +% 1 }
 }
 
 // Returns what a folder holds, in the byte order of the names.
@@ -114,10 +126,10 @@ pub fn Tree.is_connected(self) -> Bool {
   reached == @links.size
 }
 
-// Puts a number that has no name in a place that's free.
-pub fn Tree.add(edit self, number: Size, take link: Link) {
-  require not @links.has(number) and @number_at(link.place) is none
-
+// Gives a number a name in place of any that it had, and takes that from any other that had it.
+pub fn Tree.put(edit self, number: Size, take link: Link) {
+  @remove(number)
+  if @number_at(link.place) is some(other) { @remove(other) }
   @folders.get_or_insert(link.place.folder, Map())[link.place.name] = number
   @links[number] = link
 }

@@ -1,13 +1,13 @@
-fn Tree.put(edit self, number: Size, kind: Kind, path: Str) {
-  @add(number, Link { kind, place: @find_place(path) })
+fn Tree.make(edit self, number: Size, kind: Kind, path: Str) {
+  @put(number, Link { kind, place: @find_place(path) })
 }
 
 fn sample() -> Tree {
   var tree = Tree.new()
-  tree.put(0, :folder, "/docs")
-  tree.put(1, :file, "/docs/a.txt")
-  tree.put(2, :folder, "/docs/sub")
-  tree.put(3, :file, "/docs/sub/b.txt")
+  tree.make(0, :folder, "/docs")
+  tree.make(1, :file, "/docs/a.txt")
+  tree.make(2, :folder, "/docs/sub")
+  tree.make(3, :file, "/docs/sub/b.txt")
   tree
 }
 
@@ -33,7 +33,7 @@ test "a listing is in byte order" {
   var tree = sample()
 
   // These last two are the other way around in UTF-16.
-  for at, name in ["é", "a", "Z", "a.txt ", "😀", "～"] { tree.put(4 + at, :file, "/docs/{name}") }
+  for at, name in ["é", "a", "Z", "a.txt ", "😀", "～"] { tree.make(4 + at, :file, "/docs/{name}") }
   names = tree.list(0).map(entry => entry.name)
   expect names == ["Z", "a", "a.txt", "a.txt ", "sub", "é", "～", "😀"]
   expect tree.list(none) == [Entry { name: "docs", number: 0, kind: :folder }]
@@ -50,7 +50,17 @@ test "a folder is empty once its last name is taken away" {
 test "a name in a file, in no folder or in a loop of folders isn't connected" {
   var tree = sample()
   expect tree.is_connected()
-  tree.remove(2)
-  tree.add(2, Link { kind: :folder, place: Place { folder: each(1, 2, 9), name: "sub" } })
+  tree.put(2, Link { kind: :folder, place: Place { folder: each(1, 2, 9), name: "sub" } })
   expect not tree.is_connected()
+}
+
+test "a file replaces the one whose name it takes, even when generations wrap" {
+  var tree = sample()
+  earlier = Link { kind: :file, place: tree.find_place("/a"), generation: each(0, 0xffff_ffff) }
+  tree.put(4, earlier)
+  link = tree.plan_move(1, "/a") else panic("that's another path")
+  expect link.replaces(earlier) and not earlier.replaces(link)
+
+  tree.put(1, link)
+  expect tree.path_of(1) == "/a" and tree.path_of(4) is none and tree.is_connected()
 }

@@ -1,6 +1,7 @@
 // Moves files and folders.
 import lazytime { Place, Status }
-import ../device { Device }
+import ../device { Device, block_size }
+import ../inner/layout
 import ../simulated_disk { SimulatedDisk }
 import ./helpers { fill_disk, listed, office, start }
 
@@ -82,4 +83,55 @@ test "a full disk only refuses to move a file that has no name yet" {
   expect volume.move(8, "/8", start) fails :disk_full
   expect (Device.writes, Device.flushes) == before
   expect volume.move(2, "/archive/" + "x".repeat(255), start) succeeds
+}
+
+test "a file that's moved onto another replaces it" {
+  var (volume, checkpoint) = office()
+  expect volume.make(:file, "/docs/a.tmp", start) == 5
+  volume.write(5, 0, "new?", start)
+  volume.write(5, 3, "!", start)
+  volume.move(5, "/docs/a.txt", start)
+  expect volume.look_up("/docs/a.txt") == 5 and volume.read_all(5, start) == "new!".bytes
+  expect volume.look_up("/docs/a.tmp") fails :no_such_path
+  expect listed(edit volume, checkpoint) == ([0, 5], [1])
+  expect volume.create(start) == 1 and volume.path_of(1) is none
+}
+
+test "a document can be replaced again and again, in the same space" {
+  var (volume, _) = office()
+  is_named = each(true, false)
+  for version in 0..100 {
+    file = if is_named { volume.make(:file, "/tmp", start) } else { volume.create(start) }
+    volume.write(file, 0, "{version}", start)
+    volume.move(file, "/docs/a.txt", start)
+  }
+
+  // Of the 90 blocks after the records, the names take one, and so does each of the two files.
+  expect fill_disk(edit volume) == 87
+  volume = lazytime.mount()
+  expect volume.read_all(volume.look_up("/docs/a.txt"), start) == "99".bytes
+}
+
+test "a mount finishes a replacement that stopped just after it took effect" {
+  var (volume, checkpoint) = office()
+  (file, other, path) = each((1, 3, "/docs/sub/b.txt"), (3, 1, "/docs/a.txt"))
+
+  // It reads the header, marks the group in two calls, flushes, and saves the name in three.
+  Device.fail_after(7)
+  expect volume.move(file, path, start) fails :device_failed
+  for _ in 0..2 {
+    Device.cut_power(:lose_all)
+    volume = lazytime.mount()
+    expect volume.look_up(path) == file and volume.stat(other) fails :no_such_file
+    expect volume.changes_since(checkpoint).gone.has(other)
+  }
+}
+
+test "two files with one name are refused, unless a crash in a replacement explains it" {
+  var (volume, _) = office()
+  Device.fail_after(7)
+  expect volume.move(3, "/docs/a.txt", start) fails :device_failed
+  Device.cut_power(:lose_all)
+  expect Device.write(layout.map_block, [u8(0); block_size]) is :done
+  expect lazytime.mount() fails :damaged
 }
