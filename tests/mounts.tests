@@ -3,7 +3,7 @@ import lazytime { Volume }
 import ../device { Device }
 import ../inner/layout { header_block }
 import ../simulated_disk { SimulatedDisk }
-import ./helpers { files_below, start, synced_volume, ten_bytes }
+import ./helpers { files_below, listed, office, start, synced_volume, ten_bytes }
 
 with Device = SimulatedDisk.new(100)
 
@@ -54,6 +54,9 @@ test "a new id supersedes a mount, and keeps its files" {
 // Every call that reads the header, apart from `unmount`.
 type Call =
   | create
+  | make
+  | move
+  | list
   | remove
   | overwrite
   | append
@@ -72,6 +75,9 @@ type Call =
 fn make_call(edit volume: Volume, call: Call, edit into: [u8]) {
   match call {
     :create => _ = volume.create(start)
+    :make => _ = volume.make(:folder, "/docs", start)
+    :move => volume.move(0, "/report", start)
+    :list => _ = volume.list("/", start)
     :remove => volume.remove(0, start)
     :overwrite => volume.write(0, 0, ten_bytes(3), start)
     :append => volume.write(0, 10, ten_bytes(3), start)
@@ -97,6 +103,8 @@ fn expect_superseded(take volume: Volume, first: Call) {
 
   expect volume.stat(0) fails :superseded and volume.changes_since(none) fails :superseded
   expect volume.files() fails :superseded and volume.stale_files() fails :superseded
+  expect volume.look_up("/docs") fails :superseded and volume.kind_of(0) fails :superseded
+  expect volume.place_of(0) fails :superseded and volume.path_of(0) fails :superseded
   expect volume.write(0, 0, "", start) fails :superseded
   expect volume.touch(64, start) fails :superseded
   for call in Call.all {
@@ -192,4 +200,21 @@ test "a backup's list that can't read the header isn't a look, and can be tried 
   expect volume.changes_since(none) fails :device_failed
   volume.touch(0, start + 1us)
   expect volume.stat(0).changed == 0 and volume.changes_since(none).present == files_below(64)
+}
+
+test "an earlier mount doesn't go by its own names, even to refuse a call or to do nothing" {
+  var (earlier, checkpoint) = office()
+  var later = lazytime.mount()
+  later.write(1, 0, "new", start)
+
+  before = (Device.writes, Device.flushes)
+  match each(0..4) {
+    0 => expect earlier.make(:file, each("/docs/c.txt", "/docs/a.txt"), start) fails :superseded
+    1 => expect earlier.move(1, each("/archive/a.txt", "/docs/a.txt"), start) fails :superseded
+    2 => expect earlier.list(each("/docs", "/nowhere"), start) fails :superseded
+    else => expect earlier.changes_since(checkpoint) fails :superseded
+  }
+
+  expect (Device.writes, Device.flushes) == before and earlier.look_up("/docs") fails :superseded
+  expect listed(edit later, checkpoint) == ([1], [])
 }
