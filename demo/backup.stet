@@ -1,0 +1,33 @@
+// An incremental backup of a volume's tree. README.md shows this, and the tests of crashes use it.
+import lazytime { Checkpoint, FileNumber, Kind, Place, Volume }
+
+pub data Saved { kind: Kind, place: Place?, bytes: List<u8> }
+
+pub data Backup { files: Map<FileNumber, Saved> = Map(), checkpoint: Checkpoint? = none }
+
+// Copies what has changed. If a call fails, the backup is left as it was.
+pub fn Backup.update(edit self, edit volume: Volume, now: Moment) {
+  changes = volume.changes_since(@checkpoint)
+  var copied = Map<FileNumber, Saved>()
+  for file in changes.present {
+    kind = volume.kind_of(file)
+    bytes = if kind == :file { volume.read_all(file, now) } else { List<u8>() }
+    copied[file] = Saved { kind, place: volume.place_of(file), bytes }
+  }
+
+  for file in changes.gone { @files.swap_remove(file) }
+  for file, saved in copied { @files[file] = saved }
+  @checkpoint = changes.checkpoint
+}
+
+// Paths are worked out and never kept, since what's inside a moved folder isn't listed.
+pub fn Backup.path_of(self, file: FileNumber) -> Text? {
+  var place = try @files[file].place
+  var path = "/{place.name}"
+  while place.folder is some(folder) {
+    place = try @files[folder].place
+    path = "/{place.name}{path}"
+  }
+
+  path
+}
