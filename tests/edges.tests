@@ -1,9 +1,11 @@
 // Gives a volume the extremes of its options and its clock, and damaged blocks to mount.
 import lazytime { GroupSize, Options, Tick, Volume }
 import random
-import ../device { Device, block_size }
+import ../device { Device, block_size, sector_size }
 import ../inner/layout { first_record_block, record_size }
 import ../simulated_disk { SimulatedDisk }
+import ./helpers { office }
+import ./tree_helpers { walk }
 
 const start = Moment.epoch()
 
@@ -87,6 +89,40 @@ test "a damaged volume is refused or can be used, and never panics" (seed: u64) 
       }
 
       use_every_file(edit volume)
+    }
+  }
+}
+
+// Changes one byte of the first five records, or of the names that they point to.
+fn damage_tree(edit rng: random.Rng, name_block: Size) {
+  var bytes = [u8(0); block_size]
+  (block, at) = if rng.chance(0.3) {
+    (first_record_block, rng.below(5) * record_size + rng.below(36))
+  } else {
+    (name_block, rng.below(5) * sector_size + rng.below(16))
+  }
+
+  expect Device.read(block, edit bytes) is :done
+  choices: List<u8> = [bytes[at] ^ (1 << rng.below(8)), u8(rng.below(7)), 'f', 'd', '/']
+  bytes[at] = choices[rng.below(choices.size)]
+  expect Device.write(block, bytes) is :done
+}
+
+test "a damaged tree is refused or can be used, and never panics" (seed: u64) {
+  var rng = random.new(seed), sound = SimulatedDisk.new(20)
+  with Device = edit sound { _ = office(file_count: 32) }
+  for _ in 0..10 {
+    var disk = copy sound
+    with Device = edit disk {
+      for _ in 0..=rng.below(2) { damage_tree(edit rng, first_record_block + 1) }
+      var volume = lazytime.mount() catch :damaged { continue }
+      nodes = walk(edit volume)
+      for path in nodes.keys().sorted().reversed() {
+        volume.move(nodes[path].number, "/moved", start)
+        volume.remove(nodes[path].number, start)
+      }
+
+      expect volume.list("/", start) == []
     }
   }
 }

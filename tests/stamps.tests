@@ -109,6 +109,55 @@ test "every stamp is the one that the rule gives, with any tick and over several
   }
 }
 
+// Numbers 0 and 1 are folders, named for their numbers, and the others are files that come and go.
+fn Model.take_named_step(edit self, edit volume: Volume, edit folders: Map<Size, Size>) {
+  @now += clock_moves[@rng.below(clock_moves.size)]
+  file = @rng.below(4)
+  folder = @rng.below(2)
+  path = "/{folder}/x"
+  other = folders.keys().first_where(number => folders[number] == folder)
+  var changed = List<Size>()
+  match @rng.below(8) {
+    0 | 1 | 2 => if @files.has(file) { @look(edit volume, file) }
+    3 => {
+      _ = volume.list("/{folder}", @now)
+      @files[folder] = Status { ..@files[folder], accessed: @plain_stamp() }
+    }
+    4 => if other is some(number) {
+      volume.remove(number, @now)
+      changed = [number, folder]
+    }
+    else => if folders.get(file) is some(left) {
+      volume.move(file, path, @now)
+      if left != folder {
+        changed = [file, left, folder] + if other is some(n) { [n] } else { [] }
+      }
+    } else if other is none {
+      changed = [volume.make(:file, path, @now), folder]
+    }
+  }
+
+  for number in changed { @note_change(number, 0) }
+  @files.retain((number, _) => volume.files().has(number))
+  folders.clear()
+  for number in volume.files() {
+    if volume.place_of(number)?.folder is some(parent) { folders[number] = parent }
+  }
+}
+
+test "a call that changes several numbers gives each the rule's stamp in turn" (seed: u64) {
+  var model = Model { rng: random.new(seed), now: at(each(-2s, 500_000h)) }
+  model.tick = ticks[model.rng.below(ticks.size)]
+  lazytime.format(4, 1)
+  var volume = lazytime.mount(Options { tick: model.tick }), folders = Map<Size, Size>()
+  for folder in 0..2 {
+    model.note_change(volume.make(:folder, "/{folder}", model.now), 0)
+  }
+
+  for _ in 0..80 { model.take_named_step(edit volume, edit folders) }
+  for file in volume.files() { model.look(edit volume, file) }
+}
+
 test "a file that nobody looked at shares another's fine stamp, until the next tick" {
   lazytime.format(2, 1)
   var volume = lazytime.mount()
