@@ -39,8 +39,8 @@ None.
 - If the device fails during any call but a read, a listing or `changes_since`, every later call
   fails with `needs_remount`. The next mount treats it as a crash, and the interrupted change may be
   partly done.
-- A call that changes several numbers stamps them in turn: its own number, the folder that it
-  leaves, the folder that it enters, and then the file that it replaces.
+- A call that changes several numbers stamps them in turn: the folder that's left, the folder that's
+  entered, the file that's replaced, and last the number itself.
 - A path is checked whole before any of it is looked up, so `/nowhere/..` is a bad path. Only a name
   has a limit, so a path may be of any length or depth.
 - Moving a folder onto a taken name inside itself is refused as a move into itself.

@@ -23,6 +23,7 @@ import ./inner/tree { Link, Tree }
 
 // Every write to a formatted volume goes through a Disk, which is where the proofs see it.
 claim never uses Device.write except [Disk.write, Disk.write_contents, format]
+claim never uses name_blocks.save except [Volume.save_name]
 
 pub type Problem = problem.Problem
 
@@ -137,7 +138,8 @@ pub unique type Volume {
   }
 
   // A call only writes, flushes or reads a file's bytes once it has found its own mount's header on
-  // the device. `start` is what puts that there.
+  // the device. `start` is what puts that there. The helpers that write have rules of their own on
+  // these calls, without which the prover reads through them and runs out of time.
   claim every pub method except [start] {
     before Device.write { has_found((old self).header) }
   }
@@ -154,6 +156,7 @@ pub unique type Volume {
   }
   claim every method { @timeline.follows(old @timeline) }
   claim every method except [stat, changes_since] { @timeline.has_no_look_since(old @timeline) }
+  claim every pub method except [make, move, remove] { identical(@tree, old @tree) }
 
 // Makes a volume with room for `file_count` files, in place of any other, but doesn't wipe the old
 // files' bytes. The id tells it from other volumes, even earlier ones on this device, so choose it
@@ -261,16 +264,34 @@ pub fn Volume.create(edit self, now: Moment) -> FileNumber fails Problem uses De
 
 // Removes a file or an empty folder, and frees its name. This never needs free space.
 pub fn Volume.remove(edit self, file: FileNumber, now: Moment) fails Problem uses Device {
-  claim if succeeds { @timeline.is_change_of(old @timeline, file, now) }
+  claim if succeeds {
+    if (old @tree).folder_of(file) is some(folder) {
+      any between: Timeline {
+        between.is_change_of(old @timeline, folder, now)
+          and @timeline.is_change_of(between, file, now)
+      }
+    } else {
+      @timeline.is_change_of(old @timeline, file, now)
+    }
+  }
+
+  claim if succeeds { @timeline.has_changed(old @timeline, file) }
   claim if succeeds { is_later_if_seen(old @timeline, @timeline, file) }
+  claim @has_stamped_names_since(old self)
+  claim FreeSpace.grow never called
   claim before blocks.write(block, _) {
-    block == layout.map_block or Volume.begin_change(file: file) returned _
+    block == layout.map_block
+      or (Volume.note_change(file: file) returned _
+        and if (old @tree).folder_of(file) is some(folder) {
+          Volume.note_change(file: folder) returned _
+        })
   }
 
   _ = @contents_of(file)
   if @tree.has_names_in(file) { fail Problem.folder_not_empty }
-  @begin_change(file, now)
+  @begin_writing()
   if @tree.folder_of(file) is some(folder) { @note_change(folder, now) }
+  @note_change(file, now)
   @discard(file)
   @end_writing()
 }
@@ -409,6 +430,7 @@ pub fn Volume.changes_since(edit self, last: Checkpoint?) -> Changes fails Probl
     == (not Volume.check_newest returned _ or (last is some(since) and not @has_reached(since)))
 
   claim if not old @needs_remount { Volume.check_newest called }
+  claim if fails Problem.foreign_checkpoint { last is some(since) and not @has_reached(since) }
   claim if fails and (old @is_superseded or not @is_superseded) { identical(self, old self) }
 
   // This doesn't use `has_reached`, so that a slip there can't get past it.
@@ -586,7 +608,7 @@ fn Volume.has_reached(self, checkpoint: Checkpoint) -> Bool {
 fn Volume.begin_writing(edit self) {
   claim if succeeds { @is_writing() and has_found(@header) }
   claim if old @is_superseded { fails Problem.superseded and @is_superseded }
-  claim @needs_remount
+  claim @needs_remount and @has_same_files(old self)
 
   @check_usable()
   @needs_remount = true
@@ -613,6 +635,9 @@ fn Volume.begin_change(edit self, file: FileNumber, now: Moment) {
 
   claim if succeeds { @timeline.is_change_of(old @timeline, file, now) }
   claim before blocks.write(block, _) { block == layout.map_block }
+  claim before Device.write { has_found((old self).header) }
+  claim before Device.flush { has_found((old self).header) }
+  claim before Device.read(block, _) { block == layout.header_block }
 
   @begin_writing()
   @note_change(file, now)
@@ -620,12 +645,34 @@ fn Volume.begin_change(edit self, file: FileNumber, now: Moment) {
 
 // Every change to a file or a folder is marked and stamped here, before any of it is written.
 fn Volume.note_change(edit self, file: FileNumber, now: Moment) {
+  require file < @contents.size
+  proved require @is_writing()
+
+  claim if succeeds { @is_writing() and @stale_map.has(@header.group_of(file)) }
+  claim if succeeds {
+    every block: Size {
+      @backlog.has_change(block)
+        == ((old @backlog).has_change(block) or block == file / records_per_block)
+    }
+  }
+
+  claim if succeeds { @timeline.is_change_of(old @timeline, file, now) }
+  claim @contents == old @contents and identical(@tree, old @tree)
+  claim before blocks.write(block, _) { block == layout.map_block }
+  claim before Device.write { (old self).is_writing() }
+  claim before Device.flush { (old self).is_writing() }
+
   @stale_map.mark(edit @disk, @header.group_of(file), now)
   @timeline.note_change(file, now)
   @backlog.hold_change(file / records_per_block, now)
 }
 
 fn Volume.note_access(edit self, file: FileNumber, now: Moment) {
+  claim @timeline.peek(file).accessed == (old @timeline).plain_stamp(now)
+  claim every block: Size {
+    @backlog.has_change(block) == (old @backlog).has_change(block)
+  }
+
   if @timeline.note_access(file, now) { @backlog.hold(file / records_per_block, now) }
 }
 
@@ -671,6 +718,19 @@ fn Volume.grow(
 
 // Makes a number vacant, and frees its blocks and its name.
 fn Volume.discard(edit self, file: FileNumber) {
+  proved require @is_writing() and @backlog.has_change(file / records_per_block)
+
+  claim if succeeds { @is_writing() and @contents[file] is none }
+  claim identical(@timeline, old @timeline)
+  claim if (old @tree).link_of(file) is none { identical(@tree, old @tree) }
+  claim every other: Size {
+    @tree.link_of(other) == (old @tree).link_of(other)
+      or (other == file and @tree.link_of(other) is none)
+  }
+
+  claim before Device.write { (old self).is_writing() }
+  claim before Device.flush { (old self).is_writing() }
+
   contents = @contents[file] else panic("the number isn't vacant")
   @save_record(file, none)
   @release_blocks(contents, 0)
@@ -768,6 +828,7 @@ fn Volume.save_record(edit self, file: FileNumber, contents: Contents?) {
   claim if succeeds { @is_writing() }
   claim before blocks.write(block, _) { block == first_record_block + file / records_per_block }
   claim @contents == (old @contents).with_item_at(file, contents)
+  claim before Device.write { (old self).is_writing() }
 
   @contents[file] = contents
   if contents is none { @vacant.add(file) } else { @vacant.remove(file) }
@@ -783,6 +844,8 @@ fn Volume.save_block(edit self, record_block: Size) {
     @backlog.has_change(block)
       == ((old @backlog).has_change(block) and (fails or block != record_block))
   }
+
+  claim before Device.write { (old self).is_writing() }
 
   @disk.write(first_record_block + record_block, @encode_block(record_block))
   @backlog.forget(record_block)

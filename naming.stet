@@ -8,22 +8,27 @@ part of lazytime
 // Makes an empty file or folder, with the lowest free number, in a folder that exists.
 pub fn Volume.make(edit self, kind: Kind, path: Str, now: Moment) -> FileNumber fails Problem
     uses Device {
+  claim if succeeds {
+    (old @contents)[result] is none and @timeline.has_changed(old @timeline, result)
+  }
+
+  claim if succeeds { @disk.is_flushed() }
+  claim @has_stamped_names_since(old self)
+
   // This comes before any refusal, since a superseded mount's names may be out of date.
   @begin_writing()
   (place, file, sector) = {
-    (@tree.find_free_place(path), @lowest_vacant(), @space.take_sector())
+    (@tree.find_free_place(path), @lowest_vacant(), @take_sector())
   } catch refusal {
     @end_writing()
     fail refusal
   }
 
-  @note_change(file, now)
-  _ = @timeline.note_access(file, now)
-  if place.folder is some(folder) { @note_change(folder, now) }
   @first_vacant = file + 1
+  @note_move(file, place, now)
+  @note_access(file, now)
+  prove @has_stamped(old self, file, place)
   @save_name(file, sector, Link { kind, place })
-  @save_record(file, Contents { name_sector: sector })
-  @disk.flush()
   @end_writing()
   file
 }
@@ -31,33 +36,35 @@ pub fn Volume.make(edit self, kind: Kind, path: Str, now: Moment) -> FileNumber 
 // Gives a file or a folder another path, or a file its first. It keeps its number, its bytes and
 // its access time. A file that's moved onto another file replaces and removes it.
 pub fn Volume.move(edit self, file: FileNumber, path: Str, now: Moment) fails Problem uses Device {
+  claim if succeeds { has_found(@header) }
+  claim @has_stamped_names_since(old self)
+  claim never uses Volume.save_name except [Volume.save_move]
+  claim never uses Volume.discard except [Volume.save_move]
+
+  // Nothing else changes, so nothing inside a moved folder does.
+  claim if succeeds {
+    every other in 0..@contents.size {
+      @timeline.times_of(other) == (old @timeline).times_of(other)
+        or @tree.link_of(other) != (old @tree).link_of(other)
+        or (old @tree).folder_of(file) == other
+        or @tree.folder_of(file) == other
+        or other == file
+    }
+  }
+
   contents = @contents_of(file)
   @begin_writing()
   (link, sector) = {
     planned = @tree.plan_move(file, path) else return @end_writing()
-    (planned, contents.name_sector else @space.take_sector())
+    (planned, contents.name_sector else @take_sector())
   } catch refusal {
     @end_writing()
     fail refusal
   }
 
-  left = @tree.folder_of(file)
-  replaced = @tree.number_at(link.place)
-  @note_change(file, now)
-  if left is some(folder) { @note_change(folder, now) }
-  if link.place.folder is some(folder) and folder != left { @note_change(folder, now) }
-  if replaced is some(other) { @note_change(other, now) }
-
-  // If the name got there first, a crash could show it with only some of the file's bytes.
-  @disk.flush()
-  @save_name(file, sector, link)
-  if contents.name_sector is none {
-    @save_record(file, Contents { ..contents, name_sector: sector })
-    @disk.flush()
-  }
-
-  // The move is durable by now, so if a crash stops this, `load_names` finishes it.
-  if replaced is some(other) { @discard(other) }
+  @note_move(file, link.place, now)
+  prove @has_stamped(old self, file, link.place)
+  @save_move(file, sector, link, now)
   @end_writing()
 }
 
@@ -80,12 +87,16 @@ pub fn Volume.look_up(self, path: Str) -> FileNumber fails Problem {
 }
 
 pub fn Volume.kind_of(self, file: FileNumber) -> Kind fails Problem {
+  claim if succeeds { result == (@link_of(file)?.kind else :file) }
+
   _ = @contents_of(file)
   @tree.kind_of(file)
 }
 
 // Returns a number's folder and name, or none for a file that has no name.
 pub fn Volume.place_of(self, file: FileNumber) -> Place? fails Problem {
+  claim if succeeds { result == @link_of(file)?.place }
+
   _ = @contents_of(file)
   @tree.link_of(file)?.place
 }
@@ -96,16 +107,113 @@ pub fn Volume.path_of(self, file: FileNumber) -> Text? fails Problem {
   @tree.path_of(file)
 }
 
-// Makes a name durable, in place of any that the number had. A record mustn't point to a new sector
-// until then, or a crash could show what the sector held before.
+fn Volume.take_sector(edit self) -> Sector {
+  claim @has_same_files(old self) and @is_writing() == (old self).is_writing()
+
+  @space.take_sector()
+}
+
+// Marks and stamps each number that changes if this one is put in this place.
+fn Volume.note_move(edit self, file: FileNumber, place: Place, now: Moment) {
+  proved require @is_writing()
+
+  claim if succeeds {
+    @is_writing() and @backlog.has_change(file / records_per_block) and @has_marked(file, place)
+  }
+
+  claim if succeeds { @has_stamped(old self, file, place) }
+  claim if succeeds {
+    every other in 0..@contents.size {
+      @tree.is_changed_by(file, place, other)
+        or @timeline.times_of(other) == (old @timeline).times_of(other)
+    }
+  }
+
+  claim @contents == old @contents and identical(@tree, old @tree)
+  claim before blocks.write(block, _) { block == layout.map_block }
+  claim before Device.write { (old self).is_writing() }
+  claim before Device.flush { (old self).is_writing() }
+
+  changed = @tree.changed_by(file, place)
+  for at, number in changed {
+    invariant every done in changed[..at] {
+      @backlog.has_change(done / records_per_block) and @timeline.has_changed(old @timeline, done)
+    }
+
+    invariant every other in 0..@contents.size {
+      changed.has(other) or @timeline.times_of(other) == (old @timeline).times_of(other)
+    }
+
+    @note_change(number, now)
+  }
+}
+
+fn Volume.save_move(edit self, file: FileNumber, sector: Sector, take link: Link, now: Moment) {
+  proved require @is_writing() and @backlog.has_change(file / records_per_block)
+  proved require @has_marked(file, link.place) and @tree.number_at(link.place) != file
+
+  claim if succeeds { @is_writing() }
+  claim @tree.has_put(old @tree, file, link) or (fails and identical(@tree, old @tree))
+  claim identical(@timeline, old @timeline)
+  claim before Volume.save_name { Disk.flush returned _ }
+  claim before Volume.discard { Volume.save_name returned _ }
+  claim before Device.write { (old self).is_writing() }
+  claim before Device.flush { (old self).is_writing() }
+  claim before Device.read { (old self).is_writing() }
+
+  replaced = @tree.number_at(link.place)
+
+  // If the name got there first, a crash could show it with only some of the file's bytes.
+  @disk.flush()
+  @save_name(file, sector, link)
+
+  // The move is durable by now, so if a crash stops the rest, `load_names` finishes it.
+  other = replaced else return
+
+  // The other file's block is about to fall behind again, even if it has just been saved.
+  @backlog.hold_change(other / records_per_block, now)
+  prove @tree.link_of(other) is none
+  @discard(other)
+}
+
+// Makes a name durable, in place of any that the number had. A vacant number becomes an empty file
+// or folder.
 fn Volume.save_name(edit self, file: FileNumber, sector: Sector, take link: Link) {
+  proved require @is_writing() and @backlog.has_change(file / records_per_block)
+  proved require @has_marked(file, link.place)
+
+  claim if succeeds { @is_writing() and @disk.is_flushed() }
+  claim @tree.has_put(old @tree, file, link) or (fails and identical(@tree, old @tree))
+  claim identical(@stale_map, old @stale_map) and identical(@timeline, old @timeline)
+  claim if succeeds {
+    name_blocks.save returned _ and after name_blocks.save returned _ { Disk.flush returned _ }
+  }
+
+  claim before Volume.save_record {
+    name_blocks.save returned _ and after name_blocks.save returned _ { Disk.flush returned _ }
+  }
+
+  claim before Device.write { (old self).is_writing() }
+  claim before Device.flush { (old self).is_writing() }
+  claim before Device.read { (old self).is_writing() }
+
   name_blocks.save(@disk, sector, link)
+
+  // If a record pointed to a new sector any sooner, a crash could show what that held before.
   @disk.flush()
   @tree.put(file, link)
+  contents = @contents[file] else Contents {}
+  if contents.name_sector == sector { return }
+  @save_record(file, Contents { ..contents, name_sector: sector })
+  @disk.flush()
 }
 
 // Frees the name of a file whose record has just been written as vacant.
 fn Volume.release_name(edit self, file: FileNumber, sector: Sector) {
+  proved require @is_writing()
+
+  claim if succeeds { @is_writing() }
+
   // Until that record is durable, a crash would give the sector back to this file.
   if @disk.is_dirty { @disk.flush() }
   @space.release_sector(sector)

@@ -1,14 +1,17 @@
 // Laws about several calls. This file is only here for its proofs, and users can't import it.
 import ./inner/disk { Disk }
 import ./inner/timeline { Position, Timeline }
-import ./lazytime { Checkpoint, Options, Volume }
+import ./lazytime { Checkpoint, Kind, Options, Volume }
 
 // This brings every pub module under lazytime's claim about who may write to the device.
 import ./simulated_disk
 
-// Every call that a user can make on a mounted volume.
+// Every call that a user can make on a mounted volume, apart from those that can't edit it.
 pub type Call =
   | create(Moment)
+  | make(Kind, Text, Moment)
+  | move(Size, Text, Moment)
+  | list(Text, Moment)
   | remove(Size, Moment)
   | read(Size, Size, Size, Moment)
   | read_all(Size, Moment)
@@ -23,8 +26,15 @@ pub type Call =
 
 pub type Event = call(Call) | crash(Options)
 
-// Every way to change what a file's number holds.
-pub type Change = create | write(Size, List<u8>) | resize(Size) | touch | remove
+// Every way to change what a number holds. `rename` is any call that gives some number a name,
+// another name or none. That changes the number, and the folders that it was in and is in.
+pub type Change =
+  | create
+  | write(Size, List<u8>)
+  | resize(Size)
+  | touch
+  | remove
+  | rename(Size, Call)
 
 // A file shows a later time after a change, whatever other calls succeed or fail in between. If the
 // change removes it, the second time is that of the next file to get its number.
@@ -132,7 +142,7 @@ fn make_change(edit volume: Volume, file: Size, change: Change, now: Moment) -> 
   }
 
   // So does one that's cut short, if it got as far as the file's bytes.
-  claim if Disk.write_contents called {
+  claim if Disk.write_contents called and change is not :rename(_, _) {
     every checkpoint: Checkpoint {
       if (old volume).is_past(checkpoint) { volume.owes(file, checkpoint) }
     }
@@ -150,6 +160,13 @@ fn make_change(edit volume: Volume, file: Size, change: Change, now: Moment) -> 
     }
     :touch => volume.touch(file, now)
     :remove => volume.remove(file, now)
+    :rename(renamed, call) => {
+      was = copy volume.link_of(renamed)
+      make_call(edit volume, call)
+      link = volume.link_of(renamed)
+      return link != was
+        and (file == renamed or was?.place.folder == file or link?.place.folder == file)
+    }
   }
 
   true
@@ -158,9 +175,13 @@ fn make_change(edit volume: Volume, file: Size, change: Change, now: Moment) -> 
 fn make_call(edit volume: Volume, call: Call) {
   claim volume.times().follows((old volume).times())
   claim volume.keeps_debts_of(old volume)
+  claim volume.has_stamped_names_since(old volume)
 
   match call {
     :create(now) => _ = volume.create(now)
+    :make(kind, path, now) => _ = volume.make(kind, path, now)
+    :move(file, path, now) => volume.move(file, path, now)
+    :list(path, now) => _ = volume.list(path, now)
     :remove(file, now) => volume.remove(file, now)
     :read(file, at, size, now) => {
       var bytes = List.filled(size, u8(0))

@@ -4,6 +4,9 @@ part of lazytime
 // Lets the laws in proved.stet speak of a volume's times.
 internal spec fn Volume.times(self) -> Timeline { @timeline }
 
+// Lets them compare a number's kind, folder and name, even if it's vacant.
+internal fn Volume.link_of(self, file: Size) -> read Link? { @tree.link_of(file) }
+
 // Whether a backup that has this checkpoint has to hear of this file.
 internal spec fn Volume.owes(self, file: Size, checkpoint: Checkpoint) -> Bool {
   file < @timeline.file_count()
@@ -26,6 +29,41 @@ spec fn is_later_if_seen(before: Timeline, after: Timeline, file: Size) -> Bool 
     file < after.file_count() and after.times_of(file).changed > before.times_of(file).changed
   } else {
     true
+  }
+}
+
+// Whether each number whose name differs has been stamped as changed since `before`, along with the
+// folders that it was in and is in.
+internal spec fn Volume.has_stamped_names_since(self, before: Volume) -> Bool {
+  every file: Size {
+    if @tree.link_of(file) != before.tree.link_of(file) {
+      @timeline.has_changed(before.timeline, file)
+        and (if before.tree.folder_of(file) is some(left) {
+          @timeline.has_changed(before.timeline, left)
+        })
+        and (if @tree.folder_of(file) is some(entered) {
+          @timeline.has_changed(before.timeline, entered)
+        })
+    }
+  }
+}
+
+// Whether each number that changes, if this one is put in this place, has been stamped since
+// `before`.
+spec fn Volume.has_stamped(self, before: Volume, file: Size, place: Place) -> Bool {
+  every other: Size {
+    if before.tree.is_changed_by(file, place, other) {
+      @timeline.has_changed(before.timeline, other)
+    }
+  }
+}
+
+// Whether a crash would put in doubt each number that changes if this one is put in this place.
+spec fn Volume.has_marked(self, file: Size, place: Place) -> Bool {
+  every other: Size {
+    if @tree.is_changed_by(file, place, other) {
+      other < @contents.size and @stale_map.has(@header.group_of(other))
+    }
   }
 }
 
@@ -74,9 +112,12 @@ internal spec fn Volume.is_just_loaded(self) -> Bool {
   }
 }
 
-// Whether each number has the same times, doubt and contents in both.
+// Whether each number has the same times, doubt, contents and name in both.
 spec fn Volume.has_same_files(self, other: Volume) -> Bool {
-  @header == other.header and identical(@timeline, other.timeline) and @contents == other.contents
+  @header == other.header
+    and identical(@timeline, other.timeline)
+    and @contents == other.contents
+    and identical(@tree, other.tree)
 }
 
 // Whether each backup that had to hear of a file still has to, and still will of changes to come.

@@ -1,7 +1,7 @@
 // Stores files' contents in extents, and tracks which blocks and names' sectors are free.
 
 import bitset { BitSet }
-import ../device { block_size }
+import ../device { Device, block_size }
 import ./blocks
 import ./disk { Disk }
 import ./layout { Contents, FileSize, Sector, max_extents, sectors_per_block }
@@ -152,6 +152,7 @@ pub fn write(disk: Disk, contents: Contents, old_size: Size, at: Size, bytes: [u
   require at + bytes.size <= contents.size
 
   claim before blocks.write(block, _) { block >= disk.loaded }
+  claim before Device.write(block, _) { block >= disk.loaded }
 
   end = at + bytes.size
   for index in min(at, old_size) / block_size..end.ceil_div(block_size) {

@@ -187,6 +187,12 @@ pub spec fn Timeline.is_change_of(self, before: Timeline, file: Size, now: Momen
     and every other, entry in @entries { other == file or entry == before.entries[other] }
 }
 
+// Whether this file has changed since `before`, to a time later than any that it had shown then.
+pub spec fn Timeline.has_changed(self, before: Timeline, file: Size) -> Bool {
+  earliest = before.latest + if before.has_shown(file, before.latest) { 1 } else { 0 }
+  file < @entries.size and @times_of(file).mount == @mount and @times_of(file).changed >= earliest
+}
+
 // Whether this can come after `before` in one mount: no change time has gone back, and a look is
 // only forgotten once the time that it saw has advanced.
 pub spec fn Timeline.follows(self, before: Timeline) -> Bool {

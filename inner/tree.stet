@@ -30,6 +30,15 @@ pub type Tree {
   // The numbers in each folder that isn't empty, by name.
   folders: Map<Size?, Map<Text, Size>> = Map(),
 }
+  // Each number that has a name is found in that place, and in no other.
+  claim every number, link in @links {
+    @folders.get(link.place.folder) is some(names) and names.get(link.place.name) == number
+  }
+  claim every folder, names in @folders {
+    every name, number in names {
+      @links.get(number) is some(link) and link.place.folder == folder and link.place.name == name
+    }
+  }
 
 pub fn Tree.new() -> Tree { Tree {} }
 
@@ -90,6 +99,8 @@ pub fn Tree.find_folder(self, path: Str) -> Size? {
 
 // Returns the link that a move would give a number, or none if it already has that path.
 pub fn Tree.plan_move(self, number: Size, path: Str) -> Link? {
+  claim if succeeds and result is some(link) { @number_at(link.place) != number }
+
   place = @find_place(path)
   var above = place.folder
   while above is some(folder) {
@@ -102,6 +113,19 @@ pub fn Tree.plan_move(self, number: Size, path: Str) -> Link? {
   if other == number { return none }
   if kind == :folder or @kind_of(other) == :folder { fail Problem.name_taken }
   Link { kind, place, generation: @links[other].generation +% 1 }
+}
+
+// Returns what changes if a number is put in a place: the folders that it leaves and enters, the
+// file that it replaces, and last the number itself.
+pub fn Tree.changed_by(self, number: Size, place: Place) -> List<Size> {
+  claim every other: Size { result.has(other) == @is_changed_by(number, place, other) }
+
+  var changed = List<Size>()
+  if @folder_of(number) is some(left) { changed.push(left) }
+  if place.folder is some(entered) { changed.push_unique(entered) }
+  if @number_at(place) is some(replaced) { changed.push(replaced) }
+  changed.push(number)
+  changed
 }
 
 // Returns what a folder holds, in the byte order of the names.
@@ -128,6 +152,8 @@ pub fn Tree.is_connected(self) -> Bool {
 
 // Gives a number a name in place of any that it had, and takes that from any other that had it.
 pub fn Tree.put(edit self, number: Size, take link: Link) {
+  claim @has_put(old self, number, link)
+
   @remove(number)
   if @number_at(link.place) is some(other) { @remove(other) }
   @folders.get_or_insert(link.place.folder, Map())[link.place.name] = number
@@ -136,6 +162,11 @@ pub fn Tree.put(edit self, number: Size, take link: Link) {
 
 // Takes away a number's name, if it has one. What's in a folder stays in it.
 pub fn Tree.remove(edit self, number: Size) {
+  claim if (old self).link_of(number) is none { identical(self, old self) }
+  claim every other: Size {
+    @link_of(other) == if other == number { none } else { (old self).link_of(other) }
+  }
+
   link = @links.swap_remove(number) else return
   edit names = @folders[link.place.folder]
   names.swap_remove(link.place.name)
@@ -145,4 +176,23 @@ pub fn Tree.remove(edit self, number: Size) {
 fn Tree.number_in(self, folder: Size?, name: Str) -> Size? {
   names = try @folders.get(folder)
   try names.get(name)
+}
+
+pub spec fn Tree.is_changed_by(self, number: Size, place: Place, other: Size) -> Bool {
+  other == number
+    or @folder_of(number) == other
+    or place.folder == other
+    or @number_at(place) == other
+}
+
+// Whether this is `before` with one number put in a place, which any other that was there has lost.
+pub spec fn Tree.has_put(self, before: Tree, number: Size, link: Link) -> Bool {
+  @link_of(number) == link and every other: Size {
+    other == number
+      or if before.link_of(other)?.place == link.place {
+        before.number_at(link.place) == other and @link_of(other) is none
+      } else {
+        before.number_at(link.place) != other and @link_of(other) == before.link_of(other)
+      }
+  }
 }

@@ -125,15 +125,15 @@ fn Model.take_named_step(edit self, edit volume: Volume, edit folders: Map<Size,
     }
     4 => if other is some(number) {
       volume.remove(number, @now)
-      changed = [number, folder]
+      changed = [folder, number]
     }
     else => if folders.get(file) is some(left) {
       volume.move(file, path, @now)
       if left != folder {
-        changed = [file, left, folder] + if other is some(n) { [n] } else { [] }
+        changed = [left, folder] + (if other is some(n) { [n] } else { [] }) + [file]
       }
     } else if other is none {
-      changed = [volume.make(:file, path, @now), folder]
+      changed = [folder, volume.make(:file, path, @now)]
     }
   }
 
