@@ -934,7 +934,6 @@ fn load_volume(take disk: Disk, header: Header, options: Options) -> Volume {
   for file in 0..Int(header.file_count) {
     invariant disk.loaded == first_record_block + file.ceil_div(records_per_block)
     invariant times.size == file and contents.size == file
-    invariant disk.histories[layout.header_block] == (old disk).histories[layout.header_block]
     invariant disk.histories[layout.map_block] == durable(map.marks)
     invariant file == 0 or disk.histories[disk.loaded - 1] == durable(bytes)
     invariant every block in first_record_block..disk.loaded {

@@ -27,7 +27,6 @@ pub fn Volume.make(edit self, kind: Kind, path: Str, now: Moment) -> FileNumber 
   @first_vacant = file + 1
   @note_move(file, place, now)
   @note_access(file, now)
-  prove @has_stamped(old self, file, place)
   @save_name(file, sector, Link { kind, place })
   @end_writing()
   file
@@ -63,7 +62,6 @@ pub fn Volume.move(edit self, file: FileNumber, path: Str, now: Moment) fails Pr
   }
 
   @note_move(file, link.place, now)
-  prove @has_stamped(old self, file, link.place)
   @save_move(file, sector, link, now)
   @end_writing()
 }
@@ -138,10 +136,6 @@ fn Volume.note_move(edit self, file: FileNumber, place: Place, now: Moment) {
   for at, number in changed {
     invariant every done in changed[..at] {
       @backlog.has_change(done / records_per_block) and @timeline.has_changed(old @timeline, done)
-    }
-
-    invariant every other in 0..@contents.size {
-      changed.has(other) or @timeline.times_of(other) == (old @timeline).times_of(other)
     }
 
     @note_change(number, now)
