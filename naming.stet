@@ -44,10 +44,8 @@ pub fn Volume.move(edit self, file: FileNumber, path: Str, now: Moment) fails Pr
   claim if succeeds {
     every other in 0..@contents.size {
       @timeline.times_of(other) == (old @timeline).times_of(other)
-        or @tree.link_of(other) != (old @tree).link_of(other)
-        or (old @tree).folder_of(file) == other
-        or @tree.folder_of(file) == other
-        or other == file
+        or (@tree.link_of(file) is some(moved)
+          and (old @tree).is_changed_by(file, moved.place, other))
     }
   }
 
@@ -79,12 +77,12 @@ pub fn Volume.list(edit self, path: Str, now: Moment) -> List<Entry> fails Probl
   @tree.list(folder)
 }
 
-pub fn Volume.look_up(self, path: Str) -> FileNumber fails Problem {
+pub fn Volume.look_up(self, path: Str) -> FileNumber fails Problem uses nothing {
   @check_usable()
   @tree.look_up(path)
 }
 
-pub fn Volume.kind_of(self, file: FileNumber) -> Kind fails Problem {
+pub fn Volume.kind_of(self, file: FileNumber) -> Kind fails Problem uses nothing {
   claim if succeeds { result == (@link_of(file)?.kind else :file) }
 
   _ = @contents_of(file)
@@ -92,7 +90,7 @@ pub fn Volume.kind_of(self, file: FileNumber) -> Kind fails Problem {
 }
 
 // Returns a number's folder and name, or none for a file that has no name.
-pub fn Volume.place_of(self, file: FileNumber) -> Place? fails Problem {
+pub fn Volume.place_of(self, file: FileNumber) -> Place? fails Problem uses nothing {
   claim if succeeds { result == @link_of(file)?.place }
 
   _ = @contents_of(file)
@@ -100,7 +98,7 @@ pub fn Volume.place_of(self, file: FileNumber) -> Place? fails Problem {
 }
 
 // Returns none for a file that has no name.
-pub fn Volume.path_of(self, file: FileNumber) -> Text? fails Problem {
+pub fn Volume.path_of(self, file: FileNumber) -> Text? fails Problem uses nothing {
   _ = @contents_of(file)
   @tree.path_of(file)
 }
