@@ -8,16 +8,17 @@ None.
    long as the volume is mounted and whatever the clock does.
 2. My next incremental backup is told of every file and folder that differs from my last one, and
    ends up with the same tree and bytes as the volume, whatever was moved, and however often and
-   whenever the power failed in between.
-3. Reading, listing and looking up never write to the disk.
+   whenever the power failed in between. A backup of one folder gets the same for what's inside it.
+3. Reading, listing, looking up and asking for a backup's list never write to the disk.
 4. A change that only moves a time doesn't write the file's record. The time is saved with a
    neighbor's record, or once it's old enough, in block order. Either way, `flush_aged` leaves it
    durable once it's that old.
 5. A stamp is the clock rounded down to the mount's tick, or the latest change time on the volume if
    that's later, even if that's another file's fine one. There's one exception: a change that would
    repeat a time that was looked at gets a new fine stamp. That's the clock's exact time, or a
-   microsecond after the latest if that's later. `stat` looks at one file's time, and
-   `changes_since` and every mount but the first look at the latest time on behalf of every file.
+   microsecond after the latest if that's later. `stat` looks at one file's time. A
+   backup's list, even for one folder, and every mount but the first look at the latest time on
+   behalf of every file.
 6. A crash never costs me what I had synced, except for bytes that I later overwrote, cut off,
    removed or replaced. It never shows me another file's bytes.
 7. A mount that has been superseded never writes to the disk, and never gives me a file's bytes, a
@@ -30,13 +31,14 @@ None.
 10. Removing a file or an empty folder never needs free space.
 11. A volume from before there were names still mounts, with its checkpoints good. One that never
     uses names needs no more writes or space than it did then.
+12. A folder's list never offers me anything to copy that's outside that folder.
 
 ## Other rules
 - Writing no bytes, or resizing to the same size, isn't a change. A call that's refused changes
   nothing, and doesn't count as a look.
 - Writing past the end, or resizing upward, fills the gap with zeros.
 - A new file or folder gets the lowest free number, which may be a removed one's.
-- If the device fails during any call but a read, a listing or `changes_since`, every later call
+- If the device fails during any call but a read, a listing or a backup's list, every later call
   fails with `needs_remount`. The next mount treats it as a crash, and the interrupted change may be
   partly done.
 - A call that changes several numbers stamps them in turn: the folder that's left, the folder that's
@@ -57,7 +59,7 @@ None.
 - If the clock is set far ahead and then corrected, change times stay ahead, even at the next mount,
   and advance a microsecond at a time. Until the clock catches up, reads get that time too.
 - If the clock goes back past the moment that a time was first held, that time is due at once.
-- Only `changes_since` serves a backup across a crash. A crash can take a time back, and the file's
+- Only a backup's list serves a backup across a crash. A crash can take a time back, and the file's
   next change takes it off `stale_files` and may give it the very time that was seen before.
 - The map doesn't cover access times, so a crash may quietly lose those that were younger than
   `max_age` at the last `flush_aged`.
@@ -65,6 +67,12 @@ None.
 - After a crash, `gone` may have numbers that never held a file, since a lost `create` leaves no
   trace.
 - A checkpoint with another volume's id, or from later than the volume has reached, is refused.
+- A folder's list goes by where things were at its checkpoint and where they are now. So what's in a
+  folder that was only renamed inside it, or that left and came back, isn't listed.
+- A folder's list has every number outside it that may have changed among the gone.
+- A folder's list is refused as superseded first, then for its path, and last for its checkpoint.
+- A folder's checkpoint isn't refused for another path. The list then turns a copy of the first
+  folder into a copy of the second, so a backup can follow a folder that was renamed.
 - Mounting writes to the disk, even if nothing else does.
 - A mount is superseded by any header on the device but its own. So a damaged header is enough, and
   so is a mount, a format or a `renew_id` that fails after it has written there.
