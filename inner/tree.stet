@@ -136,6 +136,30 @@ pub fn Tree.list(self, folder: Size?) -> List<Entry> {
   entries
 }
 
+// Returns a folder, and each folder inside it that holds anything.
+pub fn Tree.folders_within(self, top: Size?) -> Set<Size?> {
+  var found = Set<Size?>(), done = 0
+  found.add(top)
+  while done < found.size {
+    folder = found.key_at(done)
+    if @folders.get(folder) is some(names) {
+      for _, number in names {
+        if @has_names_in(number) { found.add(number) }
+      }
+    }
+
+    done += 1
+  }
+
+  found
+}
+
+// Whether a number is one of these folders, or has its name in one of them.
+pub fn Tree.is_covered_by(self, number: Size, folders: Set<Size?>) -> Bool {
+  link = @links.get(number) else return false
+  folders.has(link.place.folder) or folders.has(number)
+}
+
 // Whether every name can be reached from the top, through folders alone.
 pub fn Tree.is_connected(self) -> Bool {
   var reached = 0, waiting: List<Size?> = [none]

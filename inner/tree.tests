@@ -64,3 +64,21 @@ test "a file replaces the one whose name it takes, even when generations wrap" {
   tree.put(1, link)
   expect tree.path_of(1) == "/a" and tree.path_of(4) is none and tree.is_connected()
 }
+
+fn Tree.numbers_inside(self, path: Str) -> List<Size> {
+  folders = @folders_within(@find_folder(path))
+  List.filled_by(8, number => Size(number)).filter(number => @is_covered_by(number, folders))
+}
+
+test "a folder and those within it cover just what's inside it, at any depth" {
+  var tree = sample()
+  tree.make(4, :folder, "/docs/sub/empty")
+  tree.make(5, :folder, "/docs2")
+  tree.make(6, :file, "/docs2/d.txt")
+  expect tree.folders_within(0).size == 2
+  expect tree.numbers_inside("/") == [0, 1, 2, 3, 4, 5, 6]
+  expect tree.numbers_inside("/docs") == [0, 1, 2, 3, 4]
+  expect tree.numbers_inside("/docs/sub") == [2, 3, 4]
+  expect tree.numbers_inside("/docs/sub/empty") == [4]
+  expect Tree.new().numbers_inside("/") == []
+}
