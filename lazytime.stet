@@ -81,6 +81,24 @@ pub data Changes {
   checkpoint: Checkpoint,
 }
 
+// A point in one folder's history. A backup keeps it, and passes it to the next
+// `folder_changes_since`.
+pub data FolderCheckpoint {
+  point: Checkpoint,
+  // The folder, and those inside it that held anything. The top folder is none. Moving a folder
+  // changes nothing in it, so only this can tell that its contents have come in or left.
+  folders: Set<FileNumber?>,
+}
+
+// Both lists are in order. After a crash they may have more than really changed, but never less.
+pub data FolderChanges {
+  // The numbers inside the folder that have come into it, or may have been created or changed.
+  present: List<FileNumber>,
+  // The numbers that may have been inside it, and aren't now.
+  gone: List<FileNumber>,
+  checkpoint: FolderCheckpoint,
+}
+
 pub unique type Volume {
   disk: Disk,
   header: Header,
@@ -155,7 +173,9 @@ pub unique type Volume {
     if (old self).is_started() { @is_started() }
   }
   claim every method { @timeline.follows(old @timeline) }
-  claim every method except [stat, changes_since] { @timeline.has_no_look_since(old @timeline) }
+  claim every method except [stat, changes_since, folder_changes_since, take_checkpoint] {
+    @timeline.has_no_look_since(old @timeline)
+  }
   claim every pub method except [make, move, remove] { identical(@tree, old @tree) }
 
 // Makes a volume with room for `file_count` files, in place of any other, but doesn't wipe the old
@@ -463,25 +483,45 @@ pub fn Volume.changes_since(edit self, last: Checkpoint?) -> Changes fails Probl
 
   // This comes first, or a newer mount's checkpoint would be called foreign and thrown away.
   @check_newest()
-  if last is some(since) and not @has_reached(since) { fail Problem.foreign_checkpoint }
-  position = @timeline.look_at_all()
-  checkpoint = Checkpoint {
-    volume_id: @header.volume_id,
-    mount: position.mount,
-    stamp: position.stamp,
-  }
-
+  checkpoint = @take_checkpoint(last)
   since = last else return Changes { present: @files(), gone: [], checkpoint }
   var changes = Changes { present: [], gone: [], checkpoint }
   for file, contents in @contents {
-    if not @timeline.is_after(file, Position { mount: since.mount, stamp: since.stamp }) {
-      continue
-    }
-
+    if not @may_have_changed(file, since) { continue }
     if contents is none { changes.gone.push(file) } else { changes.present.push(file) }
   }
 
   changes
+}
+
+// The same for one folder and all that's in it, at any depth. `last` comes from that path's last
+// list, even if another folder has the path by now.
+pub fn Volume.folder_changes_since(edit self, path: Str, last: FolderCheckpoint?) -> FolderChanges
+    fails Problem uses Device {
+  claim Device.write never called
+  claim Device.flush never called
+  claim if succeeds { has_found(@header) }
+
+  @check_usable()
+  @check_newest()
+  folders = @tree.folders_within(@tree.find_folder(path))
+  point = @take_checkpoint(last?.point)
+  var present = List<FileNumber>(), gone = List<FileNumber>()
+  for file in 0..@contents.size {
+    is_inside = @tree.is_covered_by(file, folders)
+
+    // An unchanged number has the same folder as it had then, which tells whether it was inside.
+    is_listed = if last is some(since) {
+      @may_have_changed(file, since.point) or is_inside != @tree.is_covered_by(file, since.folders)
+    } else {
+      is_inside
+    }
+
+    if not is_listed { continue }
+    if is_inside { present.push(file) } else { gone.push(file) }
+  }
+
+  FolderChanges { present, gone, checkpoint: FolderCheckpoint { point, folders } }
 }
 
 // Returns the files whose change time a crash may have left stale, in order.
@@ -603,6 +643,17 @@ fn Volume.lowest_vacant(self) -> FileNumber {
 fn Volume.has_reached(self, checkpoint: Checkpoint) -> Bool {
   checkpoint.volume_id == @header.volume_id
     and (checkpoint.mount, checkpoint.stamp) <= (@timeline.mount, @timeline.latest)
+}
+
+// Returns the checkpoint that follows a backup's last. That counts as a look at every file.
+fn Volume.take_checkpoint(edit self, last: Checkpoint?) -> Checkpoint {
+  if last is some(since) and not @has_reached(since) { fail Problem.foreign_checkpoint }
+  position = @timeline.look_at_all()
+  Checkpoint { volume_id: @header.volume_id, mount: position.mount, stamp: position.stamp }
+}
+
+fn Volume.may_have_changed(self, file: FileNumber, since: Checkpoint) -> Bool {
+  @timeline.is_after(file, Position { mount: since.mount, stamp: since.stamp })
 }
 
 fn Volume.begin_writing(edit self) {

@@ -1,0 +1,108 @@
+// Asks for one folder's list.
+import lazytime { FolderCheckpoint, Volume }
+import ../device { Device }
+import ../simulated_disk { SimulatedDisk }
+import ./helpers { files_below, listed, office, start }
+
+with Device = SimulatedDisk.new(100)
+
+// Returns `office` with /archive/c.txt (5), /docs2 (6), /docs2/d.txt (7) and an unnamed file (8),
+// all synced, and the checkpoint of a first list for /docs.
+fn larger_office() -> (Volume, FolderCheckpoint) {
+  var (volume, _) = office()
+  _ = volume.make(:file, "/archive/c.txt", start)
+  _ = volume.make(:folder, "/docs2", start)
+  _ = volume.make(:file, "/docs2/d.txt", start)
+  _ = volume.create(start)
+  for file in [5, 7, 8] { volume.write(file, 0, "x", start) }
+  volume.sync()
+  checkpoint = volume.folder_changes_since("/docs", none).checkpoint
+  (volume, checkpoint)
+}
+
+// Returns what a backup of this path is told is present, and what's gone.
+fn listed_in(edit volume: Volume, path: Str, last: FolderCheckpoint?) -> (List<Size>, List<Size>) {
+  changes = volume.folder_changes_since(path, last)
+  (changes.present, changes.gone)
+}
+
+test "a first list has everything inside, the next has nothing, and neither leaves a trace" {
+  var (volume, checkpoint) = larger_office()
+  before = (Device.writes, Device.flushes, volume.stat(0))
+  expect listed_in(edit volume, "/docs", none) == ([0, 1, 2, 3], [])
+  expect listed_in(edit volume, "/docs/sub", none) == ([2, 3], [])
+  expect listed_in(edit volume, "/", none) == (files_below(8), [])
+
+  // The call takes no clock, so a read shows the volume that a second has passed.
+  _ = volume.read_all(1, start + 1s)
+  expect listed_in(edit volume, "/docs", checkpoint) == ([], [])
+  expect (Device.writes, Device.flushes, volume.stat(0)) == before
+
+  volume.unmount()
+  volume = lazytime.mount()
+  expect listed_in(edit volume, "/docs", checkpoint) == ([], [])
+}
+
+test "each edit inside is listed while the clock stands still, and the volume's list has them all" {
+  var (volume, checkpoint) = larger_office()
+  whole = volume.changes_since(none).checkpoint
+  for file in [3, 5, 7, 8] { volume.write(file, 0, "y", start) }
+  changes = volume.folder_changes_since("/docs", checkpoint)
+  expect changes.present == [3]
+  expect listed_in(edit volume, "/docs", changes.checkpoint) == ([], [])
+
+  volume.write(3, 0, "z", start)
+  expect listed_in(edit volume, "/docs", changes.checkpoint) == ([3], [])
+  expect listed(edit volume, whole) == ([3, 5, 7, 8], [])
+}
+
+test "a replaced file is gone, even once its number is used outside" {
+  var (volume, checkpoint) = larger_office()
+  expect volume.make(:file, "/docs/a.tmp", start) == 9
+  volume.write(9, 0, "new!", start)
+  volume.move(9, "/docs/a.txt", start)
+  expect listed_in(edit volume, "/docs", checkpoint) == ([0, 9], [1])
+
+  expect volume.make(:file, "/archive/e.txt", start) == 1
+  expect listed_in(edit volume, "/docs", checkpoint) == ([0, 9], [1, 4])
+}
+
+test "a file that comes in is present, and one that leaves is gone" {
+  var (volume, checkpoint) = larger_office()
+  volume.move(5, "/docs/sub/c.txt", start)
+  volume.move(1, "/archive/a.txt", start)
+  expect listed_in(edit volume, "/docs", checkpoint) == ([0, 2, 5], [1, 4])
+}
+
+test "after a crash, only the doubted numbers that are inside are present" {
+  var (volume, checkpoint) = larger_office()
+  volume.write(3, 0, "BEE", start)
+  volume.write(5, 0, "y", start)
+  volume.sync_contents()
+  Device.cut_power(:lose_all)
+  volume = lazytime.mount()
+  expect listed_in(edit volume, "/docs", checkpoint) == ([0, 1, 2, 3], files_below(32)[4..])
+}
+
+test "a bad path, a superseded mount and a foreign checkpoint are refused, without a write" {
+  var (earlier, checkpoint) = larger_office()
+  last: FolderCheckpoint? = if each(true, false) { checkpoint } else { none }
+  var before = (Device.writes, Device.flushes)
+  expect earlier.folder_changes_since(each("docs", "/docs/", ""), last) fails :bad_path
+  expect earlier.folder_changes_since("/nowhere", last) fails :no_such_path
+  expect earlier.folder_changes_since("/docs/a.txt", last) fails :not_a_folder
+  expect (Device.writes, Device.flushes) == before
+
+  _ = lazytime.mount()
+  before = (Device.writes, Device.flushes)
+  expect earlier.folder_changes_since(each("/docs", "/nowhere"), last) fails :superseded
+  expect (Device.writes, Device.flushes) == before
+
+  lazytime.renew_id(8)
+  var volume = lazytime.mount()
+  before = (Device.writes, Device.flushes)
+  expect volume.folder_changes_since("/docs", checkpoint) fails :foreign_checkpoint
+  expect volume.folder_changes_since("/nowhere", checkpoint) fails :no_such_path
+  expect listed_in(edit volume, "/docs", none) == ([0, 1, 2, 3], [])
+  expect (Device.writes, Device.flushes) == before
+}
