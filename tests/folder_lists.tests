@@ -1,4 +1,6 @@
 // Asks for one folder's list.
+import bytes { Bytes }
+import json { Json }
 import lazytime { FolderCheckpoint, Volume }
 import ../device { Device }
 import ../simulated_disk { SimulatedDisk }
@@ -105,4 +107,109 @@ test "a bad path, a superseded mount and a foreign checkpoint are refused, witho
   expect volume.folder_changes_since("/nowhere", checkpoint) fails :no_such_path
   expect listed_in(edit volume, "/docs", none) == ([0, 1, 2, 3], [])
   expect (Device.writes, Device.flushes) == before
+}
+
+fn remount(edit volume: Volume) {
+  volume.sync()
+  volume = lazytime.mount()
+}
+
+test "a folder brings in all that's in it, and takes it all out again" {
+  var (volume, checkpoint) = larger_office()
+  volume.move(6, "/archive/deep", start)
+  checkpoint = volume.folder_changes_since("/docs", checkpoint).checkpoint
+  volume.move(4, "/docs/sub/archive", start)
+  if each(false, true) { remount(edit volume) }
+  changes = volume.folder_changes_since("/docs", checkpoint)
+  expect changes.present == [2, 4, 5, 6, 7] and changes.gone == []
+
+  volume.move(2, "/sub", start)
+  if each(false, true) { remount(edit volume) }
+  expect listed_in(edit volume, "/docs", changes.checkpoint) == ([0], [2, 3, 4, 5, 6, 7])
+}
+
+test "a folder's contents come and go with it after a crash, though their group isn't in doubt" {
+  var (volume, _) = office(gap: 32)
+  (archive, sub, file) = (132, 66, 99)
+  checkpoints =
+    ["/docs", "/archive"].map(path => volume.folder_changes_since(path, none).checkpoint)
+  volume.move(sub, "/archive/sub", start)
+  Device.cut_power(:lose_all)
+  volume = lazytime.mount()
+  expect not volume.stale_files().has(file)
+  expect volume.folder_changes_since("/docs", checkpoints[0]).gone.has(file)
+  expect volume.folder_changes_since("/archive", checkpoints[1]).present == [sub, file, archive]
+}
+
+test "a folder that's renamed inside, or leaves and comes back, doesn't list what's in it" {
+  var (volume, checkpoint) = larger_office()
+  volume.move(2, each("/docs/renamed", "/sub"), start)
+  volume.move(2, "/docs/2026", start)
+  expect listed_in(edit volume, "/docs", checkpoint) == ([0, 2], [])
+}
+
+test "a file that was made and removed since the checkpoint is gone, and its neighbors aren't" {
+  var (volume, checkpoint) = larger_office()
+  volume.remove(volume.make(:file, "/docs/brief", start), start)
+  expect listed_in(edit volume, "/docs", checkpoint) == ([0], [9])
+}
+
+test "another folder that takes the path is listed whole, and the first is gone" {
+  var (volume, checkpoint) = larger_office()
+  volume.move(0, "/old", start)
+  expect volume.folder_changes_since("/docs", checkpoint) fails :no_such_path
+  volume.move(4, "/docs", start)
+  if each(false, true) { remount(edit volume) }
+  expect listed_in(edit volume, "/docs", checkpoint) == ([4, 5], [0, 1, 2, 3])
+}
+
+test "so is one that takes the path without changing, because a folder above it moved" {
+  var (volume, _) = larger_office()
+  volume.move(6, "/archive/sub", start)
+  checkpoint = volume.folder_changes_since("/docs/sub", none).checkpoint
+  volume.move(0, "/old", start)
+  volume.move(4, "/docs", start)
+  if each(false, true) { remount(edit volume) }
+  expect listed_in(edit volume, "/docs/sub", checkpoint) == ([6, 7], [0, 2, 3, 4])
+}
+
+test "a checkpoint carries over to another path" {
+  var (volume, checkpoint) = larger_office()
+  expect listed_in(edit volume, "/docs/sub", checkpoint) == ([], [0, 1])
+  expect listed_in(edit volume, "/", checkpoint) == ([4, 5, 6, 7], [])
+  volume.move(0, "/papers", start)
+  expect listed_in(edit volume, "/papers", checkpoint) == ([0], [])
+}
+
+test "a file is only inside the top folder once it has a name" {
+  var (volume, _) = larger_office()
+  checkpoint = volume.folder_changes_since("/", none).checkpoint
+  volume.touch(8, start)
+  expect listed_in(edit volume, "/", checkpoint) == ([], [8])
+  volume.move(8, "/found", start)
+  expect listed_in(edit volume, "/", checkpoint) == ([8], [])
+}
+
+data BackupState { checkpoint: FolderCheckpoint }
+BackupState is Json, Bytes
+
+test "a backup can save its checkpoint as JSON or as bytes" {
+  var (volume, _) = larger_office()
+  checkpoint = volume.folder_changes_since(each("/", "/docs"), none).checkpoint
+  state = BackupState { checkpoint }
+  expect json.try_decode<BackupState>(json.encode(state)) == state
+  expect bytes.try_decode<BackupState>(bytes.encode(state)) == state
+}
+
+test "a checkpoint from later than the volume has reached is refused" {
+  var (volume, checkpoint) = larger_office()
+  if each(true, false) { checkpoint.point.mount += 1 } else { checkpoint.point.stamp += 1 }
+  expect volume.folder_changes_since("/docs", checkpoint) fails :foreign_checkpoint
+}
+
+test "no checkpoint, however damaged, makes a number that's outside present" (folders: Set<Size?>) {
+  var (volume, checkpoint) = larger_office()
+  checkpoint.folders = folders
+  (present, gone) = listed_in(edit volume, "/docs", checkpoint)
+  expect present.all(file => file <= 3) and gone.all(file => file > 3)
 }

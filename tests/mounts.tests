@@ -67,6 +67,7 @@ type Call =
   | read_past_end
   | read_all
   | changes_since
+  | folder_changes_since
   | flush_nothing
   | flush_aged
   | sync_contents
@@ -88,6 +89,7 @@ fn make_call(edit volume: Volume, call: Call, edit into: [u8]) {
     :read_past_end => _ = volume.read(0, 10, edit into, start)
     :read_all => _ = volume.read_all(0, start)
     :changes_since => _ = volume.changes_since(none)
+    :folder_changes_since => _ = volume.folder_changes_since("/", none)
     :flush_nothing => volume.flush_aged(start)
     :flush_aged => volume.flush_aged(start + 2h)
     :sync_contents => volume.sync_contents()
@@ -197,7 +199,12 @@ test "an earlier mount gives a backup no list, and its last checkpoint hides no 
 test "a backup's list that can't read the header isn't a look, and can be tried again" {
   var volume = synced_volume()
   Device.read.answer_next(each(:failed, :timed_out, :canceled, :malformed))
-  expect volume.changes_since(none) fails :device_failed
+  if each(true, false) {
+    expect volume.changes_since(none) fails :device_failed
+  } else {
+    expect volume.folder_changes_since("/", none) fails :device_failed
+  }
+
   volume.touch(0, start + 1us)
   expect volume.stat(0).changed == 0 and volume.changes_since(none).present == files_below(64)
 }

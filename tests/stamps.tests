@@ -1,5 +1,5 @@
 // Predicts every stamp that a user's calls get, from rule 5 in NOTES.md alone.
-import lazytime { Checkpoint, Options, Status, Tick, Volume }
+import lazytime { Checkpoint, FolderCheckpoint, Options, Status, Tick, Volume }
 import random
 import ../device { Device }
 import ../simulated_disk { SimulatedDisk }
@@ -72,7 +72,12 @@ fn Model.take_step(edit self, edit volume: Volume) {
       @files[file] = Status { ..status, accessed: @plain_stamp() }
     }
     12 => {
-      _ = volume.changes_since(none)
+      if @rng.chance(0.5) {
+        _ = volume.changes_since(none)
+      } else {
+        _ = volume.folder_changes_since("/", none)
+      }
+
       @shown_for_all.add(@latest)
     }
     else => @make_other_call(edit volume)
@@ -90,6 +95,9 @@ fn Model.make_other_call(edit self, edit volume: Volume) {
     else => {
       foreign = Checkpoint { volume_id: 2, mount: 1, stamp: 0 }
       expect volume.changes_since(foreign) fails :foreign_checkpoint
+      last = FolderCheckpoint { point: foreign, folders: Set() }
+      expect volume.folder_changes_since("/", last) fails :foreign_checkpoint
+      expect volume.folder_changes_since("/nowhere", none) fails :no_such_path
     }
   }
 }
