@@ -5,19 +5,29 @@ pub data Saved { kind: Kind, place: Place?, bytes: List<u8> }
 
 pub data Backup { files: Map<FileNumber, Saved> = Map(), checkpoint: Checkpoint? = none }
 
-// Copies what has changed. If a call fails, the backup is left as it was.
 pub fn Backup.update(edit self, edit volume: Volume, now: Moment) {
   changes = volume.changes_since(@checkpoint)
+  apply_changes(edit @files, edit volume, changes.present, changes.gone, now)
+  @checkpoint = changes.checkpoint
+}
+
+// Copies what's present, and drops what's gone. If a call fails, `files` is left as it was.
+pub fn apply_changes(
+  edit files: Map<FileNumber, Saved>,
+  edit volume: Volume,
+  present: [FileNumber],
+  gone: [FileNumber],
+  now: Moment,
+) {
   var copied = Map<FileNumber, Saved>()
-  for file in changes.present {
+  for file in present {
     kind = volume.kind_of(file)
     bytes = if kind == :file { volume.read_all(file, now) } else { List<u8>() }
     copied[file] = Saved { kind, place: volume.place_of(file), bytes }
   }
 
-  for file in changes.gone { @files.swap_remove(file) }
-  for file, saved in copied { @files[file] = saved }
-  @checkpoint = changes.checkpoint
+  for file in gone { files.swap_remove(file) }
+  for file, saved in copied { files[file] = saved }
 }
 
 // Paths are worked out and never kept, since what's inside a moved folder isn't listed.

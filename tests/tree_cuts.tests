@@ -1,10 +1,11 @@
 // Cuts the power at each call to the device, in a save by replacing and in a pair of moves.
 import lazytime { Volume }
 import ../demo/backup { Backup }
+import ../demo/folder_backup { FolderBackup }
 import ../device { Device }
 import ../simulated_disk { PowerCut, SimulatedDisk }
 import ./helpers { files_below, fill_disk, office, start }
-import ./tree_helpers { Node, Nodes, back_up, unnamed, walk }
+import ./tree_helpers { Node, Nodes, back_up, back_up_folder, unnamed, walk }
 
 type Work = save | save_and_sync | save_unnamed | move_twice | move_twice_and_back_up
 
@@ -40,6 +41,11 @@ fn cut_everywhere(gap: Size, work: Work, check: fn(Volume, Nodes, Bool)) {
     with Device = edit disk { _ = office(gap) }
     var volume = with Device = edit disk { lazytime.mount() }
     with Device = edit disk { backup.update(edit volume, start) }
+    var folder_backups = ["/", "/docs", "/docs/sub"].map(path => FolderBackup { path })
+    with Device = edit disk {
+      for edit folder_backup in folder_backups { folder_backup.update(edit volume, start) }
+    }
+
     disk.fail_after(calls)
     with Device = edit disk {
       {
@@ -57,6 +63,10 @@ fn cut_everywhere(gap: Size, work: Work, check: fn(Volume, Nodes, Bool)) {
         back_up(edit backup_after, edit volume)
         nodes = walk(edit volume)
         check(volume, nodes, is_finished)
+        for folder_backup in folder_backups {
+          var folder_backup_after = copy folder_backup
+          back_up_folder(edit folder_backup_after, edit volume, nodes)
+        }
 
         // After the records there are ten blocks. The names take one, and so does each file's text.
         used = 1 + volume.files().count(file => volume.stat(file).size > 0)
