@@ -2,15 +2,17 @@
 import lazytime { Kind, Options, Problem, Volume }
 import random
 import ../demo/backup { Backup }
+import ../demo/folder_backup { FolderBackup }
 import ../device { Device }
 import ../simulated_disk { PowerCut, SimulatedDisk }
 import ./helpers { fill_disk, start }
-import ./tree_helpers { Node, Nodes, back_up, unnamed, walk }
+import ./tree_helpers { Node, Nodes, back_up, back_up_folder, nodes_inside, unnamed, walk }
 
 // These share and cross groups, and need two blocks of names. The other records hold empty files.
 const busy_numbers: List<Size> = [0, 1, 2, 31, 32, 33, 40, 64, 65, 66, 69]
 const file_count = 70
 const names = ["a", "b", "é"]
+const folder_paths: List<Text> = ["/", "/a", "/b", "/a/a", "/é/b"]
 const options = Options { max_age: 10s }
 
 // The header, the map and the records take five of the disk's blocks.
@@ -26,6 +28,7 @@ type Model {
   // The numbers that have been created, written or removed without a sync or a move since.
   unsynced: Set<Size> = Set(),
   backups: [Backup; 2] = [Backup {}, Backup {}],
+  folder_backups: List<FolderBackup> = folder_paths.map(path => FolderBackup { path }),
 }
 
 fn Model.pick<T: Copy>(edit self, items: [T]) -> T { items[@rng.below(items.size)] }
@@ -150,6 +153,11 @@ fn Model.write(edit self, edit volume: Volume, path: Text) {
   expect_outcome(edit volume, refusal, [number], (edit it) => it.write(number, 0, bytes, @now))
 }
 
+fn Model.back_up_folders(edit self, edit volume: Volume) {
+  tree = walk(edit volume)
+  for edit backup in @folder_backups { back_up_folder(edit backup, edit volume, tree) }
+}
+
 fn Model.take_step(edit self, edit volume: Volume) {
   @now += @pick([0s, 0s, 1us, 11s, -15s])
   @previous = @nodes
@@ -165,7 +173,11 @@ fn Model.take_step(edit self, edit volume: Volume) {
       @unsynced.add(number)
       _ = volume.create(@now)
     }
-    17 => back_up(edit @backups[@rng.below(2)], edit volume)
+    17 => {
+      which = @rng.below(2)
+      back_up(edit @backups[which], edit volume)
+      if which == 0 { @back_up_folders(edit volume) }
+    }
     18 => volume.flush_aged(@now)
     else => {
       if @rng.chance(0.5) { volume.sync() } else { volume.sync_contents() }
@@ -226,12 +238,13 @@ fn Model.run_session(edit self, edit disk: SimulatedDisk, steps: Size) -> Bool {
   true
 }
 
-// Checks both backups, and that every block is free once everything has been removed.
+// Checks every backup, and that every block is free once everything has been removed.
 fn Model.finish(edit self, edit disk: SimulatedDisk) {
   with Device = edit disk {
     var volume = lazytime.mount(options)
     @check_recovery(edit volume)
     for edit backup in @backups { back_up(edit backup, edit volume) }
+    @back_up_folders(edit volume)
     for path in @nodes.keys().sorted().reversed() { volume.remove(@nodes[path].number, @now) }
     for file in volume.files() { volume.remove(file, @now) }
     expect fill_disk(edit volume) == data_blocks
@@ -255,6 +268,44 @@ test "the tree is the model's through a long run without failures" (seed: u64) {
   var (model, disk) = begin(seed)
   expect model.run_session(edit disk, 150)
   model.finish(edit disk)
+}
+
+fn Model.numbers_inside(self, path: Str) -> Set<Size> {
+  Set.of(nodes_inside(@nodes, path).map((_, node) => node.number))
+}
+
+fn Model.folder_paths(self) -> List<Text> {
+  @nodes.filter((_, node) => node.kind == :folder).keys() + ["/"]
+}
+
+test "a folder's list has just what changed, came in or left, even across a mount" (seed: u64) {
+  var (model, disk) = begin(seed)
+  with Device = edit disk {
+    var volume = lazytime.mount(options)
+    for _ in 0..12 {
+      earlier = model.folder_paths().map(path => {
+        (path, model.numbers_inside(path), volume.folder_changes_since(path, none).checkpoint)
+      })
+
+      whole_checkpoint = volume.changes_since(none).checkpoint
+      for _ in 0..model.pick([1, 5, 20]) { model.take_step(edit volume) }
+      if model.rng.chance(0.5) {
+        volume.unmount()
+        volume = lazytime.mount(options)
+      }
+
+      whole = volume.changes_since(whole_checkpoint)
+      changed = Set.of(whole.present + whole.gone)
+      for (path, was_inside, checkpoint) in earlier {
+        if not model.folder_paths().has(path) { continue }
+        inside = model.numbers_inside(path)
+        changes = volume.folder_changes_since(path, checkpoint)
+        expect changes.present
+          == inside.keys().filter(file => changed.has(file) or not was_inside.has(file)).sorted()
+        expect changes.gone == was_inside.union(changed).difference(inside).keys().sorted()
+      }
+    }
+  }
 }
 
 test "the tree and its backups hold through one crash after another, even in recovery" (seed: u64) {
