@@ -24,9 +24,24 @@ fn report(label: Str, calls: Size, edit since: MonotonicTime) {
 // These are the longest names, and differ only at the end. They don't come in order.
 fn name_of(index: Size) -> Text { "{index * 7919 % many}".pad_start(255, 'x') }
 
+fn list_changes(edit volume: Volume, count: Size) {
+  var since = Clock.monotonic()
+  first = volume.folder_changes_since("/a", none)
+  report("folder_changes_since, at first", 1, edit since)
+  ensure(first.present.size == count + 1, "the first list has the wrong files")
+
+  file = volume.make(:file, "/a/new.txt", start)
+  since = Clock.monotonic()
+  changes = volume.folder_changes_since("/a", first.checkpoint)
+  ensure(Clock.monotonic() - since < 500ms, "a folder's list was slow")
+  report("folder_changes_since", 1, edit since)
+  ensure(changes.present == [0, file] and changes.gone.is_empty(), "a neighbor was listed")
+  volume.remove(file, start)
+}
+
 fn use_folder(count: Size) {
   Console.print("In a folder of {count.with_commas()}:")
-  lazytime.format(u32(count + 2), 1)
+  lazytime.format(u32(count + 3), 1)
   var volume = lazytime.mount(), backup = Backup {}
   for path in ["/a", "/b"] { _ = volume.make(:folder, path, start) }
 
@@ -41,6 +56,7 @@ fn use_folder(count: Size) {
   entries = volume.list("/a", start)
   report("list", 1, edit since)
   ensure(entries.size == count and entries.map(entry => entry.name).is_sorted(), "a bad listing")
+  list_changes(edit volume, count)
   backup.update(edit volume, start)
 
   since = Clock.monotonic()
@@ -75,6 +91,7 @@ fn use_chain() {
 
   volume = lazytime.mount()
   ensure(volume.path_of(depth - 1) == path and volume.look_up(path) == depth - 1, "a wrong path")
+  ensure(volume.folder_changes_since("/d", none).present.size == depth, "a folder wasn't listed")
   var is_refused = false
   volume.move(0, "{path}/x", start) catch :into_itself { is_refused = true }
   ensure(is_refused, "a folder was moved into itself")

@@ -10,8 +10,8 @@ with Device = SimulatedDisk.new(100)
 
 // Returns `office` with /archive/c.txt (5), /docs2 (6), /docs2/d.txt (7) and an unnamed file (8),
 // all synced, and the checkpoint of a first list for /docs.
-fn larger_office() -> (Volume, FolderCheckpoint) {
-  var (volume, _) = office()
+fn larger_office(file_count: u32 = 256) -> (Volume, FolderCheckpoint) {
+  var (volume, _) = office(file_count: file_count)
   _ = volume.make(:file, "/archive/c.txt", start)
   _ = volume.make(:folder, "/docs2", start)
   _ = volume.make(:file, "/docs2/d.txt", start)
@@ -107,6 +107,21 @@ test "a bad path, a superseded mount and a foreign checkpoint are refused, witho
   expect volume.folder_changes_since("/nowhere", checkpoint) fails :no_such_path
   expect listed_in(edit volume, "/docs", none) == ([0, 1, 2, 3], [])
   expect (Device.writes, Device.flushes) == before
+}
+
+// test/large_folder.stet times this.
+test "a new file doesn't put its 100,000 neighbors in the list, or in the checkpoint"
+    with Device = SimulatedDisk.new(16_000) {
+  set_time_limit(120s)
+  var (volume, _) = larger_office(file_count: 100_032)
+  for name in 0..100_000 { _ = volume.make(:file, "/docs/sub/{name}", start) }
+  volume.sync()
+  first = volume.folder_changes_since("/docs", none)
+  expect first.present == files_below(4) + files_below(100_009)[9..] and first.gone == []
+  expect first.checkpoint.folders.size == 2
+
+  expect volume.make(:file, "/docs/sub/new.txt", start) == 100_009
+  expect listed_in(edit volume, "/docs", first.checkpoint) == ([2, 100_009], [])
 }
 
 fn remount(edit volume: Volume) {
