@@ -501,6 +501,46 @@ pub fn Volume.folder_changes_since(edit self, path: Str, last: FolderCheckpoint?
   claim Device.write never called
   claim Device.flush never called
   claim if succeeds { has_found(@header) }
+  claim fails
+    == (not Volume.check_newest returned _
+      or not Tree.find_folder returned _
+      or (last is some(since) and not @has_reached(since.point)))
+
+  claim if fails Problem.foreign_checkpoint {
+    last is some(since) and not @has_reached(since.point)
+  }
+
+  claim if fails and (old @is_superseded or not @is_superseded) { identical(self, old self) }
+  claim every file in 0..@contents.size {
+    @timeline.times_of(file) == (old @timeline).times_of(file)
+  }
+
+  claim if succeeds {
+    @has_reached(result.checkpoint.point)
+      and (@is_past(result.checkpoint.point) or not @is_started())
+  }
+
+  // Nothing outside is offered, and nothing inside is called gone, whatever `last` holds.
+  claim if succeeds {
+    (every file in result.present { @is_inside(file, path) })
+      and every file in result.gone { not @is_inside(file, path) }
+  }
+
+  claim if succeeds {
+    every file: Size {
+      @is_covered_by(file, result.checkpoint) == @is_inside(file, path)
+    }
+  }
+
+  claim if succeeds {
+    every file in 0..@contents.size {
+      is_inside = @is_inside(file, path)
+      result.present.has(file) == (is_inside and @owes_folder(file, is_inside, last))
+        and result.gone.has(file) == (not is_inside and @owes_folder(file, is_inside, last))
+    }
+  }
+
+  claim if succeeds { result.present.is_sorted() and result.gone.is_sorted() }
 
   @check_usable()
   @check_newest()
@@ -508,6 +548,14 @@ pub fn Volume.folder_changes_since(edit self, path: Str, last: FolderCheckpoint?
   point = @take_checkpoint(last?.point)
   var present = List<FileNumber>(), gone = List<FileNumber>()
   for file in 0..@contents.size {
+    invariant present.is_sorted() and every done in present { done < file }
+    invariant gone.is_sorted() and every done in gone { done < file }
+    invariant every done in 0..file {
+      is_covered = @tree.is_covered_by(done, folders)
+      present.has(done) == (is_covered and @owes_folder(done, is_covered, last))
+        and gone.has(done) == (not is_covered and @owes_folder(done, is_covered, last))
+    }
+
     is_inside = @tree.is_covered_by(file, folders)
 
     // An unchanged number has the same folder as it had then, which tells whether it was inside.

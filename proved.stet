@@ -1,7 +1,7 @@
 // Laws about several calls. This file is only here for its proofs, and users can't import it.
 import ./inner/disk { Disk }
 import ./inner/timeline { Position, Timeline }
-import ./lazytime { Checkpoint, Kind, Options, Volume }
+import ./lazytime { Checkpoint, FolderCheckpoint, Kind, Options, Volume }
 
 // This brings every pub module under lazytime's claim about who may write to the device.
 import ./simulated_disk
@@ -20,6 +20,7 @@ pub type Call =
   | touch(Size, Moment)
   | stat(Size)
   | changes_since(Checkpoint?)
+  | folder_changes_since(Text, FolderCheckpoint?)
   | flush_aged(Moment)
   | sync_contents
   | sync
@@ -91,6 +92,68 @@ pub fn back_up_twice(
 
   proof_only(
     if was_honest and stayed_honest { changes.present.has(file) or changes.gone.has(file) }
+  )
+}
+
+// The same for a backup of one folder, where the file is present if it's inside by then.
+pub fn back_up_folder_twice(
+  edit volume: Volume,
+  path: Str,
+  last: FolderCheckpoint?,
+  file: Size,
+  earlier: [Event],
+  change: Change,
+  now: Moment,
+  later: [Event],
+) -> ProofOnly<Bool> {
+  proved require volume.is_started()
+
+  claim if succeeds { result }
+
+  checkpoint = volume.folder_changes_since(path, last).checkpoint
+  was_honest = live_through(edit volume, earlier)
+  if not make_change(edit volume, file, change, now) { return proof_only(true) }
+  stayed_honest = live_through(edit volume, later)
+  changes = volume.folder_changes_since(path, checkpoint) catch :foreign_checkpoint {
+    return proof_only(not (was_honest and stayed_honest))
+  }
+
+  proof_only(
+    if was_honest and stayed_honest {
+      if volume.is_inside(file, path) { changes.present.has(file) } else { changes.gone.has(file) }
+    }
+  )
+}
+
+// Whatever has come into a folder since its last list is present in the next, and whatever has left
+// is gone, whatever was moved and whatever other calls succeed or fail.
+pub fn come_or_leave(
+  edit volume: Volume,
+  path: Str,
+  last: FolderCheckpoint?,
+  file: Size,
+  calls: [Call],
+) -> ProofOnly<Bool> {
+  proved require volume.is_started() and file < volume.times().file_count()
+
+  claim if succeeds { result }
+
+  checkpoint = volume.folder_changes_since(path, last).checkpoint
+  spec was_inside = volume.is_inside(file, path)
+  for call in calls {
+    // Until a number changes, the checkpoint's folders still tell whether it was inside.
+    invariant volume.is_past(checkpoint.point) and file < volume.times().file_count()
+    invariant volume.owes(file, checkpoint.point)
+      or volume.is_covered_by(file, checkpoint) == was_inside
+
+    make_call(edit volume, call) catch _ {}
+  }
+
+  changes = volume.folder_changes_since(path, checkpoint)
+  spec is_inside = volume.is_inside(file, path)
+  proof_only(
+    is_inside == was_inside
+      or if is_inside { changes.present.has(file) } else { changes.gone.has(file) }
   )
 }
 
@@ -193,6 +256,7 @@ fn make_call(edit volume: Volume, call: Call) {
     :touch(file, now) => volume.touch(file, now)
     :stat(file) => _ = volume.stat(file)
     :changes_since(last) => _ = volume.changes_since(last)
+    :folder_changes_since(path, last) => _ = volume.folder_changes_since(path, last)
     :flush_aged(now) => volume.flush_aged(now)
     :sync_contents => volume.sync_contents()
     :sync => volume.sync()

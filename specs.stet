@@ -14,6 +14,28 @@ internal spec fn Volume.owes(self, file: Size, checkpoint: Checkpoint) -> Bool {
       > (checkpoint.mount, Int(checkpoint.stamp))
 }
 
+// Whether a number is the folder at this path, or is in it at any depth.
+internal spec fn Volume.is_inside(self, file: Size, path: Str) -> Bool {
+  folder = @tree.find_folder(path) catch _ { return false }
+  @tree.is_inside(file, folder)
+}
+
+// Whether a number is one of a checkpoint's folders, or is now in one of them.
+internal spec fn Volume.is_covered_by(self, file: Size, checkpoint: FolderCheckpoint) -> Bool {
+  @tree.is_covered_by(file, checkpoint.folders)
+}
+
+// Whether a backup of a folder has to hear of a number that's now inside it, or now isn't.
+internal spec fn Volume.owes_folder(
+  self,
+  file: Size,
+  is_inside: Bool,
+  last: FolderCheckpoint?,
+) -> Bool {
+  since = last else return is_inside
+  @owes(file, since.point) or is_inside != @is_covered_by(file, since)
+}
+
 // Whether every change to come will be after this checkpoint, in this mount or a later one.
 internal spec fn Volume.is_past(self, checkpoint: Checkpoint) -> Bool {
   given = (checkpoint.mount, checkpoint.stamp)

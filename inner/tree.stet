@@ -138,19 +138,28 @@ pub fn Tree.list(self, folder: Size?) -> List<Entry> {
 
 // Returns a folder, and each folder inside it that holds anything.
 pub fn Tree.folders_within(self, top: Size?) -> Set<Size?> {
-  var found = Set<Size?>(), done = 0
-  found.add(top)
-  while done < found.size {
-    folder = found.key_at(done)
-    if @folders.get(folder) is some(names) {
-      for _, number in names {
-        if @has_names_in(number) { found.add(number) }
+  claim every number: Size { @is_covered_by(number, result) == @is_inside(number, top) }
+
+  var found = Set<Size?>(), waiting: List<Size?> = [top]
+  proof @is_under_after(top, top, Steps { count: 0 })
+  proof @names_stay_under(top)
+  while waiting.pop() is some(folder) {
+    invariant found.has(top) or waiting.has(top)
+    invariant every other: Size? {
+      if found.has(other) or waiting.has(other) { @is_under(other, top) }
+    }
+
+    invariant every number, link in @links {
+      if found.has(link.place.folder) and @has_names_in(number) {
+        found.has(number) or waiting.has(number)
       }
     }
 
-    done += 1
+    found.add(folder)
+    waiting.extend(@full_folders_in(folder))
   }
 
+  proof @covers_inside(found, top)
   found
 }
 
@@ -197,6 +206,33 @@ pub fn Tree.remove(edit self, number: Size) {
   if names.is_empty() { @folders.swap_remove(link.place.folder) }
 }
 
+fn Tree.full_folders_in(self, folder: Size?) -> List<Size?> {
+  claim every other: Size? {
+    result.has(other)
+      == (other is some(number)
+        and @has_names_in(number)
+        and @links.get(number) is some(link)
+        and link.place.folder == folder)
+  }
+
+  var full = List<Size?>()
+  names = @folders.get(folder) else return full
+  for _, number in names {
+    invariant every other: Size? {
+      full.has(other)
+        == (other is some(done)
+          and @has_names_in(done)
+          and @links.get(done) is some(link)
+          and link.place.folder == folder
+          and not _rest.has(link.place.name))
+    }
+
+    if @has_names_in(number) { full.push(number) }
+  }
+
+  full
+}
+
 fn Tree.number_in(self, folder: Size?, name: Str) -> Size? {
   names = try @folders.get(folder)
   try names.get(name)
@@ -219,4 +255,77 @@ pub spec fn Tree.has_put(self, before: Tree, number: Size, link: Link) -> Bool {
         before.number_at(link.place) != other and @link_of(other) == before.link_of(other)
       }
   }
+}
+
+// Whether a number is this folder, or is in it at any depth.
+pub spec fn Tree.is_inside(self, number: Size, top: Size?) -> Bool {
+  @links.has(number) and @is_under(number, top)
+}
+
+spec fn Tree.is_under(self, from: Size?, top: Size?) -> Bool {
+  any steps: Steps { @leads_up_to(from, top, steps.count) }
+}
+
+// An `any` over an Int would stop at 64 bits.
+spec data Steps { count: Int }
+
+// Whether going up this many folders from one leads to the other.
+spec fn Tree.leads_up_to(self, from: Size?, top: Size?, steps: Int) -> Bool {
+  if steps <= 0 { return from == top }
+  number = from else return false
+  link = @links.get(number) else return false
+  @leads_up_to(link.place.folder, top, steps - 1)
+}
+
+// Whether these have `top`, and each folder that holds anything and is in one of them.
+spec fn Tree.is_closed(self, folders: Set<Size?>, top: Size?) -> Bool {
+  folders.has(top) and every number, link in @links {
+    if folders.has(link.place.folder) and @has_names_in(number) { folders.has(number) }
+  }
+}
+
+proof fn Tree.covers_inside(self, folders: Set<Size?>, top: Size?) {
+  require @is_closed(folders, top)
+  require every folder in folders { @is_under(folder, top) }
+
+  claim every number: Size { @is_covered_by(number, folders) == @is_inside(number, top) }
+
+  @names_stay_under(top)
+  prove every number: Size, steps: Steps {
+    if @links.has(number) and @leads_up_to(number, top, steps.count) {
+      @is_covered_by(number, folders)
+    }
+  } by {
+    @covers_below(folders, top, number, steps.count)
+  }
+}
+
+proof fn Tree.covers_below(self, folders: Set<Size?>, top: Size?, number: Size, steps: Int) {
+  require @is_closed(folders, top)
+
+  claim if @links.has(number) and @leads_up_to(number, top, steps) {
+    @is_covered_by(number, folders)
+  }
+
+  if steps > 0 and @folder_of(number) is some(folder) {
+    @covers_below(folders, top, folder, steps - 1)
+  }
+}
+
+proof fn Tree.names_stay_under(self, top: Size?) {
+  claim every number, link in @links {
+    if @is_under(link.place.folder, top) { @is_under(number, top) }
+  }
+
+  prove every number: Size, steps: Steps {
+    if @links.get(number) is some(link) and @leads_up_to(link.place.folder, top, steps.count) {
+      @is_under(number, top)
+    }
+  } by {
+    @is_under_after(number, top, Steps { count: max(steps.count, 0) + 1 })
+  }
+}
+
+proof fn Tree.is_under_after(self, from: Size?, top: Size?, steps: Steps) {
+  claim if @leads_up_to(from, top, steps.count) { @is_under(from, top) }
 }
