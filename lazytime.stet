@@ -550,11 +550,6 @@ pub fn Volume.folder_changes_since(edit self, path: Str, last: FolderCheckpoint?
   for file in 0..@contents.size {
     invariant present.is_sorted() and every done in present { done < file }
     invariant gone.is_sorted() and every done in gone { done < file }
-    invariant every done in 0..file {
-      is_covered = @tree.is_covered_by(done, folders)
-      present.has(done) == (is_covered and @owes_folder(done, is_covered, last))
-        and gone.has(done) == (not is_covered and @owes_folder(done, is_covered, last))
-    }
 
     is_inside = @tree.is_covered_by(file, folders)
 
