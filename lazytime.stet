@@ -541,6 +541,9 @@ pub fn Volume.folder_changes_since(edit self, path: Str, last: FolderCheckpoint?
   }
 
   claim if succeeds { result.present.is_sorted() and result.gone.is_sorted() }
+  claim if succeeds {
+    every file in result.present + result.gone { file < @contents.size }
+  }
 
   @check_usable()
   @check_newest()
