@@ -5,7 +5,7 @@ import ../inner/layout { header_block }
 import ../simulated_disk { SimulatedDisk }
 import ./helpers { files_below, listed, office, start, synced_volume, ten_bytes }
 
-with Device = SimulatedDisk.new(100)
+with Device = SimulatedDisk.new(1000)
 
 test "an earlier mount can't make an edit that a later one's backup would miss" {
   var earlier = synced_volume()
@@ -224,4 +224,46 @@ test "an earlier mount doesn't go by its own names, even to refuse a call or to 
 
   expect (Device.writes, Device.flushes) == before and earlier.look_up("/docs") fails :superseded
   expect listed(edit later, checkpoint) == ([1], [])
+}
+
+test "an earlier mount doesn't go by its own files, even to refuse a call or to do nothing" {
+  lazytime.format(256, 7, blocks_per_group: 1)
+  var earlier = lazytime.mount(), into = ten_bytes(0)
+  _ = earlier.make(:file, "/log", start)
+  _ = earlier.make(:folder, "/d", start)
+  _ = earlier.make(:file, "/d/k", start)
+  earlier.sync()
+
+  var later = lazytime.mount()
+  later.write(0, 0, "secret", start)
+  later.remove(2, start)
+  expect later.create(start) == 2 and later.make(:file, "/new", start) == 3
+  later.sync()
+
+  before = (Device.writes, Device.flushes)
+  match each(0..8) {
+    0 => expect earlier.resize(0, each(0, 100_000_000, 1 << 37), start) fails :superseded
+    1 => expect earlier.write(0, 0, "", start) fails :superseded
+    2 => expect earlier.read(each(1, 3), 0, edit into, start) fails :superseded
+    3 => expect earlier.read_all(each(1, 3), start) fails :superseded
+    4 => expect earlier.write(3, 0, "x", start) fails :superseded
+    5 => expect earlier.touch(3, start) fails :superseded
+    6 => expect earlier.move(3, "/x", start) fails :superseded
+    else => expect earlier.remove(each(1, 3), start) fails :superseded
+  }
+
+  expect (Device.writes, Device.flushes) == before and earlier.stat(0) fails :superseded
+}
+
+test "an earlier mount doesn't say that a volume is full after a later one has emptied it" {
+  lazytime.format(1, 7)
+  var earlier = lazytime.mount()
+  _ = earlier.create(start)
+  earlier.sync()
+  var later = lazytime.mount()
+  later.remove(0, start)
+
+  before = (Device.writes, Device.flushes)
+  expect earlier.create(start) fails :superseded
+  expect (Device.writes, Device.flushes) == before and earlier.stat(0) fails :superseded
 }
