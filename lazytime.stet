@@ -168,6 +168,24 @@ pub unique type Volume {
     before Device.read(block, _) { block == layout.header_block or has_found((old self).header) }
   }
 
+  // Until then it doesn't succeed or refuse either, since all that it remembers may be out of date.
+  // The exceptions are the questions that README.md says are answered from memory.
+  claim every pub method except [
+    start,
+    stat,
+    files,
+    stale_files,
+    look_up,
+    kind_of,
+    place_of,
+    path_of,
+  ] {
+    has_found((old self).header)
+      or fails Problem.superseded
+      or fails Problem.needs_remount
+      or fails Problem.device_failed
+  }
+
   claim every method { @header == old @header and @max_age == old @max_age }
   claim every method {
     if (old self).is_started() { @is_started() }
@@ -661,6 +679,7 @@ fn Volume.check_usable(self) {
 
 fn Volume.check_newest(edit self) {
   claim if succeeds { has_found(@header) and identical(self, old self) }
+  claim succeeds or fails Problem.superseded or fails Problem.device_failed
 
   if is_on_device(@header) { return }
   @is_superseded = true
@@ -706,6 +725,10 @@ fn Volume.begin_writing(edit self) {
   claim if succeeds { @is_writing() and has_found(@header) }
   claim if old @is_superseded { fails Problem.superseded and @is_superseded }
   claim @needs_remount and @has_same_files(old self)
+  claim succeeds
+    or fails Problem.superseded
+    or fails Problem.needs_remount
+    or fails Problem.device_failed
 
   @check_usable()
   @needs_remount = true
