@@ -21,8 +21,8 @@ None.
    behalf of every file.
 6. A crash never costs me what I had synced, except for bytes that I later overwrote, cut off,
    removed or replaced. It never shows me another file's bytes.
-7. A mount that has been superseded never writes to the disk, and never gives me a file's bytes, a
-   folder's listing or a backup's list.
+7. A mount that has been superseded never writes to the disk, never tells me that a change
+   succeeded, and never gives me a file's bytes, a folder's listing or a backup's list.
 8. After `renew_id`, no backup carries on from a checkpoint with the old id, and no file is lost,
    wherever the power fails.
 9. Wherever the power fails, every named file has exactly one path, and a document that I saved by

@@ -290,7 +290,7 @@ pub fn Volume.create(edit self, now: Moment) -> FileNumber fails Problem uses De
     every Volume.begin_change(file: begun) returned _ { begun == result }
   }
 
-  @check_usable()
+  @check_changeable()
   file = @lowest_vacant()
   @begin_change(file, now)
   _ = @timeline.note_access(file, now)
@@ -325,6 +325,7 @@ pub fn Volume.remove(edit self, file: FileNumber, now: Moment) fails Problem use
         })
   }
 
+  @check_changeable()
   _ = @contents_of(file)
   if @tree.has_names_in(file) { fail Problem.folder_not_empty }
   @begin_writing()
@@ -344,8 +345,9 @@ pub fn Volume.read(edit self, file: FileNumber, at: Size, edit into: [u8], now: 
     @timeline.peek(file).accessed == (old @timeline).plain_stamp(now)
   }
 
-  contents = @file_contents_of(file)
+  @check_usable()
   @check_newest()
+  contents = @file_contents_of(file)
   start = min(at, contents.size)
   length = min(into.size, contents.size - start)
   extents.read(contents, start, edit into[..length])
@@ -357,9 +359,17 @@ pub fn Volume.read_all(edit self, file: FileNumber, now: Moment) -> List<u8> fai
     uses Device {
   claim Device.write never called
   claim Device.flush never called
+  claim if succeeds { result.size == @contents[file]?.size }
+  claim if succeeds {
+    @timeline.peek(file).accessed == (old @timeline).plain_stamp(now)
+  }
 
-  var bytes = List.filled(@contents_of(file).size, u8(0))
-  _ = @read(file, 0, edit bytes, now)
+  @check_usable()
+  @check_newest()
+  contents = @file_contents_of(file)
+  var bytes = List.filled(contents.size, u8(0))
+  extents.read(contents, 0, edit bytes)
+  @note_access(file, now)
   bytes
 }
 
@@ -382,6 +392,7 @@ pub fn Volume.write(edit self, file: FileNumber, at: Size, bytes: [u8], now: Mom
     extents.write returned _ and after extents.write returned _ { Disk.flush returned _ }
   }
 
+  @check_changeable()
   contents = @file_contents_of(file)
   if bytes.is_empty() { return }
   if at + bytes.size > contents.size { return @grow(file, contents, at, bytes, now) }
@@ -410,6 +421,7 @@ pub fn Volume.resize(edit self, file: FileNumber, size: Size, now: Moment) fails
     }
   }
 
+  @check_changeable()
   contents = @file_contents_of(file)
   if size == contents.size { return }
   if size > contents.size { return @grow(file, contents, size, [], now) }
@@ -426,6 +438,7 @@ pub fn Volume.touch(edit self, file: FileNumber, now: Moment) fails Problem uses
   claim if succeeds { is_later_if_seen(old @timeline, @timeline, file) }
   claim before blocks.write(block, _) { block == layout.map_block }
 
+  @check_changeable()
   _ = @contents_of(file)
   @begin_change(file, now)
   @end_writing()
@@ -615,6 +628,7 @@ pub fn Volume.flush_aged(edit self, now: Moment) fails Problem uses Device {
   // A time that's no longer held is safe from a power cut, however it came to be saved.
   claim if succeeds { @disk.is_flushed() }
 
+  @check_changeable()
   @begin_writing()
   due = @backlog.due(@max_age, now)
   for at, record_block in due {
@@ -638,6 +652,7 @@ pub fn Volume.flush_aged(edit self, now: Moment) fails Problem uses Device {
 pub fn Volume.sync_contents(edit self) fails Problem uses Device {
   claim if succeeds { Device.flush returned :done }
 
+  @check_changeable()
   @begin_writing()
   @disk.flush()
   @end_writing()
@@ -651,6 +666,7 @@ pub fn Volume.sync(edit self) fails Problem uses Device {
     }
   }
 
+  @check_changeable()
   @begin_writing()
   held = @backlog.all()
   for at, record_block in held {
@@ -687,6 +703,27 @@ fn Volume.check_newest(edit self) {
   fail Problem.superseded
 }
 
+// A call that may write begins with this, ahead of any refusal. If the device fails here, that ends
+// the mount, as it would later in the call.
+fn Volume.check_changeable(edit self) {
+  claim if succeeds {
+    has_found(@header) and identical(self, old self) and not @needs_remount
+  }
+
+  claim if old @is_superseded { fails Problem.superseded and @is_superseded }
+  claim if fails { @needs_remount and @has_same_files(old self) }
+  claim succeeds
+    or fails Problem.superseded
+    or fails Problem.needs_remount
+    or fails Problem.device_failed
+
+  @check_usable()
+  @check_newest() catch :device_failed {
+    @needs_remount = true
+    fail Problem.device_failed
+  }
+}
+
 fn Volume.contents_of(self, file: FileNumber) -> Contents {
   @check_usable()
   if file >= @contents.size { fail Problem.no_such_file }
@@ -721,18 +758,13 @@ fn Volume.may_have_changed(self, file: FileNumber, since: Checkpoint) -> Bool {
   @timeline.is_after(file, Position { mount: since.mount, stamp: since.stamp })
 }
 
+// Nothing may refuse a call after this, since any failure ends the mount.
 fn Volume.begin_writing(edit self) {
-  claim if succeeds { @is_writing() and has_found(@header) }
-  claim if old @is_superseded { fails Problem.superseded and @is_superseded }
-  claim @needs_remount and @has_same_files(old self)
-  claim succeeds
-    or fails Problem.superseded
-    or fails Problem.needs_remount
-    or fails Problem.device_failed
+  proved require not @needs_remount
 
-  @check_usable()
+  claim @is_writing() and @has_same_files(old self)
+
   @needs_remount = true
-  @check_newest()
 }
 
 fn Volume.end_writing(edit self) {
@@ -743,21 +775,17 @@ fn Volume.end_writing(edit self) {
 
 // Starts a change to a file, which ends with `end_writing`.
 fn Volume.begin_change(edit self, file: FileNumber, now: Moment) {
-  proved require file < @contents.size
+  proved require file < @contents.size and not @needs_remount
 
-  claim if succeeds {
-    has_found(@header) and @stale_map.has(@header.group_of(file))
-  }
-
+  claim if succeeds { @stale_map.has(@header.group_of(file)) }
   claim if succeeds {
     @is_writing() and @backlog.has_change(file / records_per_block)
   }
 
   claim if succeeds { @timeline.is_change_of(old @timeline, file, now) }
   claim before blocks.write(block, _) { block == layout.map_block }
-  claim before Device.write { has_found((old self).header) }
-  claim before Device.flush { has_found((old self).header) }
-  claim before Device.read(block, _) { block == layout.header_block }
+  claim before Device.write { not old @needs_remount }
+  claim before Device.flush { not old @needs_remount }
 
   @begin_writing()
   @note_change(file, now)
@@ -805,14 +833,11 @@ fn Volume.grow(
   bytes: [u8],
   now: Moment,
 ) {
-  proved require file < @contents.size
+  proved require file < @contents.size and not @needs_remount
 
-  claim before Device.write { has_found((old self).header) }
-  claim before Device.flush { has_found((old self).header) }
-  claim before Device.read(block, _) {
-    block == layout.header_block or has_found((old self).header)
-  }
-
+  claim before Device.write { not old @needs_remount }
+  claim before Device.flush { not old @needs_remount }
+  claim before Device.read { not old @needs_remount }
   claim if succeeds or Disk.write_contents called {
     @timeline.is_change_of(old @timeline, file, now)
   }
@@ -931,9 +956,9 @@ internal fn Volume.start(edit self) {
   claim if succeeds { @is_started() }
   claim @has_same_files(old self)
 
-  // This is `begin_writing`, but the header that it looks for isn't there yet.
+  // The header that `check_changeable` looks for isn't there yet.
   @check_usable()
-  @needs_remount = true
+  @begin_writing()
 
   // The mount's number is durable before any record or caller has it, so it's never used twice.
   @disk.write(layout.header_block, layout.encode_header(@header))

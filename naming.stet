@@ -15,15 +15,11 @@ pub fn Volume.make(edit self, kind: Kind, path: Str, now: Moment) -> FileNumber 
   claim if succeeds { @disk.is_flushed() }
   claim @has_stamped_names_since(old self)
 
-  // This comes before any refusal, since a superseded mount's names may be out of date.
+  @check_changeable()
+  place = @tree.find_free_place(path)
+  file = @lowest_vacant()
+  sector = @take_sector()
   @begin_writing()
-  (place, file, sector) = {
-    (@tree.find_free_place(path), @lowest_vacant(), @take_sector())
-  } catch refusal {
-    @end_writing()
-    fail refusal
-  }
-
   @first_vacant = file + 1
   @note_move(file, place, now)
   @note_access(file, now)
@@ -49,16 +45,11 @@ pub fn Volume.move(edit self, file: FileNumber, path: Str, now: Moment) fails Pr
     }
   }
 
+  @check_changeable()
   contents = @contents_of(file)
+  link = @tree.plan_move(file, path) else return
+  sector = contents.name_sector else @take_sector()
   @begin_writing()
-  (link, sector) = {
-    planned = @tree.plan_move(file, path) else return @end_writing()
-    (planned, contents.name_sector else @take_sector())
-  } catch refusal {
-    @end_writing()
-    fail refusal
-  }
-
   @note_move(file, link.place, now)
   @save_move(file, sector, link, now)
   @end_writing()
@@ -104,7 +95,7 @@ pub fn Volume.path_of(self, file: FileNumber) -> Text? fails Problem uses nothin
 }
 
 fn Volume.take_sector(edit self) -> Sector {
-  claim @has_same_files(old self) and @is_writing() == (old self).is_writing()
+  claim @has_same_files(old self) and @needs_remount == old @needs_remount
 
   @space.take_sector()
 }
