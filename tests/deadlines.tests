@@ -2,9 +2,9 @@
 import lazytime { Checkpoint, Problem, Volume }
 import sim
 import tasks
-import ../device { Device }
+import ../device { Device, block_size }
 import ../simulated_disk { SimulatedDisk }
-import ./helpers { listed, start }
+import ./helpers { fill_disk, listed, office, start }
 
 with Device = SimulatedDisk.new(1000)
 
@@ -106,4 +106,136 @@ test "a deadline that passes during a flush doesn't end the mount" {
   }
 
   expect lazytime.mount().stale_files() == []
+}
+
+// Every call that uses the device, apart from `unmount`, in each way that it can go.
+type Call =
+  | create
+  | make
+  | rename
+  | replace
+  | give_name
+  | remove
+  | overwrite
+  | append
+  | shorten
+  | lengthen
+  | touch
+  | read
+  | read_all
+  | list
+  | changes_since
+  | folder_changes_since
+  | flush_aged
+  | sync_contents
+  | sync
+
+const later = start + 2h
+
+fn make_call(edit volume: Volume, call: Call) {
+  var into = [u8(0); 3]
+  match call {
+    :create => _ = volume.create(later)
+    :make => _ = volume.make(:file, "/docs/c.txt", later)
+    :rename => volume.move(1, "/archive/a.txt", later)
+    :replace => volume.move(1, "/docs/sub/b.txt", later)
+    :give_name => volume.move(5, "/c.txt", later)
+    :remove => volume.remove(1, later)
+    :overwrite => volume.write(1, 4095, "xy", later)
+    :append => volume.write(3, 3, List.filled(5000, u8(1)), later)
+    :shorten => volume.resize(1, 1, later)
+    :lengthen => volume.resize(5, 5000, later)
+    :touch => volume.touch(1, later)
+    :read => _ = volume.read(1, 0, edit into, later)
+    :read_all => _ = volume.read_all(1, later)
+    :list => _ = volume.list("/docs", later)
+    :changes_since => _ = volume.changes_since(none)
+    :folder_changes_since => _ = volume.folder_changes_since("/docs", none)
+    :flush_aged => volume.flush_aged(later)
+    :sync_contents => volume.sync_contents()
+    :sync => volume.sync()
+  }
+}
+
+const block_count = 14
+
+fn busy_volume() -> Volume {
+  var (volume, _) = office(file_count: 32)
+  volume.resize(1, 5000, start + 1s)
+  _ = volume.create(start + 1s)
+  volume.sync()
+  _ = volume.read_all(3, start + 1m)
+  volume
+}
+
+data Outcome { writes: Int, flushes: Int, bytes: List<u8> }
+
+// Carries on with a mount, and returns all that the device then shows. A lost time, a look, or a
+// block or a number that was taken would change it.
+fn outcome_of(take volume: Volume) -> Outcome {
+  _ = volume.make(:file, "/last", start)
+  _ = fill_disk(edit volume)
+  volume.unmount()
+  var bytes = List.filled(block_count * block_size, u8(0))
+  for block in 0..block_count {
+    expect Device.read(block, edit bytes[block * block_size..][..block_size]) is :done
+  }
+
+  Outcome { writes: Device.writes, flushes: Device.flushes, bytes }
+}
+
+// The outcome if the call is made with no deadline, or if there's no call at all.
+fn plain_outcome(call: Call?) -> Outcome {
+  with Device = SimulatedDisk.new(block_count) {
+    var volume = busy_volume()
+    if call is some(made) { make_call(edit volume, made) }
+    outcome_of(volume)
+  }
+}
+
+fn slow_device(time: Duration) -> SlowDevice {
+  SlowDevice { read_time: time, write_time: time, flush_time: time }
+}
+
+test "a call does all that it would have or nothing, wherever a deadline or a cancel comes" {
+  sim.set_max_delay(0ms)
+  (call, stop) = (each(Call.all), each(Stop.all))
+  (if_made, if_refused) = (plain_outcome(call), plain_outcome(none))
+
+  // The task is stopped between two calls to the device, or during one, until the work ends first.
+  var time = 0ms, was_in_time = false
+  while not was_in_time {
+    with Device = SimulatedDisk.new(block_count) {
+      var volume = busy_volume()
+      began = Clock.monotonic()
+      is_made = with Device = slow_device(10ms) {
+        succeeds_if_stopped(stop, time, () => make_call(edit volume, call))
+      }
+
+      was_in_time = Clock.monotonic() - began < time
+      expect is_made or not was_in_time
+      expect outcome_of(volume) == if is_made { if_made } else { if_refused }
+    }
+
+    time += 5ms
+  }
+}
+
+test "a call that's late before it starts costs nothing, however late and however slow the device" {
+  sim.set_max_delay(0ms)
+  (call, stop) = (each(Call.all), each(Stop.all))
+  (if_made, if_refused) = (plain_outcome(call), plain_outcome(none))
+  for (lateness, device_time) in [(0s, 10ms), (0s, 3s), (0s, 1h), (4985ms, 10ms), (1m, 0s)] {
+    with Device = SimulatedDisk.new(block_count) {
+      var volume = busy_volume()
+      is_made = with Device = slow_device(device_time) {
+        succeeds_late(stop, () => {
+          expect tasks.uncanceled(forever, () => tasks.sleep(lateness)) is :woke
+          make_call(edit volume, call)
+        })
+      }
+
+      expect outcome_of(volume) == if is_made { if_made } else { if_refused }
+    }
+  }
 }
