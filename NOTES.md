@@ -32,6 +32,8 @@ None.
 11. A volume from before there were names still mounts, with its checkpoints good. One that never
     uses names needs no more writes or space than it did then.
 12. A folder's list never offers me anything to copy that's outside that folder.
+13. Unmounting aside, a call that's late or canceled before it starts never costs me the mount, or a
+    time that it holds. A task that's inside `as_cleanup` isn't late until that time has run out.
 
 ## Other rules
 - Writing no bytes, or resizing to the same size, isn't a change. A call that's refused changes
@@ -41,6 +43,10 @@ None.
 - If the device fails during any call but a read, a listing or a backup's list, every later call
   fails with `needs_remount`. The next mount treats it as a crash, and the interrupted change may be
   partly done.
+- A device that times out by itself has failed. But a read that fails once its task is late, before
+  any change has begun, is refused with `too_late`, since the device may only have been interrupted.
+- A late call still waits for the header, for up to 5 s, so that it can fail as superseded first.
+- `format`, `renew_id` and `mount` may be refused with `too_late` too, until they begin to write.
 - A call that changes several numbers stamps them in turn: the folder that's left, the folder that's
   entered, the file that's replaced, and last the number itself.
 - A path is checked whole before any of it is looked up, so `/nowhere/..` is a bad path. Only a name

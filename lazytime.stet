@@ -184,6 +184,12 @@ pub unique type Volume {
       or fails Problem.superseded
       or fails Problem.needs_remount
       or fails Problem.device_failed
+      or fails Problem.too_late
+  }
+
+  // A call that's refused for being late costs nothing, not even the mount.
+  claim every pub method {
+    if fails Problem.too_late { identical(self, old self) }
   }
 
   claim every method { @header == old @header and @max_age == old @max_age }
@@ -213,6 +219,7 @@ pub fn format(file_count: u32, volume_id: u64, blocks_per_group: GroupSize = 8) 
   }
 
   if header.first_data_block() > block_count { fail Problem.device_too_small }
+  if blocks.is_late() { fail Problem.too_late }
 
   // The old header goes first and the new one comes last, so half a volume is never mounted.
   zeros = [u8(0); block_size]
@@ -685,7 +692,8 @@ pub fn Volume.sync(edit self) fails Problem uses Device {
 pub fn Volume.unmount(take self) fails Problem uses Device {
   claim never uses Device except [Volume.sync]
 
-  @sync()
+  // A refusal would lose the held times, so even a late task tries.
+  as_cleanup(() => @sync())
 }
 
 fn Volume.check_usable(self) {
@@ -695,7 +703,11 @@ fn Volume.check_usable(self) {
 
 fn Volume.check_newest(edit self) {
   claim if succeeds { has_found(@header) and identical(self, old self) }
-  claim succeeds or fails Problem.superseded or fails Problem.device_failed
+  claim fails Problem.superseded or identical(self, old self)
+  claim succeeds
+    or fails Problem.superseded
+    or fails Problem.device_failed
+    or fails Problem.too_late
 
   if is_on_device(@header) { return }
   @is_superseded = true
@@ -711,14 +723,20 @@ fn Volume.check_changeable(edit self) {
   }
 
   claim if old @is_superseded { fails Problem.superseded and @is_superseded }
-  claim if fails { @needs_remount and @has_same_files(old self) }
+  claim if old @needs_remount { fails and @needs_remount }
+  claim if fails Problem.too_late { identical(self, old self) }
+  claim @has_same_files(old self)
   claim succeeds
     or fails Problem.superseded
     or fails Problem.needs_remount
     or fails Problem.device_failed
+    or fails Problem.too_late
 
   @check_usable()
-  @check_newest() catch :device_failed {
+  {
+    @check_newest()
+    check_in_time()
+  } catch :device_failed {
     @needs_remount = true
     fail Problem.device_failed
   }
@@ -777,6 +795,7 @@ fn Volume.end_writing(edit self) {
 fn Volume.begin_change(edit self, file: FileNumber, now: Moment) {
   proved require file < @contents.size and not @needs_remount
 
+  claim never fails Problem.too_late
   claim if succeeds { @stale_map.has(@header.group_of(file)) }
   claim if succeeds {
     @is_writing() and @backlog.has_change(file / records_per_block)
@@ -784,6 +803,7 @@ fn Volume.begin_change(edit self, file: FileNumber, now: Moment) {
 
   claim if succeeds { @timeline.is_change_of(old @timeline, file, now) }
   claim before blocks.write(block, _) { block == layout.map_block }
+  claim before Device.read { not old @needs_remount }
   claim before Device.write { not old @needs_remount }
   claim before Device.flush { not old @needs_remount }
 
@@ -796,6 +816,7 @@ fn Volume.note_change(edit self, file: FileNumber, now: Moment) {
   require file < @contents.size
   proved require @is_writing()
 
+  claim never fails Problem.too_late
   claim if succeeds { @is_writing() and @stale_map.has(@header.group_of(file)) }
   claim if succeeds {
     every block: Size {
@@ -807,6 +828,7 @@ fn Volume.note_change(edit self, file: FileNumber, now: Moment) {
   claim if succeeds { @timeline.is_change_of(old @timeline, file, now) }
   claim @contents == old @contents and identical(@tree, old @tree)
   claim before blocks.write(block, _) { block == layout.map_block }
+  claim before Device.read { (old self).is_writing() }
   claim before Device.write { (old self).is_writing() }
   claim before Device.flush { (old self).is_writing() }
 
@@ -835,6 +857,7 @@ fn Volume.grow(
 ) {
   proved require file < @contents.size and not @needs_remount
 
+  claim never fails Problem.too_late
   claim before Device.write { not old @needs_remount }
   claim before Device.flush { not old @needs_remount }
   claim before Device.read { not old @needs_remount }
@@ -865,6 +888,7 @@ fn Volume.grow(
 fn Volume.discard(edit self, file: FileNumber) {
   proved require @is_writing() and @backlog.has_change(file / records_per_block)
 
+  claim never fails Problem.too_late
   claim if succeeds { @is_writing() and @contents[file] is none }
   claim identical(@timeline, old @timeline)
   claim if (old @tree).link_of(file) is none { identical(@tree, old @tree) }
@@ -873,6 +897,7 @@ fn Volume.discard(edit self, file: FileNumber) {
       or (other == file and @tree.link_of(other) is none)
   }
 
+  claim before Device.read { (old self).is_writing() }
   claim before Device.write { (old self).is_writing() }
   claim before Device.flush { (old self).is_writing() }
 
@@ -887,6 +912,7 @@ fn Volume.discard(edit self, file: FileNumber) {
 fn Volume.release_blocks(edit self, old_contents: Contents, size: layout.FileSize) {
   proved require @is_writing()
 
+  claim never fails Problem.too_late
   claim if succeeds { @is_writing() }
   claim before FreeSpace.shrink { Disk.flush returned _ }
 
@@ -903,6 +929,7 @@ fn Volume.flush_and_unmark(edit self, groups: [Size]) {
     if @backlog.has_change(block) { not groups.has(block / @header.blocks_per_group) }
   }
 
+  claim never fails Problem.too_late
   claim if succeeds {
     @is_writing() and every group in groups { not @stale_map.has(group) }
   }
@@ -964,15 +991,20 @@ internal fn Volume.start(edit self) {
   @disk.write(layout.header_block, layout.encode_header(@header))
   @disk.flush()
   @end_writing()
-  if not @stale_map.groups().is_empty() { @sync() }
+  if @stale_map.groups().is_empty() { return }
+
+  // Any earlier mount is superseded by now, so it's too far along to refuse a late task.
+  as_cleanup(() => @sync()) catch :too_late { fail Problem.out_of_time }
 }
 
 fn Volume.save_record(edit self, file: FileNumber, contents: Contents?) {
   proved require @is_writing() and @backlog.has_change(file / records_per_block)
 
+  claim never fails Problem.too_late
   claim if succeeds { @is_writing() }
   claim before blocks.write(block, _) { block == first_record_block + file / records_per_block }
   claim @contents == (old @contents).with_item_at(file, contents)
+  claim before Device.read { (old self).is_writing() }
   claim before Device.write { (old self).is_writing() }
 
   @contents[file] = contents
@@ -984,12 +1016,14 @@ fn Volume.save_record(edit self, file: FileNumber, contents: Contents?) {
 fn Volume.save_block(edit self, record_block: Size) {
   proved require @is_writing()
 
+  claim never fails Problem.too_late
   claim if succeeds { @is_writing() }
   claim every block: Size {
     @backlog.has_change(block)
       == ((old @backlog).has_change(block) and (fails or block != record_block))
   }
 
+  claim before Device.read { (old self).is_writing() }
   claim before Device.write { (old self).is_writing() }
 
   @disk.write(first_record_block + record_block, @encode_block(record_block))
@@ -1018,9 +1052,20 @@ fn is_on_device(header: Header) -> Bool {
   claim if succeeds and result { has_found(header) }
 
   var bytes = [u8(0); block_size]
-  blocks.read(layout.header_block, edit bytes)
+  blocks.read(layout.header_block, edit bytes) catch :too_late {
+    // Being superseded comes ahead of being late. But nothing here may cost a late call the mount.
+    blocks.read_even_if_late(layout.header_block, edit bytes) catch _ { fail Problem.too_late }
+  }
+
   found = layout.decode_header(bytes) catch _ { return false }
   found == header
+}
+
+// Refuses a late task, which might not have the time to finish a change. Having read the header
+// doesn't show that it's in time, since a task that was busy at its deadline gets one more call.
+fn check_in_time() {
+  var bytes = [u8(0); block_size]
+  blocks.read(layout.map_block, edit bytes)
 }
 
 fn save_header(header: Header) {

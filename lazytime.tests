@@ -387,9 +387,9 @@ test "a crash can't bring a file back after its blocks went to another" {
   volume.resize(1, 0, at(1s))
   if each(true, false) { volume.remove(0, at(1s)) } else { volume.resize(0, 0, at(1s)) }
 
-  // The header is read, the other file's bytes reach the cache, and the power fails before they're
+  // Two blocks are read, the other file's bytes reach the cache, and the power fails before they're
   // flushed.
-  Device.fail_after(2)
+  Device.fail_after(3)
   expect volume.write(1, 0, "new", at(1s)) fails :device_failed
   Device.cut_power(:random(u64(each(0..20))))
   volume = mount()

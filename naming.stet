@@ -95,6 +95,7 @@ pub fn Volume.path_of(self, file: FileNumber) -> Text? fails Problem uses nothin
 }
 
 fn Volume.take_sector(edit self) -> Sector {
+  claim never fails Problem.too_late
   claim @has_same_files(old self) and @needs_remount == old @needs_remount
 
   @space.take_sector()
@@ -104,6 +105,7 @@ fn Volume.take_sector(edit self) -> Sector {
 fn Volume.note_move(edit self, file: FileNumber, place: Place, now: Moment) {
   proved require @is_writing()
 
+  claim never fails Problem.too_late
   claim if succeeds {
     @is_writing() and @backlog.has_change(file / records_per_block) and @has_marked(file, place)
   }
@@ -118,6 +120,7 @@ fn Volume.note_move(edit self, file: FileNumber, place: Place, now: Moment) {
 
   claim @contents == old @contents and identical(@tree, old @tree)
   claim before blocks.write(block, _) { block == layout.map_block }
+  claim before Device.read { (old self).is_writing() }
   claim before Device.write { (old self).is_writing() }
   claim before Device.flush { (old self).is_writing() }
 
@@ -135,6 +138,7 @@ fn Volume.save_move(edit self, file: FileNumber, sector: Sector, take link: Link
   proved require @is_writing() and @backlog.has_change(file / records_per_block)
   proved require @has_marked(file, link.place) and @tree.number_at(link.place) != file
 
+  claim never fails Problem.too_late
   claim if succeeds { @is_writing() }
   claim @tree.has_put(old @tree, file, link) or (fails and identical(@tree, old @tree))
   claim identical(@timeline, old @timeline)
@@ -165,6 +169,7 @@ fn Volume.save_name(edit self, file: FileNumber, sector: Sector, take link: Link
   proved require @is_writing() and @backlog.has_change(file / records_per_block)
   proved require @has_marked(file, link.place)
 
+  claim never fails Problem.too_late
   claim if succeeds { @is_writing() and @disk.is_flushed() }
   claim @tree.has_put(old @tree, file, link) or (fails and identical(@tree, old @tree))
   claim identical(@stale_map, old @stale_map) and identical(@timeline, old @timeline)
@@ -195,6 +200,7 @@ fn Volume.save_name(edit self, file: FileNumber, sector: Sector, take link: Link
 fn Volume.release_name(edit self, file: FileNumber, sector: Sector) {
   proved require @is_writing()
 
+  claim never fails Problem.too_late
   claim if succeeds { @is_writing() }
 
   // Until that record is durable, a crash would give the sector back to this file.

@@ -5,6 +5,7 @@
 
 import ../device { block_size, sector_size }
 import ./blocks
+import ./problem { Problem }
 
 pub type Block = [u8; block_size]
 
@@ -48,6 +49,7 @@ pub fn Disk.write(edit self, block: Size, bytes: Block) {
   proved require not @has_failed
 
   claim @has_failed == fails
+  claim never fails Problem.too_late
   claim blocks.write.calls.size == 1 and blocks.write(block, bytes) called
   claim if succeeds { blocks.write returned _ }
   claim @histories.size == old @histories.size
@@ -75,6 +77,7 @@ pub fn Disk.flush(edit self) {
   proved require not @has_failed
 
   claim @has_failed == fails
+  claim never fails Problem.too_late
   claim if succeeds { blocks.flush returned _ }
   claim @histories.size == old @histories.size
   claim every block, history in @histories {

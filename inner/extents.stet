@@ -153,6 +153,7 @@ pub fn write(disk: Disk, contents: Contents, old_size: Size, at: Size, bytes: [u
 
   claim before blocks.write(block, _) { block >= disk.loaded }
   claim before Device.write(block, _) { block >= disk.loaded }
+  claim never fails Problem.too_late
 
   end = at + bytes.size
   for index in min(at, old_size) / block_size..end.ceil_div(block_size) {
@@ -166,7 +167,7 @@ pub fn write(disk: Disk, contents: Contents, old_size: Size, at: Size, bytes: [u
 
     var buffer = [u8(0); block_size]
     if old_size > block_start {
-      blocks.read(block, edit buffer)
+      blocks.read_even_if_late(block, edit buffer)
       if old_size < block_end { buffer[old_size - block_start..].fill(0) }
     }
 

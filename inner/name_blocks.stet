@@ -13,7 +13,7 @@ import ./tree { Link, Tree }
 // The block's other sectors are written back as they were, so a torn write can't harm them.
 pub fn save(disk: Disk, sector: Sector, link: Link) {
   var bytes = [u8(0); block_size]
-  blocks.read(sector / sectors_per_block, edit bytes)
+  blocks.read_even_if_late(sector / sectors_per_block, edit bytes)
   at = sector % sectors_per_block * sector_size
   layout.encode_link(link, edit bytes[at..at + sector_size])
   disk.write_contents(sector / sectors_per_block, bytes)

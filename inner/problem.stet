@@ -6,7 +6,7 @@ pub table Problem    | message: Str {
   disk_full          | "the disk has no free run of blocks that's long enough"
   file_too_large     | "a file has to be smaller than 64 GiB"
   device_failed      | "the device failed"
-  needs_remount      | "the device failed during an earlier change, so mount the volume again"
+  needs_remount      | "an earlier change was left unfinished, so mount the volume again"
   device_too_small   | "the device is too small for that many files"
   device_too_large   | "a device has to have fewer than 2^32 blocks"
   not_formatted      | "the device holds no volume"
@@ -22,6 +22,8 @@ pub table Problem    | message: Str {
   into_itself        | "a folder can't be moved into itself"
   folder_not_empty   | "a folder has to be empty to be removed"
   is_a_folder        | "a folder has no bytes to read, write or resize"
+  too_late           | "the task is past its deadline or canceled, so nothing was changed"
+  out_of_time        | "a change was still unfinished 5 s after its task's deadline or cancel"
 }
 
 pub Problem is Shown {

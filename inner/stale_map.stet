@@ -40,6 +40,7 @@ pub fn StaleMap.mark(edit self, edit disk: Disk, group: Size, now: Moment) {
   proved require @is_durable(disk) and not disk.has_failed
 
   claim disk.has_failed == fails
+  claim never fails Problem.too_late
   claim @is_durable(disk) and disk.keeps_all_but(old disk, map_block)
   claim if succeeds { @has(group) }
   claim before blocks.write(block, _) { block == map_block }
@@ -66,6 +67,7 @@ pub fn StaleMap.flush_and_unmark(edit self, edit disk: Disk, groups: [Size]) {
   proved require @is_durable(disk) and not disk.has_failed
 
   claim disk.has_failed == fails
+  claim never fails Problem.too_late
   claim @is_durable(disk) and disk.keeps_all_but(old disk, map_block)
   claim every group in 0..max_groups {
     if @has(group) != (old self).has(group) {

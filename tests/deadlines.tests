@@ -15,30 +15,41 @@ SlowDevice is Device {
   forward block_count
 
   fn read(self, block: Size, edit bytes: [u8]) -> Device.read {
-    if tasks.sleep(@read_time) is :woke { Device.read(block, edit bytes) } else { :canceled }
+    if waits(@read_time) { Device.read(block, edit bytes) } else { :canceled }
   }
 
   fn write(self, block: Size, bytes: [u8]) -> Device.write {
-    if tasks.sleep(@write_time) is :woke { Device.write(block, bytes) } else { :canceled }
+    if waits(@write_time) { Device.write(block, bytes) } else { :canceled }
   }
 
   fn flush(self) -> Device.flush {
-    if tasks.sleep(@flush_time) is :woke { Device.flush() } else { :canceled }
+    if waits(@flush_time) { Device.flush() } else { :canceled }
   }
 }
 
+type TouchyDevice {}
+
+TouchyDevice is Device {
+  forward block_count, write, flush
+
+  fn read(self, block: Size, edit bytes: [u8]) -> Device.read {
+    if waits(1s) { Device.read(block, edit bytes) } else { :failed }
+  }
+}
+
+fn waits(time: Duration) -> Bool { time == 0s or tasks.sleep(time) is :woke }
+
 type Stop = deadline | cancel
 
-// Runs `work` in a task that's stopped after a time, and returns whether it succeeded. A refusal
-// mustn't blame the device or ask for a remount.
+// Runs `work` in a task that's stopped after a time, and returns whether it succeeded. It may
+// only be refused for being late.
 fn succeeds_if_stopped(stop: Stop, time: Duration, work: fn() fails Problem) -> Bool {
   {
     match stop {
       :deadline => tasks.limit_waits(time, work)
       :cancel => tasks.cancel_when(work, () => { _ = tasks.sleep(time) })
     }
-  } catch problem {
-    expect problem is not :device_failed | :needs_remount
+  } catch :too_late {
     return false
   }
 
@@ -106,6 +117,88 @@ test "a deadline that passes during a flush doesn't end the mount" {
   }
 
   expect lazytime.mount().stale_files() == []
+}
+
+test "a change has 5 s after its deadline to finish, and then ends the mount" {
+  sim.set_max_delay(0ms)
+  var (volume, _) = volume_with_held_times()
+  with Device = SlowDevice { flush_time: 6s } {
+    expect tasks.limit_waits(1001ms, () => volume.sync_contents()) succeeds
+    expect tasks.limit_waits(999ms, () => volume.sync_contents()) fails :out_of_time
+  }
+
+  expect volume.stat(0) fails :needs_remount
+}
+
+test "a change with no deadline may take any time" {
+  var (volume, _) = volume_with_held_times()
+  with Device = slow_device(1h) { expect volume.make(:file, "/a", start) succeeds }
+}
+
+test "a device that fails after the deadline has passed still ends the mount" {
+  sim.set_max_delay(0ms)
+  var (volume, _) = volume_with_held_times()
+
+  Device.write.answer_next(:failed)
+  with Device = SlowDevice { write_time: 10ms } {
+    expect tasks.limit_waits(
+      5ms,
+      () => volume.write(64, 0, [u8(0); block_size], start),
+    ) fails :device_failed
+  }
+
+  expect volume.stat(0) fails :needs_remount
+}
+
+test "a call that's late before it starts keeps the mount, even if the header can't be read" {
+  var (volume, _) = volume_with_held_times()
+  Device.fail_after(0)
+  expect not succeeds_late(each(Stop.all), () => volume.touch(0, start))
+  Device.repair()
+  expect volume.touch(0, start) succeeds
+}
+
+test "a device that calls an interrupted read a failure isn't blamed" {
+  var (volume, _) = volume_with_held_times()
+  with Device = TouchyDevice {} {
+    expect not succeeds_if_stopped(each(Stop.all), 500ms, () => volume.touch(0, start))
+  }
+
+  expect volume.touch(0, start) succeeds
+}
+
+test "a late call on an earlier mount fails as superseded" {
+  var (earlier, _) = volume_with_held_times()
+  _ = lazytime.mount()
+  (call, stop) = (each(Call.all), each(Stop.all))
+  expect succeeds_late(stop, () => make_call(edit earlier, call)) fails :superseded
+}
+
+test "a late format, new id or mount leaves the volume and its mount alone" {
+  var (volume, _) = volume_with_held_times()
+  call = each(0..3)
+  is_made = succeeds_late(each(Stop.all), () => match call {
+    0 => lazytime.format(256, 8)
+    1 => lazytime.renew_id(8)
+    else => _ = lazytime.mount()
+  })
+
+  expect not is_made and volume.unmount() succeeds
+}
+
+test "a mount that has superseded another goes on with its recovery, past its deadline" {
+  sim.set_max_delay(0ms)
+  _ = volume_with_held_times()
+  with Device = SlowDevice { flush_time: 10ms } {
+    expect tasks.limit_waits(5ms, () => lazytime.mount()) succeeds
+  }
+}
+
+test "a late unmount still saves the held times" {
+  var mounted: Volume? = volume_with_held_times().0
+  expect succeeds_late(each(Stop.all), () => (mounted.take() else panic("it's mounted")).unmount())
+  var next = lazytime.mount()
+  expect next.stale_files() == [] and next.stat(2).accessed == 1m.micros()
 }
 
 // Every call that uses the device, apart from `unmount`, in each way that it can go.
@@ -225,12 +318,16 @@ test "a call that's late before it starts costs nothing, however late and howeve
   sim.set_max_delay(0ms)
   (call, stop) = (each(Call.all), each(Stop.all))
   (if_made, if_refused) = (plain_outcome(call), plain_outcome(none))
+
+  // A task that was busy at its deadline hasn't been told of it.
+  is_told = each(true, false)
   for (lateness, device_time) in [(0s, 10ms), (0s, 3s), (0s, 1h), (4985ms, 10ms), (1m, 0s)] {
     with Device = SimulatedDisk.new(block_count) {
       var volume = busy_volume()
       is_made = with Device = slow_device(device_time) {
-        succeeds_late(stop, () => {
-          expect tasks.uncanceled(forever, () => tasks.sleep(lateness)) is :woke
+        succeeds_if_stopped(stop, 1ms, () => {
+          if is_told { _ = tasks.sleep(1h) }
+          expect tasks.uncanceled(forever, () => tasks.sleep(lateness + 2ms)) is :woke
           make_call(edit volume, call)
         })
       }

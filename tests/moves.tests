@@ -116,8 +116,8 @@ test "a mount finishes a replacement that stopped just after it took effect" {
   var (volume, checkpoint) = office()
   (file, other, path) = each((1, 3, "/docs/sub/b.txt"), (3, 1, "/docs/a.txt"))
 
-  // It reads the header, marks the group in two calls, flushes, and saves the name in three.
-  Device.fail_after(7)
+  // It reads two blocks, marks the group in two calls, flushes, and saves the name in three.
+  Device.fail_after(8)
   expect volume.move(file, path, start) fails :device_failed
   for _ in 0..2 {
     Device.cut_power(:lose_all)
@@ -129,7 +129,7 @@ test "a mount finishes a replacement that stopped just after it took effect" {
 
 test "two files with one name are refused, unless a crash in a replacement explains it" {
   var (volume, _) = office()
-  Device.fail_after(7)
+  Device.fail_after(8)
   expect volume.move(3, "/docs/a.txt", start) fails :device_failed
   Device.cut_power(:lose_all)
   expect Device.write(layout.map_block, [u8(0); block_size]) is :done
