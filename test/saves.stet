@@ -1,0 +1,115 @@
+// Times saves of a document, which should take about as long whatever else a volume holds or has
+// held. Each time is compared with that of the same saves on an empty volume.
+import lazytime { Volume }
+import random
+import ../device { Device, block_size }
+
+const start = Moment.from_seconds(1_800_000_000)
+const text = List.filled(100_000, u8('x'))
+const zeros = [u8(0); block_size]
+const batches = 10
+const saves_per_batch = 1000
+
+// This leaves room for a busy machine, and for a large volume's misses in the processor's caches.
+const max_slowdown = 5
+
+data TooSlow { label: Text, time: Duration, usual: Duration }
+
+// A device in memory that stores no block of zeros.
+type SparseDisk { size: Size, stored: Map<Size, List<u8>> = Map() }
+
+SparseDisk is Device {
+  fn block_count(self) -> Size { @size }
+
+  fn read(self, block: Size, edit bytes: [u8]) -> Device.read {
+    if @stored.get(block) is some(found) { bytes.copy_from(found) } else { bytes.fill(0) }
+    :done
+  }
+
+  fn write(edit self, block: Size, bytes: [u8]) -> Device.write {
+    if bytes == zeros { @stored.swap_remove(block) } else { @stored[block] = copy bytes }
+    :done
+  }
+
+  fn flush(self) -> Device.flush { :done }
+}
+
+fn new_volume(file_count: u32) -> Volume {
+  lazytime.format(file_count, 1)
+  lazytime.mount()
+}
+
+// Saves go round one document of each size. Each is followed by a removal, while any are left.
+fn time_batch(edit volume: Volume, sizes: [Size], edit to_remove: List<Size>) -> Duration {
+  began = Clock.monotonic()
+  for save in 0..saves_per_batch {
+    size = sizes[save % sizes.size]
+    draft = volume.make(:file, "/doc.tmp", start)
+    volume.write(draft, 0, text[..size], start)
+    volume.move(draft, "/doc{size}", start)
+    if to_remove.pop() is some(file) { volume.remove(file, start) }
+  }
+
+  Clock.monotonic() - began
+}
+
+// The two volumes take turns, and the middle batch of each is compared, so a pause harms neither.
+fn check_saves(
+  label: Str,
+  edit volume: Volume,
+  sizes: [Size] = [100_000],
+  take to_remove: List<Size> = [],
+) {
+  var empty_disk = SparseDisk { size: 1000 }, nothing = List<Size>()
+  var empty = with Device = edit empty_disk { new_volume(32) }
+  var times = List<Duration>(), usual_times = List<Duration>()
+  for _ in 0..batches {
+    usual_times.push(with Device = edit empty_disk { time_batch(edit empty, sizes, edit nothing) })
+    times.push(time_batch(edit volume, sizes, edit to_remove))
+  }
+
+  (time, usual) = (times.sorted()[batches / 2], usual_times.sorted()[batches / 2])
+  Console.print("{label.pad_end(52)}{time} for 1,000, and {usual} when empty")
+  if time > usual * max_slowdown { fail TooSlow { label, time, usual } }
+}
+
+fn check_remounted(edit volume: Volume) {
+  volume.sync()
+  volume = lazytime.mount()
+  check_saves("  after a mount", edit volume)
+}
+
+fn among_small_files() {
+  with Device = SparseDisk { size: 200_000 } {
+    var volume = new_volume(100_010), rng = random.new(1)
+    for file in 0..100_000 {
+      volume.write(volume.make(:file, "/{file}", start), 0, "mail", start)
+    }
+
+    for file in 0..100_000 by 2 { volume.remove(file, start) }
+    check_saves("every other of 100,000 small files removed", edit volume)
+    check_remounted(edit volume)
+    check_saves("  of five documents", edit volume, [1000, 10_000, 30_000, 60_000, 100_000])
+
+    var left: List<Size> = List.filled_by(50_000, half => half * 2 + 1)
+    rng.shuffle(edit left)
+    check_saves("  while more are removed", edit volume, to_remove: left)
+  }
+}
+
+fn among_large_files() {
+  with Device = SparseDisk { size: 1 << 29 } {
+    var volume = new_volume(2000)
+    for _ in 0..100 {
+      volume.resize(volume.create(start), (1 << 30) - block_size, start)
+    }
+
+    check_saves("100 files of a gigabyte", edit volume)
+    check_remounted(edit volume)
+  }
+}
+
+fn main() {
+  among_small_files()
+  among_large_files()
+}
