@@ -11,7 +11,7 @@ const batches = 10
 const saves_per_batch = 1000
 
 // This leaves room for a busy machine, and for a large volume's misses in the processor's caches.
-const max_slowdown = 5
+const max_slowdown = 4
 
 data TooSlow { label: Text, time: Duration, usual: Duration }
 
@@ -41,16 +41,18 @@ fn new_volume(file_count: u32) -> Volume {
 
 // Saves go round one document of each size. Each is followed by a removal, while any are left.
 fn time_batch(edit volume: Volume, sizes: [Size], edit to_remove: List<Size>) -> Duration {
-  began = Clock.monotonic()
+  var time = 0s
   for save in 0..saves_per_batch {
+    began = Clock.monotonic()
     size = sizes[save % sizes.size]
     draft = volume.make(:file, "/doc.tmp", start)
     volume.write(draft, 0, text[..size], start)
     volume.move(draft, "/doc{size}", start)
+    time += Clock.monotonic() - began
     if to_remove.pop() is some(file) { volume.remove(file, start) }
   }
 
-  Clock.monotonic() - began
+  time
 }
 
 // The two volumes take turns, and the middle batch of each is compared, so a pause harms neither.
@@ -109,7 +111,48 @@ fn among_large_files() {
   }
 }
 
+// Mixes small files with large ones, and removes some at random. The documents may be older than
+// all of them.
+fn after_any_history(seed: u64) {
+  var rng = random.new(seed)
+  with Device = SparseDisk { size: 1 << (21 + rng.below(11)) } {
+    var volume = new_volume(50_010), nothing = List<Size>(), kept = List<Size>()
+    sizes: List<Size> = List.filled_by(1 + rng.below(3), _ => 1 + rng.below(text.size))
+    if rng.chance(0.5) { _ = time_batch(edit volume, sizes, edit nothing) }
+
+    small_size = block_size << rng.below(3)
+    large_size = small_size << rng.below(14)
+    for file in 0..50_000 {
+      size = if file % 5000 == 0 { large_size } else { 1 + rng.below(small_size) }
+      volume.resize(volume.create(start), size, start)
+    }
+
+    one_in = 2 + rng.below(20)
+    for file in volume.files() {
+      if volume.place_of(file) is not none { continue }
+      if rng.below(one_in) == 0 { volume.remove(file, start) } else { kept.push(file) }
+    }
+
+    if rng.chance(0.5) { volume = lazytime.mount() }
+    if rng.chance(0.7) { kept.clear() }
+    rng.shuffle(edit kept)
+    check_saves("drawn history {seed}", edit volume, sizes, to_remove: kept)
+  }
+}
+
+// The document and its draft take turns at the first number and the last.
+fn among_many_numbers() {
+  with Device = SparseDisk { size: 100_000 } {
+    var volume = new_volume(3_000_002)
+    _ = volume.make(:file, "/doc1", start)
+    for _ in 0..3_000_000 { _ = volume.create(start) }
+    check_saves("3,000,000 files between the document and its draft", edit volume, [1])
+  }
+}
+
 fn main() {
   among_small_files()
   among_large_files()
+  among_many_numbers()
+  for seed in 0..16 { after_any_history(u64(seed)) }
 }
