@@ -5,7 +5,6 @@ pub module
 
 part naming, specs
 
-import bitset { BitSet }
 import ./device { Device, block_size }
 import ./inner/backlog { Backlog }
 import ./inner/blocks
@@ -20,6 +19,7 @@ import ./inner/problem
 import ./inner/stale_map { StaleMap }
 import ./inner/timeline { Position, Timeline, Times }
 import ./inner/tree { Link, Tree }
+import ./inner/vacancies { Vacancies }
 
 // Every write to a formatted volume goes through a Disk, which is where the proofs see it.
 claim never uses Device.write except [Disk.write, Disk.write_contents, format]
@@ -107,9 +107,7 @@ pub unique type Volume {
   backlog: Backlog,
   stale_map: StaleMap,
   contents: List<Contents?>,
-  vacant: BitSet,
-  // No record before this one is vacant.
-  first_vacant: Size = 0,
+  vacant: Vacancies,
   space: FreeSpace,
   tree: Tree = Tree.new(),
   // This is set while the disk is being changed, so it stays set if that fails. Memory and disk may
@@ -301,7 +299,6 @@ pub fn Volume.create(edit self, now: Moment) -> FileNumber fails Problem uses De
   file = @lowest_vacant()
   @begin_change(file, now)
   _ = @timeline.note_access(file, now)
-  @first_vacant = file + 1
   @save_record(file, Contents {})
   @end_writing()
   file
@@ -475,7 +472,7 @@ pub fn Volume.stat(edit self, file: FileNumber) -> Status fails Problem {
 // Returns the number of every file and folder, in order.
 pub fn Volume.files(self) -> List<FileNumber> fails Problem {
   @check_usable()
-  @vacant.complement(@contents.size).list()
+  @vacant.in_use(@contents.size)
 }
 
 // Lists the files that may differ from how they were at a checkpoint, or every file if there's none
@@ -755,9 +752,7 @@ fn Volume.file_contents_of(self, file: FileNumber) -> Contents {
   contents
 }
 
-fn Volume.lowest_vacant(self) -> FileNumber {
-  @vacant.first_from(@first_vacant) else fail Problem.no_free_record
-}
+fn Volume.lowest_vacant(self) -> FileNumber { @vacant.lowest() else fail Problem.no_free_record }
 
 // Going by a checkpoint of another volume, or of a later time, would skip changes.
 fn Volume.has_reached(self, checkpoint: Checkpoint) -> Bool {
@@ -905,7 +900,6 @@ fn Volume.discard(edit self, file: FileNumber) {
   @save_record(file, none)
   @release_blocks(contents, 0)
   if contents.name_sector is some(sector) { @release_name(file, sector) }
-  @first_vacant = min(@first_vacant, file)
 }
 
 // Frees the blocks that a file's record has just given up.
@@ -1118,7 +1112,7 @@ fn load_volume(take disk: Disk, header: Header, options: Options) -> Volume {
   claim if succeeds { result.timeline.were_all_looked_at() == (header.mount > 1) }
 
   map = stale_map.load(edit disk, header.group_count())
-  var times = List<Times>(), contents = List<Contents?>(), vacant = BitSet.new()
+  var times = List<Times>(), contents = List<Contents?>(), vacant = Vacancies.new()
   var space = FreeSpace(header.first_data_block(), header.block_count)
   var bytes = [u8(0); block_size]
   for file in 0..Int(header.file_count) {

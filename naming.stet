@@ -20,7 +20,6 @@ pub fn Volume.make(edit self, kind: Kind, path: Str, now: Moment) -> FileNumber 
   file = @lowest_vacant()
   sector = @take_sector()
   @begin_writing()
-  @first_vacant = file + 1
   @note_move(file, place, now)
   @note_access(file, now)
   @save_name(file, sector, Link { kind, place })

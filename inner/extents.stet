@@ -1,37 +1,33 @@
 // Stores files' contents in extents, and tracks which blocks and names' sectors are free.
 
-import bitset { BitSet }
 import ../device { Device, block_size }
 import ./blocks
 import ./disk { Disk }
-import ./layout { Contents, FileSize, Sector, max_extents, sectors_per_block }
+import ./free_runs { FreeRuns }
+import ./layout { Contents, FileSize, Sector, sectors_per_block }
 import ./problem { Problem }
 
 const all_sectors: u8 = 0xff
 
 // This isn't saved. Each mount works it out from the records, so a crash can't leak blocks.
 pub type FreeSpace {
-  free: BitSet,
-  // For each extent's length, no free run that long starts before this block.
-  search_from: [Size; max_extents] = [0; max_extents],
+  free: FreeRuns,
   // For each block of names that has room for more, a bit for each free sector.
   free_sectors: Map<Size, u8> = Map(),
 }
 
 pub fn FreeSpace.new(first_block: Size, end_block: Size) -> FreeSpace {
-  var free = BitSet.new()
-  _ = free.add_range(first_block, end_block)
+  var free = FreeRuns.new()
+  free.add(first_block, end_block - first_block)
   FreeSpace { free }
 }
 
-pub fn FreeSpace.block_count(self) -> Size { @free.count() }
+pub fn FreeSpace.block_count(self) -> Size { @free.block_count() }
 
 // Takes the blocks and the name's sector of a file that was found on disk.
 pub fn FreeSpace.adopt(edit self, contents: Contents) {
   for extent in 0..extent_count(contents.size) {
-    start = contents.starts[extent]
-    if not @is_free(start, 1 << extent) { fail Problem.damaged }
-    @take_run(start, 1 << extent)
+    if not @free.take_at(contents.starts[extent], 1 << extent) { fail Problem.damaged }
   }
 
   if contents.name_sector is some(sector) { @adopt_sector(sector) }
@@ -53,12 +49,12 @@ pub fn FreeSpace.release_sector(edit self, sector: Sector) {
   sectors |= bit_of(sector)
   if sectors != all_sectors { return }
   @free_sectors.swap_remove(block)
-  @release_run(block, 1)
+  @free.add(block, 1)
 }
 
 fn FreeSpace.adopt_sector(edit self, sector: Sector) {
   block = sector / sectors_per_block
-  if @free.remove(block) { @free_sectors[block] = all_sectors }
+  if not @free_sectors.has(block) and @free.take_at(block, 1) { @free_sectors[block] = all_sectors }
   edit sectors = @free_sectors.get(block) else fail Problem.damaged
   if (sectors & bit_of(sector)) == 0 { fail Problem.damaged }
   sectors &= ~bit_of(sector)
@@ -77,13 +73,11 @@ pub fn FreeSpace.grow(edit self, contents: Contents, size: FileSize) -> Contents
   // The longest goes first, or a short one could break up the only run that it fits in. Since each
   // length divides the longer ones, this finds room whenever there's any way to.
   for extent in reverse extent_count(contents.size)..end_extent {
-    start = @find_run(@search_from[extent], 1 << extent) else {
+    start = @free.take_lowest(extent) else {
       @release(grown, extent + 1, end_extent)
       fail Problem.disk_full
     }
 
-    @take_run(start, 1 << extent)
-    @search_from[extent] = start + (1 << extent)
     grown.starts[extent] = u32(start)
   }
 
@@ -96,31 +90,7 @@ pub fn FreeSpace.shrink(edit self, contents: Contents, size: FileSize) {
 }
 
 fn FreeSpace.release(edit self, contents: Contents, first_extent: Size, end_extent: Size) {
-  for extent in first_extent..end_extent { @release_run(contents.starts[extent], 1 << extent) }
-}
-
-fn FreeSpace.release_run(edit self, start: Size, length: Size) {
-  _ = @free.add_range(start, start + length)
-  for extent, edit block in @search_from { block = min(block, max(start - (1 << extent), 0)) }
-}
-
-// Returns the lowest run that fits, so that small files don't break up the long runs.
-fn FreeSpace.find_run(self, first_block: Size, length: Size) -> Size? {
-  var start = try @free.first_from(first_block)
-  loop {
-    var end = start + 1
-    while end - start < length and @free.has(end) { end += 1 }
-    if end - start == length { return start }
-    start = try @free.first_from(end)
-  }
-}
-
-fn FreeSpace.is_free(self, start: Size, length: Size) -> Bool {
-  @free.count_in(start, start + length) == length
-}
-
-fn FreeSpace.take_run(edit self, start: Size, length: Size) {
-  for block in start..start + length { @free.remove(block) }
+  for extent in first_extent..end_extent { @free.add(contents.starts[extent], 1 << extent) }
 }
 
 // Fills `into` with the file's bytes from `at` on.
