@@ -1,0 +1,8 @@
+// Saves a document by replacing it. README.md shows this, and tests/drafts.tests cuts it short.
+import lazytime { Volume }
+
+pub fn save(edit volume: Volume, path: Str, draft_path: Str, bytes: [u8], now: Moment) {
+  draft = volume.make(:file, draft_path, now)
+  volume.write(draft, 0, bytes, now)
+  volume.move(draft, path, now)  // A crash leaves the old document or the new one, whole.
+}
