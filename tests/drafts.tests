@@ -1,9 +1,11 @@
 // Saves a document as README.md shows, after earlier saves that didn't finish.
 import lazytime { Volume }
+import random
+import tasks
 import ../demo/save { save }
 import ../device { Device }
-import ../simulated_disk { SimulatedDisk }
-import ./helpers { start }
+import ../simulated_disk { PowerCut, SimulatedDisk }
+import ./helpers { fill_disk, start }
 
 // No save here makes more calls to the device than this.
 const max_calls = 30
@@ -57,4 +59,51 @@ test "a save works after one that didn't fit" with Device = SimulatedDisk.new(10
   expect save_document(edit volume, List.filled(10_000_000, u8(1))) fails :disk_full
   expect document(edit volume) == "old".bytes
   expect_clean_save(edit volume)
+}
+
+// Tries a save that may meet a power cut, a failed device, a deadline or a full disk, and mounts
+// again if that's needed. Returns whether the save finished.
+fn try_save(
+  edit disk: SimulatedDisk,
+  edit volume: Volume,
+  bytes: [u8],
+  edit rng: random.Rng,
+) -> Bool {
+  disk.fail_after(rng.below(max_calls * 2))
+  time_limit = if rng.chance(0.3) { rng.below(max_calls) * 1ms } else { forever }
+  with Device = edit disk {
+    tasks.limit_waits(time_limit, () => save_document(edit volume, bytes))
+  } catch problem {
+    disk.repair()
+    if problem is :too_late | :disk_full { return false }
+    expect problem == :device_failed
+    cuts: List<PowerCut> = [:lose_all, :keep_all, :random(rng.next())]
+    if rng.chance(0.75) { disk.cut_power(cuts[rng.below(cuts.size)]) }
+    volume = with Device = edit disk { lazytime.mount() }
+    return false
+  }
+
+  disk.repair()
+  true
+}
+
+test "a save works and leaves nothing behind, however the earlier ones ended" (seed: u64) {
+  var rng = random.new(seed), disk = SimulatedDisk.new(27)
+  var volume = with Device = edit disk { volume_with_document() }
+  var saved = copy "old".bytes
+  for version in 0..=rng.below(8) {
+    // The longest of these never fits.
+    bytes = List.filled([0, 1, 5000, 28_000, 65_000][rng.below(5)], u8(version))
+    is_finished = try_save(edit disk, edit volume, bytes, edit rng)
+    found = with Device = edit disk { document(edit volume) }
+    expect found == bytes or (found == saved and not is_finished)
+    if is_finished { expect volume.files().size == 2 }
+    saved = found
+  }
+
+  // Of the 17 blocks after the records, the names take one, and so does the document.
+  with Device = edit disk {
+    expect_clean_save(edit volume)
+    expect fill_disk(edit volume) == 15
+  }
 }
