@@ -1,0 +1,49 @@
+// Flushes by age, with a clock that may go back and with neighbors that share a record block.
+import lazytime { Status, Volume }
+import ../device { Device }
+import ../simulated_disk { SimulatedDisk }
+
+with Device = SimulatedDisk.new(1000)
+
+// Minutes after 9:00.
+fn at(minutes: Int) -> Moment { Moment.epoch() + 9h + minutes * 1m }
+
+fn volume_with_files(count: Size) -> Volume {
+  lazytime.format(256, 7, blocks_per_group: 1)
+  var volume = lazytime.mount()
+  for _ in 0..count { _ = volume.create(at(0)) }
+  volume.sync()
+  volume
+}
+
+// Reads file 0, and then reads and touches file 1.
+fn volume_after_use(first: Moment, second: Moment) -> Volume {
+  var volume = volume_with_files(2)
+  _ = volume.read_all(0, first)
+  _ = volume.read_all(1, second)
+  volume.touch(1, second)
+  volume
+}
+
+test "a time that's due is saved after the clock goes back, though a neighbor's was held first" {
+  (first, second, flushed) = each((at(50), at(1), at(61)), (at(1), at(50), at(10)))
+  var volume = volume_after_use(first, second)
+  volume.flush_aged(flushed)
+  Device.cut_power(:lose_all)
+  volume = lazytime.mount()
+  expect volume.stat(1) == Status { size: 0, accessed: second.micros(), changed: second.micros() }
+}
+
+test "while the clock goes forward, a block waits for its oldest time and is written once" {
+  var volume = volume_after_use(at(1), at(50))
+  (writes, flushes) = (Device.writes, Device.flushes)
+  volume.flush_aged(at(55))
+  expect (Device.writes, Device.flushes) == (writes, flushes)
+  volume.flush_aged(at(61))
+  expect (Device.writes, Device.flushes) == (writes + 1, flushes + 1)
+
+  Device.cut_power(:lose_all)
+  volume = lazytime.mount()
+  expect volume.stat(0).accessed == at(1).micros()
+  expect volume.stat(1).accessed == at(50).micros() and volume.stat(1).changed == at(50).micros()
+}
