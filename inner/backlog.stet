@@ -2,12 +2,16 @@
 
 import bitset { BitSet }
 
+data Hold { block: Size, since: Moment }
+
 pub type Backlog {
   held: BitSet,
   // The held blocks that have a new change time, and not just new access times.
   changed: BitSet,
   // When each held block got its oldest unsaved time.
   held_since: List<Moment>,
+  // Every time that's held, with its block and what the clock showed.
+  holds: ProofOnly<List<Hold>> = proof_only([]),
 }
   claim every block: Size {
     if @changed.has(block) { @held.has(block) }
@@ -21,6 +25,7 @@ pub fn Backlog.new(block_count: Size) -> Backlog {
 // A block keeps its age if it's already held, or a busy one would never be saved.
 pub fn Backlog.hold(edit self, block: Size, now: Moment) {
   if @held.add(block) { @held_since[block] = now }
+  @holds = proof_only(@holds + [Hold { block, since: now }])
 }
 
 pub fn Backlog.hold_change(edit self, block: Size, now: Moment) {
@@ -31,6 +36,7 @@ pub fn Backlog.hold_change(edit self, block: Size, now: Moment) {
 pub fn Backlog.forget(edit self, block: Size) {
   @held.remove(block)
   @changed.remove(block)
+  @holds = proof_only(@holds.filter(hold => hold.block != block))
 }
 
 pub fn Backlog.has_change(self, block: Size) -> Bool { @changed.has(block) }
@@ -64,8 +70,9 @@ pub fn is_old(since: Moment, max_age: Duration, now: Moment) -> Bool {
   now < since or now - since >= max_age
 }
 
+// Whether any one of a block's times is due, going by its own age alone.
 pub spec fn Backlog.is_due(self, block: Size, max_age: Duration, now: Moment) -> Bool {
-  @held.has(block)
-    and block < @held_since.size
-    and not (0 <= now.micros() - @held_since[block].micros() < max_age.micros())
+  any hold in @holds {
+    hold.block == block and not (0 <= now.micros() - hold.since.micros() < max_age.micros())
+  }
 }

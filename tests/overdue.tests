@@ -1,5 +1,6 @@
 // Flushes by age, with a clock that may go back and with neighbors that share a record block.
 import lazytime { Status, Volume }
+import random
 import ../device { Device }
 import ../simulated_disk { SimulatedDisk }
 
@@ -46,4 +47,39 @@ test "while the clock goes forward, a block waits for its oldest time and is wri
   volume = lazytime.mount()
   expect volume.stat(0).accessed == at(1).micros()
   expect volume.stat(1).accessed == at(50).micros() and volume.stat(1).changed == at(50).micros()
+}
+
+// One of a file's two times, and what the clock showed when it was first held.
+data HeldTime { file: Size, is_change: Bool, stamp: Int, since: Moment }
+
+fn time_of(edit volume: Volume, file: Size, is_change: Bool) -> Int {
+  status = volume.stat(file)
+  if is_change { status.changed } else { status.accessed }
+}
+
+test "every due time survives a power cut, whatever the clock and the neighbors did" (seed: u64) {
+  var rng = random.new(seed), volume = volume_with_files(34), held = List<HeldTime>()
+  for _ in 0..=rng.below(8) {
+    // Each file is used just once in each way, so that a time is never replaced by a later one.
+    (file, is_change, now) =
+      ([0, 1, 2, 32, 33][rng.below(5)], rng.chance(0.5), at(rng.below(13) * 10))
+    if held.any(time => time.file == file and time.is_change == is_change) { continue }
+    if is_change { volume.touch(file, now) } else { _ = volume.read_all(file, now) }
+    held.push(HeldTime {
+      file,
+      is_change,
+      stamp: time_of(edit volume, file, is_change),
+      since: now,
+    })
+  }
+
+  flushes = List.filled_by(1 + rng.below(2), _ => at(rng.below(19) * 10))
+  for now in flushes { volume.flush_aged(now) }
+  Device.cut_power(:lose_all)
+  volume = lazytime.mount()
+  for time in held {
+    if flushes.any(now => now >= time.since + 1h or now < time.since) {
+      expect time_of(edit volume, time.file, time.is_change) == time.stamp
+    }
+  }
 }
