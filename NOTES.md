@@ -12,7 +12,8 @@ None.
 3. Reading, listing, looking up and asking for a backup's list never write to the disk.
 4. A change that only moves a time doesn't write the file's record. The time is saved with a
    neighbor's record, or once it's old enough, in block order. Either way, `flush_aged` leaves it
-   durable once it's that old.
+   durable once it's that old, or the clock is back before it was first held, whichever neighbors
+   were used.
 5. A stamp is the clock rounded down to the mount's tick, or the latest change time on the volume if
    that's later, even if that's another file's fine one. There's one exception: a change that would
    repeat a time that was looked at gets a new fine stamp. That's the clock's exact time, or a
@@ -64,7 +65,7 @@ None.
   earlier.
 - If the clock is set far ahead and then corrected, change times stay ahead, even at the next mount,
   and advance a microsecond at a time. Until the clock catches up, reads get that time too.
-- If the clock goes back past the moment that a time was first held, that time is due at once.
+- If a file's time is set again while it's held, it's due by either moment, whichever comes first.
 - Only a backup's list serves a backup across a crash. A crash can take a time back, and the file's
   next change takes it off `stale_files` and may give it the very time that was seen before.
 - The map doesn't cover access times, so a crash may quietly lose those that were younger than

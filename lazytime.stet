@@ -616,9 +616,9 @@ pub fn Volume.stale_files(self) -> List<FileNumber> fails Problem {
   @files().filter(file => @timeline.peek(file).may_be_stale)
 }
 
-// Saves the times that have been held for `max_age`, in block order, and makes every saved time
-// durable. It also unmarks the groups that have gone that long without a change. Nothing else looks
-// at ages, so call this from a timer.
+// Saves the times that have been held for `max_age`, or since later than `now`, in block order, and
+// makes every saved time durable. It also unmarks the groups that have gone that long without a
+// change. Nothing else looks at ages, so call this from a timer.
 pub fn Volume.flush_aged(edit self, now: Moment) fails Problem uses Device {
   claim before Volume.save_block(_, block) {
     (old @backlog).is_due(block, old @max_age, now)

@@ -291,13 +291,23 @@ test "a group is unmarked once it has been quiet for the whole age" {
 }
 
 test "a group that only seems quiet, because the clock went back, stays marked" {
+  var volume = volume_with_files(33)
+  volume.touch(32, at(10h))
+  volume.touch(0, at(1h))
+  volume.flush_aged(at(10h))
+  Device.cut_power(:lose_all)
+  volume = mount()
+  expect volume.stale_files() == numbers(0, 33)
+}
+
+test "a file that's changed again after the clock went back is due by that change's age" {
   var volume = volume_with_files(1)
   volume.touch(0, at(10h))
   volume.touch(0, at(1h))
   volume.flush_aged(at(10h))
   Device.cut_power(:lose_all)
   volume = mount()
-  expect volume.stale_files() == [0]
+  expect volume.stale_files() == [] and volume.stat(0).changed == 10h.micros()
 }
 
 test "groups grow until the map fits in its block" with Device = SimulatedDisk.new(40_000) {
