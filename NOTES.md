@@ -1,7 +1,9 @@
 # Notes
 
 ## Open questions
-None.
+- Is a call "late before it starts" (rule 13) if its caller makes it inside `as_cleanup`? The
+  package can't tell, since such a task's waits work as usual. It's taken not to be, so the call
+  runs, and ends the mount if the cleanup's 5 s run out partway.
 
 ## Rules that must always hold
 1. If I look at a file's change time and the file then changes, I see a strictly later time, for as
@@ -34,7 +36,7 @@ None.
     uses names needs no more writes or space than it did then.
 12. A folder's list never offers me anything to copy that's outside that folder.
 13. Unmounting aside, a call that's late or canceled before it starts never costs me the mount, or a
-    time that it holds. A task that's inside `as_cleanup` isn't late until that time has run out.
+    time that it holds.
 
 ## Other rules
 - Writing no bytes, or resizing to the same size, isn't a change. A call that's refused changes

@@ -1,5 +1,8 @@
 # Reviews
 
+The five bugs below have since been fixed, and so has the second review's gap 3, the leftover draft.
+The other gaps stay.
+
 ## 2027-01-09, at abcd388
 
 Two bugs were found. Neither loses data or makes a backup miss an edit.
