@@ -4,10 +4,7 @@ import lazytime
 import tasks
 import ../device { Device }
 import ../simulated_disk { SimulatedDisk }
-
-const start = Moment.from_seconds(1_800_000_000)
-
-data Wrong { what: Text }
+import ./support { ensure, start }
 
 fn compute_for(time: Duration) {
   began = Clock.monotonic()
@@ -28,7 +25,7 @@ fn main() {
       }) catch :too_late {}
     }
 
-    if volume.stat(file).size != 0 { fail Wrong { what: "a late write wasn't refused" } }
+    ensure(volume.stat(file).size == 0, "a late write wasn't refused")
     volume.unmount()
   }
 }

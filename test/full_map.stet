@@ -3,8 +3,7 @@ import lazytime { Checkpoint, Volume }
 import random
 import ../device { Device }
 import ../simulated_disk { SimulatedDisk }
-
-const start = Moment.from_seconds(1_800_000_000)
+import ./support { numbers, start }
 
 data Shape { file_count: u32, blocks_per_group: u32, files_per_group: Size }
 
@@ -43,7 +42,7 @@ fn check_crash(
 
   saved_files = Set.of(saved)
   held_groups = Set.of(held.map(file => file / shape.files_per_group))
-  expected = all_files(shape).filter(file => {
+  expected = numbers(0, shape.file_count).filter(file => {
     saved_files.has(file) or held_groups.has(file / shape.files_per_group)
   })
 
@@ -98,8 +97,6 @@ fn check_every_cut(edit disk: SimulatedDisk, shape: Shape) {
   }
 }
 
-fn all_files(shape: Shape) -> List<Size> { List.filled_by(shape.file_count, file => file) }
-
 fn fill(shape: Shape) -> Volume {
   lazytime.format(shape.file_count, 1, shape.blocks_per_group)
   var volume = lazytime.mount()
@@ -117,7 +114,7 @@ fn main() {
       volume.changes_since(none).checkpoint
     }
 
-    files = all_files(shape)
+    files = numbers(0, shape.file_count)
     last = files.size - 1
     check_crash(edit disk, shape, edit checkpoint, [], [last])
     check_crash(edit disk, shape, edit checkpoint, [last], [0])

@@ -3,23 +3,11 @@ import lazytime { Volume }
 import ../demo/backup { Backup }
 import ../device { Device }
 import ../simulated_disk { SimulatedDisk }
+import ./support { ensure, report, start }
 
 const few = 1000
 const many = 100_000
 const depth = 5000
-const start = Moment.from_seconds(1_800_000_000)
-
-data Wrong { what: Text }
-
-fn ensure(is_right: Bool, what: Str) {
-  if not is_right { fail Wrong { what } }
-}
-
-fn report(label: Str, calls: Size, edit since: MonotonicTime) {
-  nanos = (Clock.monotonic() - since).micros() * 1000 / calls
-  Console.print("{label.pad_end(36)}{nanos.with_commas().pad_start(12)} ns a call")
-  since = Clock.monotonic()
-}
 
 // These are the longest names, and differ only at the end. They don't come in order.
 fn name_of(index: Size) -> Text { "{index * 7919 % many}".pad_start(255, 'x') }

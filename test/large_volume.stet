@@ -3,24 +3,12 @@ import lazytime { Volume }
 import random
 import ../device { Device }
 import ../simulated_disk { SimulatedDisk }
+import ./support { ensure, numbers, report, start }
 
 const file_count = 1_000_000
 
 // Only every tenth file has contents, since the simulated disk keeps them in memory.
 const spacing = 10
-const start = Moment.from_seconds(1_800_000_000)
-
-data Wrong { what: Text }
-
-fn ensure(is_right: Bool, what: Str) {
-  if not is_right { fail Wrong { what } }
-}
-
-fn report(label: Str, calls: Size, edit since: MonotonicTime) {
-  nanos = (Clock.monotonic() - since).micros() * 1000 / calls
-  Console.print("{label.pad_end(36)}{nanos.with_commas().pad_start(12)} ns a call")
-  since = Clock.monotonic()
-}
 
 fn fill() -> Volume {
   lazytime.format(file_count, 1)
@@ -90,7 +78,7 @@ fn main() {
     report("changes_since", 1, edit since)
 
     // The edits end inside a group of 256 files, which is listed whole.
-    expected = List.filled_by((file_count / 2).round_up(256), file => file)
+    expected = numbers(0, (file_count / 2).round_up(256))
     ensure(changes.present == expected, "the wrong files were listed")
     volume = renew(volume)
     since = Clock.monotonic()

@@ -3,8 +3,8 @@
 import lazytime { Volume }
 import random
 import ../device { Device, block_size }
+import ./support { start }
 
-const start = Moment.from_seconds(1_800_000_000)
 const text = List.filled(100_000, u8('x'))
 const zeros = [u8(0); block_size]
 const batches = 10
