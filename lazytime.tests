@@ -1,8 +1,8 @@
 import ./simulated_disk { SimulatedDisk }
+import ./test/support { numbers }
+import ./tests/helpers { at, volume_with_files }
 
 with Device = SimulatedDisk.new(1000)
-
-fn at(time: Duration) -> Moment { Moment.epoch() + time }
 
 test "created files are there at the next mount" {
   format(40, 1)
@@ -12,7 +12,7 @@ test "created files are there at the next mount" {
   volume.unmount()
 
   var again = mount()
-  expect again.files() == List.filled_by(40, file => file)
+  expect again.files() == numbers(0, 40)
   expect again.stat(39) == Status { size: 0, accessed: 4000, changed: 4000 }
   expect again.stat(40) fails :no_such_file
 }
@@ -57,15 +57,6 @@ test "a change that the device fails ends the mount" {
   expect volume.create(at(0s)) fails :device_failed
   expect volume.create(at(0s)) fails :needs_remount
   expect volume.stat(0) fails :needs_remount
-}
-
-// Returns a volume whose files each hold "old" as of time 0, with nothing left to save.
-fn volume_with_files(count: u32) -> Volume {
-  format(count, 1, blocks_per_group: 2)
-  var volume = mount()
-  for _ in 0..count { volume.write(volume.create(at(0s)), 0, "old", at(0s)) }
-  volume.sync()
-  volume
 }
 
 fn blocks_written_since(writes: Int) -> List<Size> {
@@ -131,7 +122,7 @@ test "a file can be emptied and written again on a full disk" with Device = Simu
 }
 
 test "reads move the access time, and neither write nor flush" {
-  var volume = volume_with_files(40)
+  var volume = volume_with_files(40, blocks_per_group: 2)
   before = (Device.writes, Device.flushes)
   for file in 0..40 { _ = volume.read_all(file, at(1000h)) }
   expect (Device.writes, Device.flushes) == before
@@ -149,7 +140,7 @@ test "a read that the device fails leaves the volume usable" {
 }
 
 test "held times are saved free with a neighbor's record" {
-  var volume = volume_with_files(40)
+  var volume = volume_with_files(40, blocks_per_group: 2)
   _ = volume.read_all(0, at(1s))
   volume.write(1, 0, "new", at(2s))
   volume.touch(32, at(2s))
@@ -163,7 +154,7 @@ test "held times are saved free with a neighbor's record" {
 }
 
 test "unmounting saves the held times, and syncing contents doesn't" {
-  var volume = volume_with_files(40)
+  var volume = volume_with_files(40, blocks_per_group: 2)
   _ = volume.read_all(33, at(1s))
   volume.write(0, 0, "new", at(2s))
   volume.sync_contents()
@@ -194,7 +185,7 @@ test "every kind of change shows a later time, though the clock stands still" {
 }
 
 test "aged times are flushed in block order, and younger ones wait" {
-  var volume = volume_with_files(160)
+  var volume = volume_with_files(160, blocks_per_group: 2)
   for file in [130, 3, 70, 4] { _ = volume.read_all(file, at(1m)) }
   _ = volume.read_all(40, at(30m))
 
@@ -253,17 +244,15 @@ test "setting the clock back doesn't keep a time in memory" {
   expect saved_times(0).accessed == 9000h.micros()
 }
 
-fn numbers(first: Size, end: Size) -> List<Size> { List.filled_by(end - first, at => first + at) }
-
 test "only a group's first change writes the map" {
-  var volume = volume_with_files(100)
+  var volume = volume_with_files(100, blocks_per_group: 2)
   writes = Device.writes
   for file in 0..100 { volume.touch(file, at(1s)) }
   expect blocks_written_since(writes) == [layout.map_block, layout.map_block]
 }
 
 test "a crash puts the changed groups in doubt, until each file changes again" {
-  var volume = volume_with_files(140)
+  var volume = volume_with_files(140, blocks_per_group: 2)
   _ = volume.read_all(0, at(1s))
   volume.write(139, 0, "new", at(1s))
   Device.cut_power(:keep_all)
@@ -280,7 +269,7 @@ test "a crash puts the changed groups in doubt, until each file changes again" {
 }
 
 test "a group is unmarked once it has been quiet for the whole age" {
-  var volume = volume_with_files(100)
+  var volume = volume_with_files(100, blocks_per_group: 2)
   for file in [0, 64] { volume.touch(file, at(1m)) }
   volume.touch(65, at(30m))
   _ = volume.read_all(32, at(30m))
@@ -291,7 +280,7 @@ test "a group is unmarked once it has been quiet for the whole age" {
 }
 
 test "a group that only seems quiet, because the clock went back, stays marked" {
-  var volume = volume_with_files(33)
+  var volume = volume_with_files(33, blocks_per_group: 2)
   volume.touch(32, at(10h))
   volume.touch(0, at(1h))
   volume.flush_aged(at(10h))
@@ -316,7 +305,7 @@ test "groups grow until the map fits in its block" with Device = SimulatedDisk.n
 }
 
 test "a map that marks a group past the last is refused" {
-  _ = volume_with_files(64)
+  _ = volume_with_files(64, blocks_per_group: 2)
   var bytes = [u8(0); block_size]
   bytes[0] = 0b10
   blocks.write(layout.map_block, bytes)
@@ -342,7 +331,7 @@ test "without a crash, a backup hears of exactly what changed, even within a tic
 }
 
 test "a backup hears once of an edit whose time was lost, however many mounts later" {
-  var volume = volume_with_files(100)
+  var volume = volume_with_files(100, blocks_per_group: 2)
   before = volume.changes_since(none).checkpoint
   volume.write(70, 0, "new", at(1s))
   volume.sync_contents()
@@ -371,7 +360,7 @@ test "a backup hears that a crash undid what it had copied" {
 }
 
 test "a backup hears of an edit after a crash that also set the clock back" {
-  var volume = volume_with_files(100)
+  var volume = volume_with_files(100, blocks_per_group: 2)
   volume.touch(0, at(9000h))
   before = volume.changes_since(none).checkpoint
   Device.cut_power(:lose_all)
@@ -427,7 +416,7 @@ test "a recovery is durable, so the next crash doesn't doubt the same files agai
 }
 
 test "a format is durable, and keeps none of the old volume's marks" {
-  var volume = volume_with_files(100)
+  var volume = volume_with_files(100, blocks_per_group: 2)
   volume.touch(99, at(1s))
   format(1, 2)
   Device.cut_power(:lose_all)

@@ -206,7 +206,7 @@ fn Model.check_backups(edit self, edit disk: SimulatedDisk) {
   }
 }
 
-fn start(seed: u64) -> (Model, SimulatedDisk) {
+fn begin(seed: u64) -> (Model, SimulatedDisk) {
   var model = Model { rng: random.new(seed), volume_id: seed }, disk = SimulatedDisk.new(100)
   with Device = edit disk {
     lazytime.format(file_count, seed, blocks_per_group: u32(1 + seed % 2))
@@ -247,13 +247,13 @@ fn Model.renew_id(edit self, edit disk: SimulatedDisk) {
 }
 
 test "the promises hold through a long run without failures" (seed: u64) {
-  var (model, disk) = start(seed)
+  var (model, disk) = begin(seed)
   expect model.run_session(edit disk, 300)
   model.check_backups(edit disk)
 }
 
 test "the promises hold through one crash after another, even during recovery" (seed: u64) {
-  var (model, disk) = start(seed)
+  var (model, disk) = begin(seed)
   for _ in 0..12 {
     disk.fail_after(model.rng.below(model.pick([15, 150])))
     _ = model.run_session(edit disk, 40)
@@ -264,7 +264,7 @@ test "the promises hold through one crash after another, even during recovery" (
 }
 
 test "the promises hold wherever the power fails" {
-  (first_model, first_disk) = start(u64(each(0..6)))
+  (first_model, first_disk) = begin(u64(each(0..6)))
   var calls = 0, is_finished = false
   while not is_finished {
     var model = copy first_model, disk = copy first_disk
@@ -284,7 +284,7 @@ test "the promises hold wherever the power fails" {
 
 // The proofs leave this out, since they take what a mount reads to be durable.
 test "the promises hold if the program stops, and the power fails before the next one flushes" {
-  (first_model, first_disk) = start(u64(each(0..4)))
+  (first_model, first_disk) = begin(u64(each(0..4)))
   var calls = 0, is_finished = false
   while not is_finished {
     var model = copy first_model, disk = copy first_disk
@@ -309,7 +309,7 @@ test "the promises hold if the program stops, and the power fails before the nex
 }
 
 test "the promises hold while earlier mounts go on making calls" (seed: u64) {
-  var (model, disk) = start(seed)
+  var (model, disk) = begin(seed)
 
   // Each has the model as it last knew it, which is what it may still answer from.
   var earlier = List<(Model, Volume)>()
@@ -336,7 +336,7 @@ test "the promises hold while earlier mounts go on making calls" (seed: u64) {
 }
 
 test "the promises hold through restores of images that were taken at any moment" (seed: u64) {
-  var (model, disk) = start(seed)
+  var (model, disk) = begin(seed)
   var images = List<(Model, SimulatedDisk)>()
   for _ in 0..8 {
     disk.fail_after(model.rng.below(150))
@@ -357,7 +357,7 @@ test "the promises hold through restores of images that were taken at any moment
 
 test "a format that's cut short leaves the old volume, none, or the new one" (cut: PowerCut) {
   for calls in 0..=10 {
-    var (_, disk) = start(0)
+    var (_, disk) = begin(0)
     disk.fail_after(calls)
     with Device = edit disk {
       lazytime.format(file_count, 1) catch :device_failed {}

@@ -4,7 +4,7 @@ import sim
 import tasks
 import ../device { Device, block_size }
 import ../simulated_disk { SimulatedDisk }
-import ./helpers { fill_disk, listed, office, start }
+import ./helpers { fill_disk, listed, office, start, volume_with_files }
 
 with Device = SimulatedDisk.new(1000)
 
@@ -66,10 +66,7 @@ fn succeeds_late(stop: Stop, work: fn() fails Problem) -> Bool {
 
 // Returns a volume of 100 files that holds a change time for 1 and an access time for 2.
 fn volume_with_held_times() -> (Volume, Checkpoint) {
-  lazytime.format(256, 7, blocks_per_group: 1)
-  var volume = lazytime.mount()
-  for _ in 0..100 { volume.write(volume.create(start), 0, "o", start) }
-  volume.sync()
+  var volume = volume_with_files(100, text: "o", room: 256)
   checkpoint = volume.changes_since(none).checkpoint
   volume.touch(1, start + 1m)
   _ = volume.read_all(2, start + 1m)

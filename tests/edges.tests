@@ -4,10 +4,8 @@ import random
 import ../device { Device, block_size, sector_size }
 import ../inner/layout { first_record_block, record_size }
 import ../simulated_disk { SimulatedDisk }
-import ./helpers { office }
+import ./helpers { office, start }
 import ./tree_helpers { walk }
-
-const start = Moment.epoch()
 
 test "a volume with no room for files still mounts" with Device = SimulatedDisk.new(2) {
   lazytime.format(0, 1)

@@ -4,7 +4,8 @@ import json { Json }
 import lazytime { FolderCheckpoint, Volume }
 import ../device { Device }
 import ../simulated_disk { SimulatedDisk }
-import ./helpers { files_below, listed, office, start }
+import ../test/support { numbers }
+import ./helpers { listed, office, start }
 
 with Device = SimulatedDisk.new(100)
 
@@ -33,7 +34,7 @@ test "a first list has everything inside, the next has nothing, and neither leav
   before = (Device.writes, Device.flushes, volume.stat(0))
   expect listed_in(edit volume, "/docs", none) == ([0, 1, 2, 3], [])
   expect listed_in(edit volume, "/docs/sub", none) == ([2, 3], [])
-  expect listed_in(edit volume, "/", none) == (files_below(8), [])
+  expect listed_in(edit volume, "/", none) == (numbers(0, 8), [])
 
   // The call takes no clock, so a read shows the volume that a second has passed.
   _ = volume.read_all(1, start + 1s)
@@ -83,7 +84,7 @@ test "after a crash, only the doubted numbers that are inside are present" {
   volume.sync_contents()
   Device.cut_power(:lose_all)
   volume = lazytime.mount()
-  expect listed_in(edit volume, "/docs", checkpoint) == ([0, 1, 2, 3], files_below(32)[4..])
+  expect listed_in(edit volume, "/docs", checkpoint) == ([0, 1, 2, 3], numbers(4, 32))
 }
 
 test "a bad path, a superseded mount and a foreign checkpoint are refused, without a write" {
@@ -117,7 +118,7 @@ test "a new file doesn't put its 100,000 neighbors in the list, or in the checkp
   for name in 0..100_000 { _ = volume.make(:file, "/docs/sub/{name}", start) }
   volume.sync()
   first = volume.folder_changes_since("/docs", none)
-  expect first.present == files_below(4) + files_below(100_009)[9..] and first.gone == []
+  expect first.present == numbers(0, 4) + numbers(9, 100_009) and first.gone == []
   expect first.checkpoint.folders.size == 2
 
   expect volume.make(:file, "/docs/sub/new.txt", start) == 100_009

@@ -1,30 +1,33 @@
-// What the tests of second mounts, restores and names share.
-import lazytime { Checkpoint, Volume }
-import ../device { Device }
+// The clock and the volumes that most of the tests start from.
+import lazytime { Checkpoint, GroupSize, Volume }
 
 pub const start = Moment.epoch()
 
-// Returns the first mount of a volume with id 7, and two groups of 32 files. Each file has ten
-// bytes of 1, and there's nothing left to save.
-pub fn synced_volume() -> Volume {
-  lazytime.format(64, 7, blocks_per_group: 1)
+pub fn at(time: Duration) -> Moment { start + time }
+
+// Returns the first mount of a volume with id 7, whose files each hold `text`. There's nothing left
+// to save. It has no number to spare unless it's given more `room`.
+pub fn volume_with_files(
+  count: u32,
+  text: Str = "old",
+  room: u32? = none,
+  blocks_per_group: GroupSize = 1,
+  now: Moment = start,
+) -> Volume {
+  lazytime.format(room else count, 7, blocks_per_group)
   var volume = lazytime.mount()
-  for _ in 0..64 { volume.write(volume.create(start), 0, ten_bytes(1), start) }
+  for _ in 0..count { volume.write(volume.create(now), 0, text, now) }
   volume.sync()
   volume
 }
-
-pub fn ten_bytes(byte: u8) -> List<u8> { List.filled(10, byte) }
-
-pub fn files_below(end: Size) -> List<Size> { List.filled_by(end, file => file) }
 
 // Returns a synced volume with /docs (0), /docs/a.txt (1), /docs/sub (2), /docs/sub/b.txt (3) and
 // /archive (4), and a backup's checkpoint. A `gap` puts that many unnamed files between each two.
 pub fn office(gap: Size = 0, file_count: u32 = 256) -> (Volume, Checkpoint) {
   lazytime.format(file_count, 7, blocks_per_group: 1)
   var volume = lazytime.mount()
-  for at, path in ["/docs", "/docs/a.txt", "/docs/sub", "/docs/sub/b.txt", "/archive"] {
-    if at > 0 {
+  for index, path in ["/docs", "/docs/a.txt", "/docs/sub", "/docs/sub/b.txt", "/archive"] {
+    if index > 0 {
       for _ in 0..gap { _ = volume.create(start) }
     }
 

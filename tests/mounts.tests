@@ -3,28 +3,29 @@ import lazytime { Volume }
 import ../device { Device }
 import ../inner/layout { header_block }
 import ../simulated_disk { SimulatedDisk }
-import ./helpers { files_below, listed, office, start, synced_volume, ten_bytes }
+import ../test/support { numbers }
+import ./helpers { listed, office, start, volume_with_files }
 
 with Device = SimulatedDisk.new(1000)
 
 test "an earlier mount can't make an edit that a later one's backup would miss" {
-  var earlier = synced_volume()
+  var earlier = volume_with_files(64)
   var later = lazytime.mount()
   checkpoint = later.changes_since(none).checkpoint
   later.unmount()
 
   before = (Device.writes, Device.flushes)
-  expect earlier.write(0, 0, ten_bytes(2), start) fails :superseded
+  expect earlier.write(0, 0, "new", start) fails :superseded
   expect (Device.writes, Device.flushes) == before
 
   var next = lazytime.mount()
-  expect next.read_all(0, start) == ten_bytes(1)
+  expect next.read_all(0, start) == "old".bytes
   changes = next.changes_since(checkpoint)
   expect changes.present == [] and changes.gone == []
 }
 
 test "an earlier mount can't take the blocks that a later one gave to another file" {
-  var earlier = synced_volume()
+  var earlier = volume_with_files(64)
   var later = lazytime.mount()
   bytes = List.filled(5000, u8(2))
   later.write(1, 0, bytes, start)
@@ -34,21 +35,21 @@ test "an earlier mount can't take the blocks that a later one gave to another fi
   expect earlier.unmount() fails :superseded
 
   var next = lazytime.mount()
-  expect next.read_all(1, start) == bytes and next.read_all(40, start) == ten_bytes(1)
+  expect next.read_all(1, start) == bytes and next.read_all(40, start) == "old".bytes
 }
 
 test "a mount can't write to the volume that a format put in its place" {
-  var earlier = synced_volume()
+  var earlier = volume_with_files(64)
   lazytime.format(64, 8, blocks_per_group: 1)
   expect earlier.touch(0, start) fails :superseded
   expect lazytime.mount().files() == []
 }
 
 test "a new id supersedes a mount, and keeps its files" {
-  var earlier = synced_volume()
+  var earlier = volume_with_files(64)
   lazytime.renew_id(8)
   expect earlier.touch(0, start) fails :superseded
-  expect lazytime.mount().files() == files_below(64)
+  expect lazytime.mount().files() == numbers(0, 64)
 }
 
 // Every call that reads the header, apart from `unmount`.
@@ -80,13 +81,13 @@ fn make_call(edit volume: Volume, call: Call, edit into: [u8]) {
     :move => volume.move(0, "/report", start)
     :list => _ = volume.list("/", start)
     :remove => volume.remove(0, start)
-    :overwrite => volume.write(0, 0, ten_bytes(3), start)
-    :append => volume.write(0, 10, ten_bytes(3), start)
-    :shorten => volume.resize(0, 5, start)
+    :overwrite => volume.write(0, 0, "new", start)
+    :append => volume.write(0, 3, "new", start)
+    :shorten => volume.resize(0, 2, start)
     :lengthen => volume.resize(0, 5000, start)
     :touch => volume.touch(0, start)
     :read => _ = volume.read(0, 0, edit into, start)
-    :read_past_end => _ = volume.read(0, 10, edit into, start)
+    :read_past_end => _ = volume.read(0, 3, edit into, start)
     :read_all => _ = volume.read_all(0, start)
     :changes_since => _ = volume.changes_since(none)
     :folder_changes_since => _ = volume.folder_changes_since("/", none)
@@ -99,7 +100,7 @@ fn make_call(edit volume: Volume, call: Call, edit into: [u8]) {
 
 // Checks that this call finds the mount superseded, and that every call after it is refused too.
 fn expect_superseded(take volume: Volume, first: Call) {
-  var into = ten_bytes(0)
+  var into = [u8(0); 10]
   before = (Device.writes, Device.flushes)
   expect make_call(edit volume, first, edit into) fails :superseded
 
@@ -114,26 +115,26 @@ fn expect_superseded(take volume: Volume, first: Call) {
   }
 
   expect volume.unmount() fails :superseded
-  expect (Device.writes, Device.flushes) == before and into == ten_bytes(0)
+  expect (Device.writes, Device.flushes) == before and into == [u8(0); 10]
 }
 
 test "every call of an earlier mount is refused, and the later one treats it as crashed" {
-  var earlier = synced_volume()
+  var earlier = volume_with_files(64)
   earlier.remove(63, start)
   earlier.sync()
   checkpoint = earlier.changes_since(none).checkpoint
-  earlier.write(0, 0, ten_bytes(2), start)
+  earlier.write(0, 0, "new", start)
 
   var later = lazytime.mount()
   expect_superseded(earlier, each(Call.all))
   changes = later.changes_since(checkpoint)
-  expect changes.present == files_below(32) and changes.gone == []
+  expect changes.present == numbers(0, 32) and changes.gone == []
 }
 
 type Takeover = mount | unfinished_mount | format | unfinished_format | renew_id
 
 test "every call is refused, whatever took the device and whatever the mount was holding" {
-  var earlier = synced_volume()
+  var earlier = volume_with_files(64)
   earlier.remove(63, start)
   if each(false, true) { earlier.sync() }
 
@@ -159,7 +160,7 @@ test "every call is refused, whatever took the device and whatever the mount was
 }
 
 test "a change that can't read the header ends the mount, and writes nothing" {
-  var volume = synced_volume()
+  var volume = volume_with_files(64)
   before = (Device.writes, Device.flushes)
   Device.read.answer_next(each(:failed, :timed_out, :canceled, :malformed))
   expect volume.touch(0, start) fails :device_failed
@@ -168,7 +169,7 @@ test "a change that can't read the header ends the mount, and writes nothing" {
 }
 
 test "a call reads the header just once" {
-  var volume = synced_volume(), into = ten_bytes(0)
+  var volume = volume_with_files(64), into = [u8(0); 10]
   volume.remove(63, start)
   reads = Device.read.calls.size
   make_call(edit volume, each(Call.all), edit into)
@@ -176,7 +177,7 @@ test "a call reads the header just once" {
 }
 
 test "a mount that fails before it writes doesn't supersede an earlier one" {
-  var earlier = synced_volume()
+  var earlier = volume_with_files(64)
   Device.fail_after(each(0..4))
   expect lazytime.mount() fails :device_failed
   Device.repair()
@@ -184,12 +185,12 @@ test "a mount that fails before it writes doesn't supersede an earlier one" {
 }
 
 test "an earlier mount gives a backup no list, and its last checkpoint hides no later edit" {
-  var earlier = synced_volume()
+  var earlier = volume_with_files(64)
   earlier.touch(0, start + 9000h)
   earlier.sync()
   checkpoint = earlier.changes_since(none).checkpoint
   var later = lazytime.mount()
-  later.write(40, 0, ten_bytes(2), start)
+  later.write(40, 0, "new", start)
 
   changes = later.changes_since(checkpoint)
   expect changes.present == [40]
@@ -197,7 +198,7 @@ test "an earlier mount gives a backup no list, and its last checkpoint hides no 
 }
 
 test "a backup's list that can't read the header isn't a look, and can be tried again" {
-  var volume = synced_volume()
+  var volume = volume_with_files(64)
   Device.read.answer_next(each(:failed, :timed_out, :canceled, :malformed))
   if each(true, false) {
     expect volume.changes_since(none) fails :device_failed
@@ -206,7 +207,7 @@ test "a backup's list that can't read the header isn't a look, and can be tried 
   }
 
   volume.touch(0, start + 1us)
-  expect volume.stat(0).changed == 0 and volume.changes_since(none).present == files_below(64)
+  expect volume.stat(0).changed == 0 and volume.changes_since(none).present == numbers(0, 64)
 }
 
 test "an earlier mount doesn't go by its own names, even to refuse a call or to do nothing" {
@@ -228,7 +229,7 @@ test "an earlier mount doesn't go by its own names, even to refuse a call or to 
 
 test "an earlier mount doesn't go by its own files, even to refuse a call or to do nothing" {
   lazytime.format(256, 7, blocks_per_group: 1)
-  var earlier = lazytime.mount(), into = ten_bytes(0)
+  var earlier = lazytime.mount(), into = [u8(0); 10]
   _ = earlier.make(:file, "/log", start)
   _ = earlier.make(:folder, "/d", start)
   _ = earlier.make(:file, "/d/k", start)

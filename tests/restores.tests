@@ -3,14 +3,15 @@ import lazytime { Checkpoint }
 import ../device { Device, block_size }
 import ../inner/layout { header_block }
 import ../simulated_disk { PowerCut, SimulatedDisk }
-import ./helpers { files_below, start, synced_volume, ten_bytes }
+import ../test/support { numbers }
+import ./helpers { start, volume_with_files }
 
 test "a backup that was taken after a disk's image is refused once that's restored" {
   var disk = SimulatedDisk.new(100)
-  var volume = with Device = edit disk { synced_volume() }
+  var volume = with Device = edit disk { volume_with_files(64) }
   image = copy disk
   stale = with Device = edit disk {
-    volume.write(0, 0, ten_bytes(2), start)
+    volume.write(0, 0, "new", start)
     checkpoint = volume.changes_since(none).checkpoint
     volume.unmount()
     checkpoint
@@ -30,7 +31,7 @@ test "a backup that was taken after a disk's image is refused once that's restor
     }
 
     full = volume.changes_since(none)
-    expect full.present == files_below(64) and volume.read_all(0, start) == ten_bytes(1)
+    expect full.present == numbers(0, 64) and volume.read_all(0, start) == "old".bytes
     expect full.checkpoint.volume_id == 8
 
     volume.touch(40, start)
@@ -42,8 +43,8 @@ test "a backup that was taken after a disk's image is refused once that's restor
 test "wherever the power fails, a new id costs no file and no doubt" (cut: PowerCut) {
   var crashed = SimulatedDisk.new(100)
   with Device = edit crashed {
-    var volume = synced_volume()
-    volume.write(0, 0, ten_bytes(2), start)
+    var volume = volume_with_files(64)
+    volume.write(0, 0, "new", start)
     volume.sync_contents()
   }
 
@@ -64,8 +65,8 @@ test "wherever the power fails, a new id costs no file and no doubt" (cut: Power
       var volume = lazytime.mount()
       id = volume.changes_since(none).checkpoint.volume_id
       expect id == 8 or (id == 7 and not is_renewed)
-      expect volume.files() == files_below(64) and volume.stale_files() == files_below(32)
-      expect volume.read_all(0, start) == ten_bytes(2)
+      expect volume.files() == numbers(0, 64) and volume.stale_files() == numbers(0, 32)
+      expect volume.read_all(0, start) == "new".bytes
     }
 
     calls += 1
@@ -76,30 +77,30 @@ test "wherever the power fails, a new id costs no file and no doubt" (cut: Power
 }
 
 test "a new id leaves each file's times as they were" with Device = SimulatedDisk.new(100) {
-  var volume = synced_volume()
+  var volume = volume_with_files(64)
   volume.touch(0, start + 1s)
   volume.sync_contents()
   Device.cut_power(:lose_all)
   volume = lazytime.mount()
   volume.touch(1, start + 2s)
   _ = volume.read_all(40, start + 3s)
-  before = files_below(64).map(file => volume.stat(file))
+  before = numbers(0, 64).map(file => volume.stat(file))
   volume.unmount()
 
   lazytime.renew_id(8)
   volume = lazytime.mount()
-  expect files_below(64).map(file => volume.stat(file)) == before
+  expect numbers(0, 64).map(file => volume.stat(file)) == before
 }
 
 test "the id that a volume has is refused, and its mount goes on"
     with Device = SimulatedDisk.new(100) {
-  var volume = synced_volume()
+  var volume = volume_with_files(64)
   before = (Device.writes, Device.flushes)
   expect lazytime.renew_id(7) fails :same_volume_id
   expect (Device.writes, Device.flushes) == before
 
-  volume.write(0, 0, ten_bytes(2), start)
-  expect volume.read_all(0, start) == ten_bytes(2) and volume.unmount() succeeds
+  volume.write(0, 0, "new", start)
+  expect volume.read_all(0, start) == "new".bytes and volume.unmount() succeeds
 }
 
 test "a blank device can't be given an id" {
@@ -121,7 +122,7 @@ test "a damaged header can't be given an id" with Device = SimulatedDisk.new(100
 }
 
 test "ids that differ in any one bit are different ids" with Device = SimulatedDisk.new(100) {
-  var volume = synced_volume()
+  var volume = volume_with_files(64)
   real = volume.changes_since(none).checkpoint
   other_id = real.volume_id ^ (1 << each(0..64))
   expect volume.changes_since(Checkpoint { ..real, volume_id: other_id }) fails :foreign_checkpoint

@@ -3,14 +3,13 @@ import lazytime { Checkpoint, FolderCheckpoint, Options, Status, Tick, Volume }
 import random
 import ../device { Device }
 import ../simulated_disk { SimulatedDisk }
+import ./helpers { at }
 
 with Device = SimulatedDisk.new(100)
 
 const ticks: List<Tick> = [1us, 7us, 1ms, 4ms, 1s]
 const clock_moves = [0s, 0s, 0s, 1us, 5us, 123us, 3ms, 1s, -2us, -5ms]
 const file_count = 3
-
-fn at(time: Duration) -> Moment { Moment.epoch() + time }
 
 type Model {
   rng: random.Rng,

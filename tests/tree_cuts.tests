@@ -4,7 +4,8 @@ import ../demo/backup { Backup }
 import ../demo/folder_backup { FolderBackup }
 import ../device { Device }
 import ../simulated_disk { PowerCut, SimulatedDisk }
-import ./helpers { files_below, fill_disk, office, start }
+import ../test/support { numbers }
+import ./helpers { fill_disk, office, start }
 import ./tree_helpers { Node, Nodes, back_up, back_up_folder, unnamed, walk }
 
 type Work = save | save_and_sync | save_unnamed | move_twice | move_twice_and_back_up
@@ -82,7 +83,7 @@ fn cut_everywhere(gap: Size, work: Work, check: fn(Volume, Nodes, Bool)) {
 
 // The unnamed files that `office` makes.
 fn gap_files(gap: Size) -> List<Size> {
-  files_below(4 * (gap + 1)).filter(file => file % (gap + 1) != 0)
+  numbers(0, 4 * (gap + 1)).filter(file => file % (gap + 1) != 0)
 }
 
 test "a document that's saved by replacing it is the old one or the new one, whole" {
