@@ -121,6 +121,18 @@ test "a file can be emptied and written again on a full disk" with Device = Simu
   expect volume.read_all(3, at(1s)) == bytes
 }
 
+test "a pruned disk refuses growth until enough of its free blocks are in a row"
+    with Device = SimulatedDisk.new(20) {
+  now = at(9h)
+  var volume = volume_with_files(10, text: "o", room: 256, now: now)
+  for file in 0..10 by 2 { volume.remove(file, now) }
+  expect volume.space.block_count() == 5
+  expect volume.resize(1, 4097, now) fails :disk_full and volume.resize(1, 4096, now) succeeds
+
+  volume.remove(9, now)
+  expect volume.resize(1, 12_288, now) succeeds and volume.resize(1, 12_289, now) fails :disk_full
+}
+
 test "reads move the access time, and neither write nor flush" {
   var volume = volume_with_files(40, blocks_per_group: 2)
   before = (Device.writes, Device.flushes)

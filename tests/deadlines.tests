@@ -4,7 +4,7 @@ import sim
 import tasks
 import ../device { Device, block_size }
 import ../simulated_disk { SimulatedDisk }
-import ./helpers { fill_disk, listed, office, start, volume_with_files }
+import ./helpers { at, fill_disk, listed, office, start, volume_with_files }
 
 with Device = SimulatedDisk.new(1000)
 
@@ -196,6 +196,46 @@ test "a late unmount still saves the held times" {
   expect succeeds_late(each(Stop.all), () => (mounted.take() else panic("it's mounted")).unmount())
   var next = lazytime.mount()
   expect next.stale_files() == [] and next.stat(2).accessed == 1m.micros()
+}
+
+test "lateness comes ahead of a change's other refusals, but doesn't stop a call that only reads" {
+  now = at(9h)
+  var volume = volume_with_files(2, text: "o", room: 256, now: now)
+  expect not succeeds_late(:deadline, () => volume.touch(200, now))
+  expect succeeds_late(:deadline, () => { _ = volume.read_all(200, now) }) fails :no_such_file
+  expect succeeds_late(:deadline, () => { _ = volume.list("/", now) })
+  expect succeeds_late(:deadline, () => { _ = volume.changes_since(none) })
+}
+
+test "a call inside the caller's own cleanup isn't late while that has time left" {
+  now = at(9h)
+  var volume = volume_with_files(2, text: "o", room: 256, now: now)
+  expect succeeds_late(:deadline, () => as_cleanup(() => volume.write(0, 0, "x", now)))
+  expect volume.read_all(0, now) == "x".bytes
+}
+
+// Runs `work` in a task that's 6 s past its deadline, when its cleanups have no time left.
+fn succeeds_after_cleanup_time(work: fn() fails Problem) -> Bool {
+  succeeds_late(:deadline, () => {
+    expect tasks.uncanceled(forever, () => tasks.sleep(6s)) is :woke
+    work()
+  })
+}
+
+test "once a cleanup has no time left, a call in it is refused, and an unmount is a crash" {
+  now = at(9h + 1m)
+  var volume = volume_with_files(2, text: "o", room: 256, now: at(9h))
+  volume.touch(0, now)
+  expect not succeeds_after_cleanup_time(() => as_cleanup(() => volume.write(0, 0, "x", now)))
+  expect volume.read_all(0, now) == "o".bytes
+
+  var mounted: Volume? = volume
+  expect not succeeds_after_cleanup_time(
+    () => (mounted.take() else panic("it's mounted")).unmount()
+  )
+  Device.cut_power(:lose_all)
+  var next = lazytime.mount()
+  expect next.stale_files() == [0, 1] and next.stat(0).changed == at(9h).micros()
 }
 
 // Every call that uses the device, apart from `unmount`, in each way that it can go.

@@ -5,14 +5,13 @@ import tasks
 import ../demo/save { save }
 import ../device { Device }
 import ../simulated_disk { PowerCut, SimulatedDisk }
-import ./helpers { fill_disk, start }
+import ./helpers { fill_disk, start, volume_with_files }
 
 // No save here makes more calls to the device than this.
 const max_calls = 30
 
 fn volume_with_document() -> Volume {
-  lazytime.format(256, 7, blocks_per_group: 1)
-  var volume = lazytime.mount()
+  var volume = volume_with_files(0, room: 256)
   _ = volume.make(:folder, "/docs", start)
   volume.write(volume.make(:file, "/docs/a.txt", start), 0, "old", start)
   volume.sync()
@@ -59,6 +58,23 @@ test "a save works after one that didn't fit" with Device = SimulatedDisk.new(10
   expect save_document(edit volume, List.filled(10_000_000, u8(1))) fails :disk_full
   expect document(edit volume) == "old".bytes
   expect_clean_save(edit volume)
+}
+
+test "a save needs its folder but no document, and doesn't empty a folder at the draft's path"
+    with Device = SimulatedDisk.new(1000) {
+  var volume = volume_with_files(0, room: 256)
+  expect save_document(edit volume, "one") fails :no_such_path
+  _ = volume.make(:folder, "/docs", start)
+  expect save_document(edit volume, "one") succeeds
+
+  _ = volume.make(:folder, "/docs/a.tmp", start)
+  kept = volume.make(:file, "/docs/a.tmp/k", start)
+  expect save_document(edit volume, "two") fails :folder_not_empty
+  expect document(edit volume) == "one".bytes
+
+  volume.remove(kept, start)
+  expect save_document(edit volume, "two") succeeds
+  expect document(edit volume) == "two".bytes and volume.files().size == 2
 }
 
 // Tries a save that may meet a power cut, a failed device, a deadline or a full disk, and mounts

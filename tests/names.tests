@@ -4,7 +4,7 @@ import ../device { Device, block_size }
 import ../inner/layout { first_record_block, record_size }
 import ../inner/tree { Link }
 import ../simulated_disk { SimulatedDisk }
-import ./helpers { fill_disk, listed, office, start }
+import ./helpers { at, fill_disk, listed, office, start, volume_with_files }
 
 with Device = SimulatedDisk.new(100)
 
@@ -139,6 +139,22 @@ test "each refusal has its own problem, and writes nothing" {
   expect volume.write(0, 0, each("x", ""), start) fails :is_a_folder
   expect volume.resize(0, each(0, 1), start) fails :is_a_folder
   expect (Device.writes, Device.flushes) == before and listed(edit volume, checkpoint) == ([], [])
+}
+
+test "a call that could be refused in two ways always gets the same one"
+    with Device = SimulatedDisk.new(4) {
+  // These take every number, and their names take the only free block.
+  now = at(9h)
+  var volume = volume_with_files(0, room: 8)
+  expect volume.make(:folder, "/d", now) == 0
+  for file in 1..8 { expect volume.make(:file, "/{file}", now) == file }
+
+  expect volume.make(:file, "/x", now) fails :no_free_record
+  expect volume.move(8, "bad", now) fails :no_such_file
+  expect volume.resize(0, 1 << 37, now) fails :is_a_folder
+  expect volume.resize(1, 1 << 37, now) fails :file_too_large
+  expect volume.write(1, 1 << 37, "", now) succeeds
+  expect volume.write(1, 0, "x", now) fails :disk_full
 }
 
 test "a full disk refuses a name that needs a block, and still removes" {

@@ -77,3 +77,16 @@ test "every due time survives a power cut, whatever the clock and the neighbors 
     }
   }
 }
+
+test "a lone edit costs three writes for its time: a mark, its record and an unmarking" {
+  var volume = volume_with_files(1, text: "o", room: 256, now: at(9h))
+  (writes, flushes) = (Device.writes, Device.flushes)
+  volume.write(0, 0, "x", at(9h + 1m))
+  expect (Device.writes, Device.flushes) == (writes + 2, flushes + 1)
+  volume.flush_aged(at(10h + 1m))
+  expect (Device.writes, Device.flushes) == (writes + 4, flushes + 3)
+
+  Device.cut_power(:lose_all)
+  volume = lazytime.mount()
+  expect volume.stat(0).changed == at(9h + 1m).micros() and volume.stale_files() == []
+}

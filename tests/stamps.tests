@@ -3,7 +3,7 @@ import lazytime { Checkpoint, FolderCheckpoint, Options, Status, Tick, Volume }
 import random
 import ../device { Device }
 import ../simulated_disk { SimulatedDisk }
-import ./helpers { at }
+import ./helpers { at, volume_with_files }
 
 with Device = SimulatedDisk.new(100)
 
@@ -197,4 +197,18 @@ test "a time that was seen in one mount advances in the next, even within its ti
   volume = lazytime.mount()
   volume.touch(file, at(4ms))
   expect volume.stat(file).changed == 4001
+}
+
+test "a removed file's time keeps stamps ahead of a corrected clock, even in the next mount" {
+  var volume = volume_with_files(2, text: "", room: 256, now: at(9h))
+  volume.touch(0, at(19h))
+  volume.remove(0, at(19h))
+  volume.unmount()
+
+  volume = lazytime.mount()
+  _ = volume.read_all(1, at(9h + 1m))
+  expect volume.create(at(9h + 1m)) == 0
+  ahead = at(19h).micros()
+  expect volume.stat(1) == Status { size: 0, accessed: ahead, changed: at(9h).micros() }
+  expect volume.stat(0) == Status { size: 0, accessed: ahead + 1, changed: ahead + 1 }
 }
