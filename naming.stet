@@ -207,18 +207,3 @@ fn Volume.release_name(edit self, file: FileNumber, sector: Sector) {
   @space.release_sector(sector)
   @tree.remove(file)
 }
-
-// Reads the tree, and removes a file that a crash left half replaced. The move marked its group, so
-// it's in doubt, and `start` saves its record before anything can use its number or its space.
-fn Volume.load_names(edit self) {
-  (names, replaced) = name_blocks.load(@contents)
-  @tree = names
-  for file in replaced {
-    if not @backlog.has_change(file / records_per_block) { fail Problem.damaged }
-    contents = @contents_of(file)
-    @space.shrink(contents, 0)
-    if contents.name_sector is some(sector) { @space.release_sector(sector) }
-    @contents[file] = none
-    @vacant.add(file)
-  }
-}
