@@ -194,16 +194,3 @@ fn Volume.save_name(edit self, file: FileNumber, sector: Sector, take link: Link
   @save_record(file, Contents { ..contents, name_sector: sector })
   @disk.flush()
 }
-
-// Frees the name of a file whose record has just been written as vacant.
-fn Volume.release_name(edit self, file: FileNumber, sector: Sector) {
-  proved require @is_writing()
-
-  claim never fails Problem.too_late
-  claim if succeeds { @is_writing() }
-
-  // Until that record is durable, a crash would give the sector back to this file.
-  if @disk.is_dirty { @disk.flush() }
-  @space.release_sector(sector)
-  @tree.remove(file)
-}
