@@ -1,4 +1,4 @@
-// The terms that the claims in lazytime.stet and proved.stet use, and the lemmas about a crash.
+// The terms that this module's claims and proved.stet use, and the lemmas about a crash.
 part of lazytime
 
 // Lets the laws in proved.stet speak of a volume's times.
