@@ -37,16 +37,21 @@ test "a device without a volume, or without room for one, is refused" {
   expect mount() fails :not_formatted
 }
 
+fn overwrite_header(header: Header) {
+  var disk = Disk.erase_header()
+  save_header(edit disk, header)
+}
+
 test "a header that doesn't fit its records or its device is refused" {
   format(40, 1)
   var volume = mount()
   _ = volume.create(at(0s))
 
-  save_header(Header { ..volume.header, mount: 0 })
+  overwrite_header(Header { ..volume.header, mount: 0 })
   expect mount() fails :damaged
-  save_header(Header { ..volume.header, block_count: 1001 })
+  overwrite_header(Header { ..volume.header, block_count: 1001 })
   expect mount() fails :damaged
-  save_header(Header { ..volume.header, mount: 0xffff_ffff })
+  overwrite_header(Header { ..volume.header, mount: 0xffff_ffff })
   expect mount() fails :too_many_mounts
 }
 

@@ -31,12 +31,11 @@ pub fn format(file_count: u32, volume_id: u64, blocks_per_group: GroupSize = 8) 
   if blocks.is_late() { fail Problem.too_late }
 
   // The old header goes first and the new one comes last, so half a volume is never mounted.
+  var disk = Disk.erase_header()
   zeros = [u8(0); block_size]
-  blocks.write(layout.header_block, zeros)
-  blocks.flush()
   for block in layout.map_block..header.first_data_block() { blocks.write(block, zeros) }
-  blocks.flush()
-  save_header(header)
+  disk.flush()
+  save_header(edit disk, header)
 }
 
 // Gives the volume another id, so that every earlier checkpoint is refused and every earlier mount
@@ -58,8 +57,7 @@ pub fn renew_id(volume_id: u64) fails Problem uses Device {
   var disk = Disk.new()
   header = load_header(edit disk)
   if header.volume_id == volume_id { fail Problem.same_volume_id }
-  disk.write(layout.header_block, layout.encode_header(Header { ..header, volume_id }))
-  disk.flush()
+  save_header(edit disk, Header { ..header, volume_id })
 }
 
 // Reads every record and name into memory, and recovers from a crash if there was one. An earlier
@@ -233,8 +231,7 @@ internal fn Volume.start(edit self) {
   @begin_writing()
 
   // The mount's number is durable before any record or caller has it, so it's never used twice.
-  @disk.write(layout.header_block, layout.encode_header(@header))
-  @disk.flush()
+  save_header(edit @disk, @header)
   @end_writing()
   if @stale_map.groups().is_empty() { return }
 
@@ -242,7 +239,9 @@ internal fn Volume.start(edit self) {
   as_cleanup(() => @sync()) catch :too_late { fail Problem.out_of_time }
 }
 
-fn save_header(header: Header) {
-  blocks.write(layout.header_block, layout.encode_header(header))
-  blocks.flush()
+fn save_header(edit disk: Disk, header: Header) {
+  proved require not disk.has_failed
+
+  disk.write(layout.header_block, layout.encode_header(header))
+  disk.flush()
 }

@@ -5,6 +5,7 @@
 
 import ../device { block_size, sector_size }
 import ./blocks
+import ./layout { header_block }
 import ./problem { Problem }
 
 pub type Block = [u8; block_size]
@@ -27,6 +28,15 @@ pub type Disk {
 
 pub fn Disk.new() -> Disk {
   Disk { loaded: 0, histories: proof_only([]), has_failed: proof_only(false) }
+}
+
+// Starts the history of the header's block, which is the first, by making it durably zero. This is
+// for a format, which can't load that block, since it may not even be readable.
+pub fn Disk.erase_header() -> Disk {
+  zeros = [u8(0); block_size]
+  blocks.write(header_block, zeros)
+  blocks.flush()
+  Disk { loaded: 1, histories: proof_only([durable(zeros)]), has_failed: proof_only(false) }
 }
 
 // Reads a block, and starts its history. Blocks are loaded in order.
