@@ -59,15 +59,15 @@ pub fn Volume.changes_since(edit self, last: Checkpoint?) -> Changes fails Probl
   }
 
   claim if succeeds {
-    every file, contents in @contents {
-      is_listed = if last is some(since) { @owes(file, since) } else { contents is not none }
-      result.present.has(file) == (is_listed and contents is not none)
-        and result.gone.has(file) == (is_listed and contents is none)
+    every file, storage in @storage {
+      is_listed = if last is some(since) { @owes(file, since) } else { storage is not none }
+      result.present.has(file) == (is_listed and storage is not none)
+        and result.gone.has(file) == (is_listed and storage is none)
     }
   }
 
   claim if succeeds {
-    every file in result.present + result.gone { file < @contents.size }
+    every file in result.present + result.gone { file < @storage.size }
   }
 
   @check_usable()
@@ -77,9 +77,9 @@ pub fn Volume.changes_since(edit self, last: Checkpoint?) -> Changes fails Probl
   checkpoint = @take_checkpoint(last)
   since = last else return Changes { present: @files(), gone: [], checkpoint }
   var changes = Changes { present: [], gone: [], checkpoint }
-  for file, contents in @contents {
+  for file, storage in @storage {
     if not @may_have_changed(file, since) { continue }
-    if contents is none { changes.gone.push(file) } else { changes.present.push(file) }
+    if storage is none { changes.gone.push(file) } else { changes.present.push(file) }
   }
 
   changes
@@ -102,7 +102,7 @@ pub fn Volume.folder_changes_since(edit self, path: Str, last: FolderCheckpoint?
   }
 
   claim if fails and (old @is_superseded or not @is_superseded) { identical(self, old self) }
-  claim every file in 0..@contents.size {
+  claim every file in 0..@storage.size {
     @timeline.times_of(file) == (old @timeline).times_of(file)
   }
 
@@ -124,7 +124,7 @@ pub fn Volume.folder_changes_since(edit self, path: Str, last: FolderCheckpoint?
   }
 
   claim if succeeds {
-    every file in 0..@contents.size {
+    every file in 0..@storage.size {
       is_inside = @is_inside(file, path)
       result.present.has(file) == (is_inside and @owes_folder(file, is_inside, last))
         and result.gone.has(file) == (not is_inside and @owes_folder(file, is_inside, last))
@@ -133,7 +133,7 @@ pub fn Volume.folder_changes_since(edit self, path: Str, last: FolderCheckpoint?
 
   claim if succeeds { result.present.is_sorted() and result.gone.is_sorted() }
   claim if succeeds {
-    every file in result.present + result.gone { file < @contents.size }
+    every file in result.present + result.gone { file < @storage.size }
   }
 
   @check_usable()
@@ -141,7 +141,7 @@ pub fn Volume.folder_changes_since(edit self, path: Str, last: FolderCheckpoint?
   folders = @tree.folders_within(@tree.find_folder(path))
   point = @take_checkpoint(last?.point)
   var present = List<FileNumber>(), gone = List<FileNumber>()
-  for file in 0..@contents.size {
+  for file in 0..@storage.size {
     invariant present.is_sorted() and every done in present { done < file }
     invariant gone.is_sorted() and every done in gone { done < file }
 

@@ -12,7 +12,7 @@ pub data Status {
 // Makes an empty file that has no name, with the lowest free number.
 pub fn Volume.create(edit self, now: Moment) -> FileNumber fails Problem uses Device {
   claim if succeeds {
-    (old @contents)[result] is none and @contents[result] == Contents {}
+    (old @storage)[result] is none and @storage[result] == Storage {}
   }
 
   claim if succeeds { @timeline.is_change_of(old @timeline, result, now) }
@@ -33,7 +33,7 @@ pub fn Volume.create(edit self, now: Moment) -> FileNumber fails Problem uses De
   file = @lowest_vacant()
   @begin_change(file, now)
   _ = @timeline.note_access(file, now)
-  @save_record(file, Contents {})
+  @save_record(file, Storage {})
   @end_writing()
   file
 }
@@ -64,7 +64,7 @@ pub fn Volume.remove(edit self, file: FileNumber, now: Moment) fails Problem use
   }
 
   @check_changeable()
-  _ = @contents_of(file)
+  _ = @storage_of(file)
   if @tree.has_names_in(file) { fail Problem.folder_not_empty }
   @begin_writing()
   if @tree.folder_of(file) is some(folder) { @note_change(folder, now) }
@@ -85,10 +85,10 @@ pub fn Volume.read(edit self, file: FileNumber, at: Size, edit into: [u8], now: 
 
   @check_usable()
   @check_newest()
-  contents = @file_contents_of(file)
-  start = min(at, contents.size)
-  length = min(into.size, contents.size - start)
-  extents.read(contents, start, edit into[..length])
+  storage = @file_storage_of(file)
+  start = min(at, storage.size)
+  length = min(into.size, storage.size - start)
+  extents.read(storage, start, edit into[..length])
   @note_access(file, now)
   length
 }
@@ -97,16 +97,16 @@ pub fn Volume.read_all(edit self, file: FileNumber, now: Moment) -> List<u8> fai
     uses Device {
   claim Device.write never called
   claim Device.flush never called
-  claim if succeeds { result.size == @contents[file]?.size }
+  claim if succeeds { result.size == @storage[file]?.size }
   claim if succeeds {
     @timeline.peek(file).accessed == (old @timeline).plain_stamp(now)
   }
 
   @check_usable()
   @check_newest()
-  contents = @file_contents_of(file)
-  var bytes = List.filled(contents.size, u8(0))
-  extents.read(contents, 0, edit bytes)
+  storage = @file_storage_of(file)
+  var bytes = List.filled(storage.size, u8(0))
+  extents.read(storage, 0, edit bytes)
   @note_access(file, now)
   bytes
 }
@@ -122,7 +122,7 @@ pub fn Volume.write(edit self, file: FileNumber, at: Size, bytes: [u8], now: Mom
     block == layout.map_block or Volume.begin_change(file: file) returned _
   }
 
-  claim if old @contents.get(file) is some(some(before)) and at + bytes.size <= before.size {
+  claim if old @storage.get(file) is some(some(before)) and at + bytes.size <= before.size {
     Volume.save_block never called
   }
 
@@ -131,19 +131,19 @@ pub fn Volume.write(edit self, file: FileNumber, at: Size, bytes: [u8], now: Mom
   }
 
   @check_changeable()
-  contents = @file_contents_of(file)
+  storage = @file_storage_of(file)
   if bytes.is_empty() { return }
-  if at + bytes.size > contents.size { return @grow(file, contents, at, bytes, now) }
+  if at + bytes.size > storage.size { return @grow(file, storage, at, bytes, now) }
 
   @begin_change(file, now)
-  extents.write(@disk, contents, contents.size, at, bytes)
+  extents.write(@disk, storage, storage.size, at, bytes)
   @end_writing()
 }
 
 // Cuts a file short, or extends it with zeros.
 pub fn Volume.resize(edit self, file: FileNumber, size: Size, now: Moment) fails Problem
     uses Device {
-  claim if succeeds and old @contents[file] is some(before) and before.size != size {
+  claim if succeeds and old @storage[file] is some(before) and before.size != size {
     @timeline.is_change_of(old @timeline, file, now)
       and is_later_if_seen(old @timeline, @timeline, file)
   }
@@ -154,19 +154,19 @@ pub fn Volume.resize(edit self, file: FileNumber, size: Size, now: Moment) fails
   }
 
   claim before Volume.save_record {
-    if old @contents.get(file) is some(some(before)) and size > before.size {
+    if old @storage.get(file) is some(some(before)) and size > before.size {
       extents.write returned _ and after extents.write returned _ { Disk.flush returned _ }
     }
   }
 
   @check_changeable()
-  contents = @file_contents_of(file)
-  if size == contents.size { return }
-  if size > contents.size { return @grow(file, contents, size, [], now) }
+  storage = @file_storage_of(file)
+  if size == storage.size { return }
+  if size > storage.size { return @grow(file, storage, size, [], now) }
 
   @begin_change(file, now)
-  @save_record(file, Contents { ..contents, size })
-  @release_blocks(contents, size)
+  @save_record(file, Storage { ..storage, size })
+  @release_blocks(storage, size)
   @end_writing()
 }
 
@@ -177,7 +177,7 @@ pub fn Volume.touch(edit self, file: FileNumber, now: Moment) fails Problem uses
   claim before blocks.write(block, _) { block == layout.map_block }
 
   @check_changeable()
-  _ = @contents_of(file)
+  _ = @storage_of(file)
   @begin_change(file, now)
   @end_writing()
 }
@@ -193,7 +193,7 @@ pub fn Volume.stat(edit self, file: FileNumber) -> Status fails Problem {
     other == file or @timeline.was_looked_at(other) == (old @timeline).was_looked_at(other)
   }
 
-  size = @contents_of(file).size
+  size = @storage_of(file).size
   times = @timeline.look(file)
   Status {
     size,
@@ -206,45 +206,38 @@ pub fn Volume.stat(edit self, file: FileNumber) -> Status fails Problem {
 // Returns the number of every file and folder, in order.
 pub fn Volume.files(self) -> List<FileNumber> fails Problem {
   @check_usable()
-  @vacant.in_use(@contents.size)
+  @vacant.in_use(@storage.size)
 }
 
 // Returns the files whose change time a crash may have left stale, in order.
 pub fn Volume.stale_files(self) -> List<FileNumber> fails Problem {
   claim if succeeds {
-    every file, contents in @contents {
-      result.has(file) == (contents is not none and @timeline.times_of(file).may_be_stale)
+    every file, storage in @storage {
+      result.has(file) == (storage is not none and @timeline.times_of(file).may_be_stale)
     }
   }
 
   @files().filter(file => @timeline.peek(file).may_be_stale)
 }
 
-fn Volume.contents_of(self, file: FileNumber) -> Contents {
+fn Volume.storage_of(self, file: FileNumber) -> Storage {
   @check_usable()
-  if file >= @contents.size { fail Problem.no_such_file }
-  @contents[file] else fail Problem.no_such_file
+  if file >= @storage.size { fail Problem.no_such_file }
+  @storage[file] else fail Problem.no_such_file
 }
 
 // The same, for a call that a folder refuses.
-fn Volume.file_contents_of(self, file: FileNumber) -> Contents {
-  contents = @contents_of(file)
+fn Volume.file_storage_of(self, file: FileNumber) -> Storage {
+  storage = @storage_of(file)
   if @tree.kind_of(file) == :folder { fail Problem.is_a_folder }
-  contents
+  storage
 }
 
 fn Volume.lowest_vacant(self) -> FileNumber { @vacant.lowest() else fail Problem.no_free_record }
 
 // Extends a file so that it ends with `bytes`, which start at `at`.
-fn Volume.grow(
-  edit self,
-  file: FileNumber,
-  contents: Contents,
-  at: Size,
-  bytes: [u8],
-  now: Moment,
-) {
-  proved require file < @contents.size and not @needs_remount
+fn Volume.grow(edit self, file: FileNumber, storage: Storage, at: Size, bytes: [u8], now: Moment) {
+  proved require file < @storage.size and not @needs_remount
 
   claim never fails Problem.too_late
   claim before Device.write { not old @needs_remount }
@@ -263,9 +256,9 @@ fn Volume.grow(
   }
 
   size = layout.FileSize.of(at + bytes.size) else fail Problem.file_too_large
-  grown = @space.grow(contents, size)
+  grown = @space.grow(storage, size)
   @begin_change(file, now)
-  extents.write(@disk, grown, contents.size, at, bytes)
+  extents.write(@disk, grown, storage.size, at, bytes)
 
   // If the record got there first, a crash would show the new blocks' old bytes.
   @disk.flush()
@@ -278,7 +271,7 @@ fn Volume.discard(edit self, file: FileNumber) {
   proved require @is_writing() and @backlog.has_change(file / records_per_block)
 
   claim never fails Problem.too_late
-  claim if succeeds { @is_writing() and @contents[file] is none }
+  claim if succeeds { @is_writing() and @storage[file] is none }
   claim identical(@timeline, old @timeline)
   claim if (old @tree).link_of(file) is none { identical(@tree, old @tree) }
   claim every other: Size {
@@ -290,25 +283,25 @@ fn Volume.discard(edit self, file: FileNumber) {
   claim before Device.write { (old self).is_writing() }
   claim before Device.flush { (old self).is_writing() }
 
-  contents = @contents[file] else panic("the number isn't vacant")
+  storage = @storage[file] else panic("the number isn't vacant")
   @save_record(file, none)
-  @release_blocks(contents, 0)
-  if contents.name_sector is some(sector) { @release_name(file, sector) }
+  @release_blocks(storage, 0)
+  if storage.name_sector is some(sector) { @release_name(file, sector) }
 }
 
 // Frees the blocks that a file's record has just given up.
-fn Volume.release_blocks(edit self, old_contents: Contents, size: layout.FileSize) {
+fn Volume.release_blocks(edit self, old_storage: Storage, size: layout.FileSize) {
   proved require @is_writing()
 
   claim never fails Problem.too_late
   claim if succeeds { @is_writing() }
   claim before FreeSpace.shrink { Disk.flush returned _ }
 
-  if extents.extent_count(size) == extents.extent_count(old_contents.size) { return }
+  if extents.extent_count(size) == extents.extent_count(old_storage.size) { return }
 
   // Until that record is durable, a crash would give the blocks back to this file.
   @disk.flush()
-  @space.shrink(old_contents, size)
+  @space.shrink(old_storage, size)
 }
 
 // Frees the name of a file whose record has just been written as vacant.

@@ -21,7 +21,7 @@ import ./inner/blocks
 import ./inner/disk { Block, Disk, History, durable }
 import ./inner/extents { FreeSpace }
 import ./inner/layout {
-  Contents, Header, Sector, Summary, first_record_block, record_size, records_per_block, summary_in,
+  Storage, Header, Sector, Summary, first_record_block, record_size, records_per_block, summary_in,
 }
 import ./inner/name_blocks
 import ./inner/paths
@@ -71,7 +71,8 @@ pub unique type Volume {
   timeline: Timeline,
   backlog: Backlog,
   stale_map: StaleMap,
-  contents: List<Contents?>,
+  // This is none for a vacant number.
+  storage: List<Storage?>,
   vacant: Vacancies,
   space: FreeSpace,
   tree: Tree = Tree.new(),
@@ -81,10 +82,10 @@ pub unique type Volume {
   // Whether a call has found that the device is no longer this mount's.
   is_superseded: Bool = false,
 }
-  claim @timeline.file_count() == @header.file_count and @contents.size == @header.file_count
+  claim @timeline.file_count() == @header.file_count and @storage.size == @header.file_count
   claim @timeline.mount == @header.mount
   claim every file: Size {
-    @vacant.has(file) == (file < @contents.size and @contents[file] is none)
+    @vacant.has(file) == (file < @storage.size and @storage[file] is none)
   }
   claim @disk.loaded == @header.first_data_block()
   claim @stale_map.group_count() == @header.group_count()
@@ -92,7 +93,7 @@ pub unique type Volume {
   // These hold even when a call fails, and the power can fail at any call to the device. So
   // wherever it does, each file's group is marked on disk, or its record there agrees with memory.
   claim @stale_map.is_durable(@disk)
-  claim every file in 0..@contents.size {
+  claim every file in 0..@storage.size {
     @stale_map.has(@header.group_of(file))
       or every version in @history_of(file).versions { summary_in(version, file) == @summary(file) }
   }
@@ -102,7 +103,7 @@ pub unique type Volume {
   }
 
   // The backlog knows of each record that has fallen behind memory, and keeps its group marked.
-  claim every file in 0..@contents.size {
+  claim every file in 0..@storage.size {
     @backlog.has_change(file / records_per_block)
       or summary_in(@history_of(file).latest, file) == @summary(file)
   }

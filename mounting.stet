@@ -137,12 +137,12 @@ fn load_volume(take disk: Disk, header: Header, options: Options) -> Volume {
   claim if succeeds { result.timeline.were_all_looked_at() == (header.mount > 1) }
 
   map = stale_map.load(edit disk, header.group_count())
-  var times = List<Times>(), contents = List<Contents?>(), vacant = Vacancies.new()
+  var times = List<Times>(), storage = List<Storage?>(), vacant = Vacancies.new()
   var space = FreeSpace(header.first_data_block(), header.block_count)
   var bytes = [u8(0); block_size]
   for file in 0..Int(header.file_count) {
     invariant disk.loaded == first_record_block + file.ceil_div(records_per_block)
-    invariant times.size == file and contents.size == file
+    invariant times.size == file and storage.size == file
     invariant disk.histories[layout.map_block] == durable(map.marks)
     invariant file == 0 or disk.histories[disk.loaded - 1] == durable(bytes)
     invariant every block in first_record_block..disk.loaded {
@@ -151,7 +151,7 @@ fn load_volume(take disk: Disk, header: Header, options: Options) -> Volume {
 
     invariant every done in 0..file {
       summary_in(disk.histories[first_record_block + done / records_per_block].latest, done)
-        == layout.summarize(times[done], contents[done])
+        == layout.summarize(times[done], storage[done])
     }
 
     at = file % records_per_block * record_size
@@ -161,9 +161,9 @@ fn load_volume(take disk: Disk, header: Header, options: Options) -> Volume {
 
     record = layout.decode_record(bytes[at..at + record_size])
     if record.times.mount >= header.mount { fail Problem.damaged }
-    if record.contents is some(present) { space.adopt(present) } else { vacant.add(file) }
+    if record.storage is some(present) { space.adopt(present) } else { vacant.add(file) }
     times.push(record.times)
-    contents.push(record.contents)
+    storage.push(record.storage)
   }
 
   Volume {
@@ -173,7 +173,7 @@ fn load_volume(take disk: Disk, header: Header, options: Options) -> Volume {
     timeline: Timeline(times, header.mount, options.tick),
     backlog: Backlog(header.record_blocks()),
     stale_map: map,
-    contents,
+    storage,
     vacant,
     space,
   }
@@ -182,7 +182,7 @@ fn load_volume(take disk: Disk, header: Header, options: Options) -> Volume {
 // Moves the doubt from the map to the times of each marked group, where it lasts through any number
 // of mounts once they're saved. Vacant records are doubted too, since a crash may undo a `create`.
 fn Volume.doubt_marked_groups(edit self) {
-  claim every file in 0..@contents.size {
+  claim every file in 0..@storage.size {
     if @stale_map.has(@header.group_of(file)) {
       @timeline.is_doubted(file)
     } else {
@@ -191,7 +191,7 @@ fn Volume.doubt_marked_groups(edit self) {
   }
 
   for record_block in 0..@header.record_blocks() {
-    invariant every file in 0..@contents.size {
+    invariant every file in 0..@storage.size {
       if file / records_per_block < record_block and @stale_map.has(@header.group_of(file)) {
         @timeline.is_doubted(file)
       } else {
@@ -209,14 +209,14 @@ fn Volume.doubt_marked_groups(edit self) {
 // Reads the tree, and removes a file that a crash left half replaced. The move marked its group, so
 // it's in doubt, and `start` saves its record before anything can use its number or its space.
 fn Volume.load_names(edit self) {
-  (names, replaced) = name_blocks.load(@contents)
+  (names, replaced) = name_blocks.load(@storage)
   @tree = names
   for file in replaced {
     if not @backlog.has_change(file / records_per_block) { fail Problem.damaged }
-    contents = @contents_of(file)
-    @space.shrink(contents, 0)
-    if contents.name_sector is some(sector) { @space.release_sector(sector) }
-    @contents[file] = none
+    storage = @storage_of(file)
+    @space.shrink(storage, 0)
+    if storage.name_sector is some(sector) { @space.release_sector(sector) }
+    @storage[file] = none
     @vacant.add(file)
   }
 }

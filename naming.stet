@@ -9,7 +9,7 @@ part of lazytime
 pub fn Volume.make(edit self, kind: Kind, path: Str, now: Moment) -> FileNumber fails Problem
     uses Device {
   claim if succeeds {
-    (old @contents)[result] is none and @timeline.has_changed(old @timeline, result)
+    (old @storage)[result] is none and @timeline.has_changed(old @timeline, result)
   }
 
   claim if succeeds { @disk.is_flushed() }
@@ -37,7 +37,7 @@ pub fn Volume.move(edit self, file: FileNumber, path: Str, now: Moment) fails Pr
 
   // Nothing else changes, so nothing inside a moved folder does.
   claim if succeeds {
-    every other in 0..@contents.size {
+    every other in 0..@storage.size {
       @timeline.times_of(other) == (old @timeline).times_of(other)
         or (@tree.link_of(file) is some(moved)
           and (old @tree).is_changed_by(file, moved.place, other))
@@ -45,9 +45,9 @@ pub fn Volume.move(edit self, file: FileNumber, path: Str, now: Moment) fails Pr
   }
 
   @check_changeable()
-  contents = @contents_of(file)
+  storage = @storage_of(file)
   link = @tree.plan_move(file, path) else return
-  sector = contents.name_sector else @take_sector()
+  sector = storage.name_sector else @take_sector()
   @begin_writing()
   @note_move(file, link.place, now)
   @save_move(file, sector, link, now)
@@ -75,7 +75,7 @@ pub fn Volume.look_up(self, path: Str) -> FileNumber fails Problem uses nothing 
 pub fn Volume.kind_of(self, file: FileNumber) -> Kind fails Problem uses nothing {
   claim if succeeds { result == (@link_of(file)?.kind else :file) }
 
-  _ = @contents_of(file)
+  _ = @storage_of(file)
   @tree.kind_of(file)
 }
 
@@ -83,13 +83,13 @@ pub fn Volume.kind_of(self, file: FileNumber) -> Kind fails Problem uses nothing
 pub fn Volume.place_of(self, file: FileNumber) -> Place? fails Problem uses nothing {
   claim if succeeds { result == @link_of(file)?.place }
 
-  _ = @contents_of(file)
+  _ = @storage_of(file)
   @tree.link_of(file)?.place
 }
 
 // Returns none for a file that has no name.
 pub fn Volume.path_of(self, file: FileNumber) -> Text? fails Problem uses nothing {
-  _ = @contents_of(file)
+  _ = @storage_of(file)
   @tree.path_of(file)
 }
 
@@ -111,13 +111,13 @@ fn Volume.note_move(edit self, file: FileNumber, place: Place, now: Moment) {
 
   claim if succeeds { @has_stamped(old self, file, place) }
   claim if succeeds {
-    every other in 0..@contents.size {
+    every other in 0..@storage.size {
       @tree.is_changed_by(file, place, other)
         or @timeline.times_of(other) == (old @timeline).times_of(other)
     }
   }
 
-  claim @contents == old @contents and identical(@tree, old @tree)
+  claim @storage == old @storage and identical(@tree, old @tree)
   claim before blocks.write(block, _) { block == layout.map_block }
   claim before Device.read { (old self).is_writing() }
   claim before Device.write { (old self).is_writing() }
@@ -189,8 +189,8 @@ fn Volume.save_name(edit self, file: FileNumber, sector: Sector, take link: Link
   // If a record pointed to a new sector any sooner, a crash could show what that held before.
   @disk.flush()
   @tree.put(file, link)
-  contents = @contents[file] else Contents {}
-  if contents.name_sector == sector { return }
-  @save_record(file, Contents { ..contents, name_sector: sector })
+  storage = @storage[file] else Storage {}
+  if storage.name_sector == sector { return }
+  @save_record(file, Storage { ..storage, name_sector: sector })
   @disk.flush()
 }

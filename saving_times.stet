@@ -50,7 +50,7 @@ pub fn Volume.sync_contents(edit self) fails Problem uses Device {
 // Makes everything durable, including the held times.
 pub fn Volume.sync(edit self) fails Problem uses Device {
   claim if succeeds {
-    every file in 0..@contents.size {
+    every file in 0..@storage.size {
       every version in @history_of(file).versions { summary_in(version, file) == @summary(file) }
     }
   }
@@ -72,7 +72,7 @@ pub fn Volume.sync(edit self) fails Problem uses Device {
 
 // Starts a change to a file, which ends with `end_writing`.
 fn Volume.begin_change(edit self, file: FileNumber, now: Moment) {
-  proved require file < @contents.size and not @needs_remount
+  proved require file < @storage.size and not @needs_remount
 
   claim never fails Problem.too_late
   claim if succeeds { @stale_map.has(@header.group_of(file)) }
@@ -92,7 +92,7 @@ fn Volume.begin_change(edit self, file: FileNumber, now: Moment) {
 
 // Every change to a file or a folder is marked and stamped here, before any of it is written.
 fn Volume.note_change(edit self, file: FileNumber, now: Moment) {
-  require file < @contents.size
+  require file < @storage.size
   proved require @is_writing()
 
   claim never fails Problem.too_late
@@ -105,7 +105,7 @@ fn Volume.note_change(edit self, file: FileNumber, now: Moment) {
   }
 
   claim if succeeds { @timeline.is_change_of(old @timeline, file, now) }
-  claim @contents == old @contents and identical(@tree, old @tree)
+  claim @storage == old @storage and identical(@tree, old @tree)
   claim before blocks.write(block, _) { block == layout.map_block }
   claim before Device.read { (old self).is_writing() }
   claim before Device.write { (old self).is_writing() }
@@ -125,18 +125,18 @@ fn Volume.note_access(edit self, file: FileNumber, now: Moment) {
   if @timeline.note_access(file, now) { @backlog.hold(file / records_per_block, now) }
 }
 
-fn Volume.save_record(edit self, file: FileNumber, contents: Contents?) {
+fn Volume.save_record(edit self, file: FileNumber, storage: Storage?) {
   proved require @is_writing() and @backlog.has_change(file / records_per_block)
 
   claim never fails Problem.too_late
   claim if succeeds { @is_writing() }
   claim before blocks.write(block, _) { block == first_record_block + file / records_per_block }
-  claim @contents == (old @contents).with_item_at(file, contents)
+  claim @storage == (old @storage).with_item_at(file, storage)
   claim before Device.read { (old self).is_writing() }
   claim before Device.write { (old self).is_writing() }
 
-  @contents[file] = contents
-  if contents is none { @vacant.add(file) } else { @vacant.remove(file) }
+  @storage[file] = storage
+  if storage is none { @vacant.add(file) } else { @vacant.remove(file) }
   @save_block(file / records_per_block)
 }
 
@@ -159,7 +159,7 @@ fn Volume.save_block(edit self, record_block: Size) {
 }
 
 fn Volume.encode_block(self, record_block: Size) -> Block {
-  claim every file in 0..@contents.size {
+  claim every file in 0..@storage.size {
     if file / records_per_block == record_block { summary_in(result, file) == @summary(file) }
   }
 
@@ -169,7 +169,7 @@ fn Volume.encode_block(self, record_block: Size) -> Block {
     invariant every done in first_file..file { summary_in(bytes, done) == @summary(done) }
 
     at = (file - first_file) * record_size
-    layout.encode_record(@timeline.peek(file), @contents[file], edit bytes[at..at + record_size])
+    layout.encode_record(@timeline.peek(file), @storage[file], edit bytes[at..at + record_size])
   }
 
   bytes

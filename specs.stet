@@ -84,7 +84,7 @@ spec fn Volume.has_stamped(self, before: Volume, file: Size, place: Place) -> Bo
 spec fn Volume.has_marked(self, file: Size, place: Place) -> Bool {
   every other: Size {
     if @tree.is_changed_by(file, place, other) {
-      other < @contents.size and @stale_map.has(@header.group_of(other))
+      other < @storage.size and @stale_map.has(@header.group_of(other))
     }
   }
 }
@@ -105,9 +105,9 @@ spec fn Volume.is_writing(self) -> Bool {
 
 // A file's change time and size, as they stand in memory.
 spec fn Volume.summary(self, file: Size) -> Summary {
-  require file < @timeline.file_count() and file < @contents.size
+  require file < @timeline.file_count() and file < @storage.size
 
-  layout.summarize(@timeline.times_of(file), @contents[file])
+  layout.summarize(@timeline.times_of(file), @storage[file])
 }
 
 spec fn Volume.history_of(self, file: Size) -> History {
@@ -129,16 +129,16 @@ spec fn Volume.agrees_with_loaded_blocks(self) -> Bool {
 }
 
 internal spec fn Volume.is_just_loaded(self) -> Bool {
-  @agrees_with_loaded_blocks() and every file in 0..@contents.size {
+  @agrees_with_loaded_blocks() and every file in 0..@storage.size {
     if @stale_map.has(@header.group_of(file)) { @timeline.is_doubted(file) }
   }
 }
 
-// Whether each number has the same times, doubt, contents and name in both.
+// Whether each number has the same times, doubt, storage and name in both.
 spec fn Volume.has_same_files(self, other: Volume) -> Bool {
   @header == other.header
     and identical(@timeline, other.timeline)
-    and @contents == other.contents
+    and @storage == other.storage
     and identical(@tree, other.tree)
 }
 
@@ -163,12 +163,12 @@ internal proof fn crash_hides_nothing(before: Volume, after: Volume) {
 
   claim after.header == Header { ..before.header, mount: after.header.mount }
   claim after.header.mount >= Int(before.header.mount) + if before.is_started() { 1 } else { 0 }
-  claim every file in 0..before.contents.size {
+  claim every file in 0..before.storage.size {
     after.timeline.is_doubted(file) or after.summary(file) == before.summary(file)
   }
 
   header_survives(before, after)
-  prove every file in 0..before.contents.size {
+  prove every file in 0..before.storage.size {
     after.timeline.is_doubted(file) or after.summary(file) == before.summary(file)
   } by {
     file_survives(before, after, file)
@@ -197,7 +197,7 @@ proof fn header_survives(before: Volume, after: Volume) {
 proof fn file_survives(before: Volume, after: Volume, file: Size) {
   require after.is_just_loaded() and before.could_leave(after)
   require after.header == Header { ..before.header, mount: after.header.mount }
-  require file < before.contents.size
+  require file < before.storage.size
 
   claim after.timeline.is_doubted(file) or after.summary(file) == before.summary(file)
 

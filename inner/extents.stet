@@ -4,7 +4,7 @@ import ../device { Device, block_size }
 import ./blocks
 import ./disk { Disk }
 import ./free_runs { FreeRuns }
-import ./layout { Contents, FileSize, Sector, sectors_per_block }
+import ./layout { Storage, FileSize, Sector, sectors_per_block }
 import ./problem { Problem }
 
 const all_sectors: u8 = 0xff
@@ -25,17 +25,17 @@ pub fn FreeSpace.new(first_block: Size, end_block: Size) -> FreeSpace {
 pub fn FreeSpace.block_count(self) -> Size { @free.block_count() }
 
 // Takes the blocks and the name's sector of a file that was found on disk.
-pub fn FreeSpace.adopt(edit self, contents: Contents) {
-  for extent in 0..extent_count(contents.size) {
-    if not @free.take_at(contents.starts[extent], 1 << extent) { fail Problem.damaged }
+pub fn FreeSpace.adopt(edit self, storage: Storage) {
+  for extent in 0..extent_count(storage.size) {
+    if not @free.take_at(storage.starts[extent], 1 << extent) { fail Problem.damaged }
   }
 
-  if contents.name_sector is some(sector) { @adopt_sector(sector) }
+  if storage.name_sector is some(sector) { @adopt_sector(sector) }
 }
 
 // Takes a sector for a name. It only starts a block of names if the others are full.
 pub fn FreeSpace.take_sector(edit self) -> Sector {
-  if @free_sectors.is_empty() { @free_sectors[@grow(Contents {}, 1).starts[0]] = all_sectors }
+  if @free_sectors.is_empty() { @free_sectors[@grow(Storage {}, 1).starts[0]] = all_sectors }
   first_free = @free_sectors.value_at(0).trailing_zeros()
   sector = Sector(@free_sectors.key_at(0) * sectors_per_block + first_free)
   @adopt_sector(sector)
@@ -63,16 +63,16 @@ fn FreeSpace.adopt_sector(edit self, sector: Sector) {
 
 fn bit_of(sector: Sector) -> u8 { 1 << (sector % sectors_per_block) }
 
-// Returns the contents with a larger size, and the extents for it. A failure takes no blocks.
-pub fn FreeSpace.grow(edit self, contents: Contents, size: FileSize) -> Contents {
-  require size >= contents.size
+// Returns the storage with a larger size, and the extents for it. A failure takes no blocks.
+pub fn FreeSpace.grow(edit self, storage: Storage, size: FileSize) -> Storage {
+  require size >= storage.size
 
-  var grown = Contents { ..contents, size }
+  var grown = Storage { ..storage, size }
   end_extent = extent_count(size)
 
   // The longest goes first, or a short one could break up the only run that it fits in. Since each
   // length divides the longer ones, this finds room whenever there's any way to.
-  for extent in reverse extent_count(contents.size)..end_extent {
+  for extent in reverse extent_count(storage.size)..end_extent {
     start = @free.take_lowest(extent) else {
       @release(grown, extent + 1, end_extent)
       fail Problem.disk_full
@@ -84,24 +84,24 @@ pub fn FreeSpace.grow(edit self, contents: Contents, size: FileSize) -> Contents
   grown
 }
 
-// Frees the extents that the contents don't need at a smaller size.
-pub fn FreeSpace.shrink(edit self, contents: Contents, size: FileSize) {
-  @release(contents, extent_count(size), extent_count(contents.size))
+// Frees the extents that a file doesn't need at a smaller size.
+pub fn FreeSpace.shrink(edit self, storage: Storage, size: FileSize) {
+  @release(storage, extent_count(size), extent_count(storage.size))
 }
 
-fn FreeSpace.release(edit self, contents: Contents, first_extent: Size, end_extent: Size) {
-  for extent in first_extent..end_extent { @free.add(contents.starts[extent], 1 << extent) }
+fn FreeSpace.release(edit self, storage: Storage, first_extent: Size, end_extent: Size) {
+  for extent in first_extent..end_extent { @free.add(storage.starts[extent], 1 << extent) }
 }
 
 // Fills `into` with the file's bytes from `at` on.
-pub fn read(contents: Contents, at: Size, edit into: [u8]) {
-  require at + into.size <= contents.size
+pub fn read(storage: Storage, at: Size, edit into: [u8]) {
+  require at + into.size <= storage.size
 
   var done = 0
   while done < into.size {
     decreases into.size - done
 
-    block = disk_block(contents, (at + done) / block_size)
+    block = disk_block(storage, (at + done) / block_size)
     offset = (at + done) % block_size
     length = min(block_size - offset, into.size - done)
     if length == block_size {
@@ -118,8 +118,8 @@ pub fn read(contents: Contents, at: Size, edit into: [u8]) {
 
 // Stores `bytes` at `at`, and zeros in any gap between `old_size` and `at`. What the disk holds
 // past `old_size` may be another file's, so it's never kept.
-pub fn write(disk: Disk, contents: Contents, old_size: Size, at: Size, bytes: [u8]) {
-  require at + bytes.size <= contents.size
+pub fn write(disk: Disk, storage: Storage, old_size: Size, at: Size, bytes: [u8]) {
+  require at + bytes.size <= storage.size
 
   claim before blocks.write(block, _) { block >= disk.loaded }
   claim before Device.write(block, _) { block >= disk.loaded }
@@ -127,7 +127,7 @@ pub fn write(disk: Disk, contents: Contents, old_size: Size, at: Size, bytes: [u
 
   end = at + bytes.size
   for index in min(at, old_size) / block_size..end.ceil_div(block_size) {
-    block = disk_block(contents, index)
+    block = disk_block(storage, index)
     block_start = index * block_size
     block_end = block_start + block_size
     if at <= block_start and block_end <= end {
@@ -154,7 +154,7 @@ pub fn write(disk: Disk, contents: Contents, old_size: Size, at: Size, bytes: [u
 pub fn extent_count(size: FileSize) -> Size { u64(size.ceil_div(block_size)).bit_width() }
 
 // Extent k holds the file's blocks from 2^k - 1 on.
-fn disk_block(contents: Contents, index: Size) -> Size {
+fn disk_block(storage: Storage, index: Size) -> Size {
   extent = u64(index + 1).bit_width() - 1
-  Int(contents.starts[extent]) + index + 1 - (1 << extent)
+  Int(storage.starts[extent]) + index + 1 - (1 << extent)
 }

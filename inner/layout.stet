@@ -58,14 +58,14 @@ pub data Header {
 
 // Where a file's bytes and name are. `starts` has the first block of each extent that the size
 // calls for. A folder has a name and no bytes.
-pub data Contents {
+pub data Storage {
   size: FileSize = 0,
   starts: [u32; max_extents] = [0; max_extents],
   name_sector: Sector? = none,
 }
 
 // A removed file keeps its times, so that a backup hears of the removal.
-pub data Record { times: Times, contents: Contents? }
+pub data Record { times: Times, storage: Storage? }
 
 pub fn record_blocks_for(file_count: u32) -> Size { Int(file_count).ceil_div(records_per_block) }
 
@@ -125,14 +125,14 @@ pub fn decode_header(bytes: [u8]) -> Header {
 }
 
 // A record of zeros is one that has never held a file.
-pub fn encode_record(times: Times, contents: Contents?, edit bytes: [u8]) {
+pub fn encode_record(times: Times, storage: Storage?, edit bytes: [u8]) {
   require bytes.size == record_size
 
-  claim summary_of(bytes) == summarize(times, contents)
+  claim summary_of(bytes) == summarize(times, storage)
 
   bytes.fill(0)
   var flags = if times.may_be_stale { stale_flag } else { 0 }
-  if contents is some(present) {
+  if storage is some(present) {
     sector: Int = present.name_sector else 0
     flags += exists_flag + u32(sector % low_sector_limit * flags_limit)
     bytes.store_le64(24, u64(present.size + sector / low_sector_limit * size_limit))
@@ -149,9 +149,7 @@ pub fn decode_record(bytes: [u8]) -> Record {
   require bytes.size == record_size
 
   claim never panics
-  claim if succeeds {
-    summary_of(bytes) == summarize(result.times, result.contents)
-  }
+  claim if succeeds { summary_of(bytes) == summarize(result.times, result.storage) }
 
   flags = bytes.load_le32(0) % flags_limit
   low_sector = Int(bytes.load_le32(0) / flags_limit)
@@ -165,19 +163,19 @@ pub fn decode_record(bytes: [u8]) -> Record {
 
   if (flags & exists_flag) == 0 {
     if low_sector != 0 { fail Problem.damaged }
-    return Record { times, contents: none }
+    return Record { times, storage: none }
   }
 
   size = bytes.load_le64(24) % size_limit
   if size > max_file_size { fail Problem.damaged }
-  var contents = Contents { size: Int(size) }
+  var storage = Storage { size: Int(size) }
   sector = Int(bytes.load_le64(24) / size_limit) * low_sector_limit + low_sector
   if sector != 0 {
-    contents.name_sector = Sector.of(sector) else fail Problem.damaged
+    storage.name_sector = Sector.of(sector) else fail Problem.damaged
   }
 
-  for extent in 0..max_extents { contents.starts[extent] = bytes.load_le32(32 + extent * 4) }
-  Record { times, contents }
+  for extent in 0..max_extents { storage.starts[extent] = bytes.load_le32(32 + extent * 4) }
+  Record { times, storage }
 }
 
 fn decode_stamp(saved: u64) -> Stamp {
@@ -219,12 +217,12 @@ pub fn decode_link(bytes: [u8]) -> Link {
 // The parts of a record that a backup relies on. A vacant one has no size.
 pub spec data Summary { mount: Int, changed: Int, may_be_stale: Bool, size: Int? }
 
-pub spec fn summarize(times: Times, contents: Contents?) -> Summary {
+pub spec fn summarize(times: Times, storage: Storage?) -> Summary {
   Summary {
     mount: times.mount,
     changed: times.changed,
     may_be_stale: times.may_be_stale,
-    size: if contents is some(present) { present.size } else { none },
+    size: if storage is some(present) { present.size } else { none },
   }
 }
 

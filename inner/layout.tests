@@ -29,7 +29,7 @@ test "a record reads back as it was written, unless no clock could give its time
   record: Record,
 ) {
   var bytes = [u8(0xff); record_size]
-  encode_record(record.times, record.contents, edit bytes)
+  encode_record(record.times, record.storage, edit bytes)
   if max(record.times.accessed, record.times.changed) <= 1 << 62 {
     expect decode_record(bytes) == record
   } else {
@@ -38,14 +38,14 @@ test "a record reads back as it was written, unless no clock could give its time
 }
 
 test "a record's fields are where volumes already on disk have them" {
-  var bytes = [u8(0); record_size], contents = Contents { size: 5 }
-  expect decode_record(bytes) == Record { times: Times {}, contents: none }
+  var bytes = [u8(0); record_size], storage = Storage { size: 5 }
+  expect decode_record(bytes) == Record { times: Times {}, storage: none }
 
-  contents.starts[0] = 6
-  contents.starts[23] = 7
+  storage.starts[0] = 6
+  storage.starts[23] = 7
   encode_record(
     Times { accessed: 2, changed: 4, mount: 1, may_be_stale: true },
-    contents,
+    storage,
     edit bytes,
   )
   expect [0, 4, 8, 16, 24, 32, 124].map(at => Int(bytes[at])) == [3, 1, 2, 4, 5, 6, 7]
@@ -63,9 +63,9 @@ test "a record with an unknown flag or an impossible size is refused" {
 
 test "a name's sector is in bits that the version before names refuses" {
   var bytes = [u8(0); record_size]
-  contents = Contents { size: max_file_size, name_sector: 1 << each(0..35) }
-  encode_record(Times {}, contents, edit bytes)
-  expect decode_record(bytes).contents == contents
+  storage = Storage { size: max_file_size, name_sector: 1 << each(0..35) }
+  encode_record(Times {}, storage, edit bytes)
+  expect decode_record(bytes).storage == storage
   expect bytes.load_le32(0) > 3 or bytes.load_le64(24) > max_file_size
 }
 
@@ -75,7 +75,7 @@ test "a record with a name but no file, or a sector past any device, is refused"
   expect decode_record(bytes) fails :damaged
 
   bytes[0] = 1
-  expect decode_record(bytes).contents == Contents { name_sector: 8 }
+  expect decode_record(bytes).storage == Storage { name_sector: 8 }
   bytes[30] = 8
   expect decode_record(bytes) fails :damaged
 }

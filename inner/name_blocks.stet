@@ -6,7 +6,7 @@
 import ../device { block_size, sector_size }
 import ./blocks
 import ./disk { Disk }
-import ./layout { Contents, Sector, sectors_per_block }
+import ./layout { Storage, Sector, sectors_per_block }
 import ./problem { Problem }
 import ./tree { Link, Tree }
 
@@ -21,7 +21,7 @@ pub fn save(disk: Disk, sector: Sector, link: Link) {
 
 // Returns the tree of the names that these records point to. It also returns any file that was
 // replaced just before a crash, and still has its record. That isn't in the tree.
-pub fn load(records: [Contents?]) -> (Tree, List<Size>) {
+pub fn load(records: [Storage?]) -> (Tree, List<Size>) {
   var tree = Tree.new(), replaced = List<Size>()
   var bytes = [u8(0); block_size], loaded: Size? = none
   for (sector, number) in sectors_in_order(records) {
@@ -50,10 +50,10 @@ pub fn load(records: [Contents?]) -> (Tree, List<Size>) {
 }
 
 // Returns each name's sector with its number, so that each block is only read once.
-fn sectors_in_order(records: [Contents?]) -> List<(Sector, Size)> {
+fn sectors_in_order(records: [Storage?]) -> List<(Sector, Size)> {
   var sectors = List<(Sector, Size)>()
-  for number, contents in records {
-    if contents?.name_sector is some(sector) { sectors.push((sector, number)) }
+  for number, storage in records {
+    if storage?.name_sector is some(sector) { sectors.push((sector, number)) }
   }
 
   sectors.sort()

@@ -184,7 +184,7 @@ test "a volume whose names don't make a tree is refused" {
   _ = office()
   var bytes = [u8(0); block_size]
   expect Device.read(first_record_block, edit bytes) is :done
-  sector = layout.decode_record(bytes[..record_size]).contents?.name_sector else panic("it's named")
+  sector = layout.decode_record(bytes[..record_size]).storage?.name_sector else panic("it's named")
   expect sector % 8 == 0 and Device.read(sector / 8, edit bytes) is :done
 
   // This takes the place of /docs. It's inside itself, in a file, in nothing, or a second /archive.
