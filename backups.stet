@@ -32,7 +32,7 @@ pub data FolderChanges {
 }
 
 // Lists the files that may differ from how they were at a checkpoint, or every file if there's none
-// yet. A change that's made while the caller copies them is in the next list.
+// yet. Leave the volume alone until they've been copied, or one may be removed or replaced first.
 pub fn Volume.changes_since(edit self, last: Checkpoint?) -> Changes fails Problem uses Device {
   claim Device.write never called
   claim Device.flush never called
@@ -86,7 +86,8 @@ pub fn Volume.changes_since(edit self, last: Checkpoint?) -> Changes fails Probl
 }
 
 // The same for one folder and all that's in it, at any depth. `last` comes from that path's last
-// list, even if another folder has the path by now.
+// list, even if another folder has the path by now. Leave the volume alone until the list has been
+// copied, or a number in it may be reused outside the folder.
 pub fn Volume.folder_changes_since(edit self, path: Str, last: FolderCheckpoint?) -> FolderChanges
     fails Problem uses Device {
   claim Device.write never called

@@ -4,7 +4,7 @@ import ./problem { Problem }
 
 pub const max_name_size = 255
 
-// The top folder, which has no name. Only a listing takes this as a path.
+// The top folder, which has no name. Only `list` and `folder_changes_since` take this as a path.
 pub const top = "/"
 
 pub type Name = Text where is_name(it)

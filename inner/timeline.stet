@@ -20,7 +20,8 @@ pub data Times {
 // stamps, and the next mount may issue them again.
 pub data Position { mount: u32, stamp: Stamp }
 
-type Entry { times: Times, is_seen: Bool }
+// One number's times, and whether anyone has looked at them since it last changed.
+type Slot { times: Times, is_seen: Bool }
 
 pub type Timeline {
   pub readonly tick: Tick,
@@ -29,12 +30,10 @@ pub type Timeline {
   pub readonly latest: Stamp,
   // Whether `latest` has been given out as a position, which counts as looking at every file.
   is_latest_seen: Bool,
-  entries: List<Entry>,
+  slots: List<Slot>,
 }
-  claim every entry in @entries {
-    entry.times.changed <= @latest and entry.times.mount <= @mount
-  }
-  claim @latest == 0 or any entry in @entries { entry.times.changed == @latest }
+  claim every slot in @slots { slot.times.changed <= @latest and slot.times.mount <= @mount }
+  claim @latest == 0 or any slot in @slots { slot.times.changed == @latest }
 
 pub fn Timeline.new(saved: [Times], mount: u32, tick: Tick) -> Timeline {
   proved require every times in saved { times.mount <= mount }
@@ -47,24 +46,24 @@ pub fn Timeline.new(saved: [Times], mount: u32, tick: Tick) -> Timeline {
   claim result.latest == 0 or any times in saved { times.changed == result.latest }
   claim result.were_all_looked_at() == (mount > 1)
 
-  var latest: Stamp = 0, entries = List<Entry>()
+  var latest: Stamp = 0, slots = List<Slot>()
   for times in saved {
     latest = max(latest, times.changed)
-    entries.push(Entry { times, is_seen: false })
+    slots.push(Slot { times, is_seen: false })
   }
 
   // Anyone may have looked at the saved times during an earlier mount.
-  Timeline { tick, mount, latest, is_latest_seen: mount > 1, entries }
+  Timeline { tick, mount, latest, is_latest_seen: mount > 1, slots }
 }
 
-pub fn Timeline.file_count(self) -> Size { @entries.size }
+pub fn Timeline.file_count(self) -> Size { @slots.size }
 
 // Returns a file's times for saving. Use `look` for any that a caller will see.
-pub fn Timeline.peek(self, file: Size) -> Times { @entries[file].times }
+pub fn Timeline.peek(self, file: Size) -> Times { @slots[file].times }
 
 pub fn Timeline.look(edit self, file: Size) -> Times {
-  @entries[file].is_seen = true
-  @entries[file].times
+  @slots[file].is_seen = true
+  @slots[file].times
 }
 
 // Returns a position that's before every change still to come.
@@ -92,29 +91,29 @@ pub fn Timeline.note_change(edit self, file: Size, now: Moment) {
   }
 
   var stamp = @coarse_stamp(now)
-  entry = @entries[file]
+  slot = @slots[file]
   would_repeat_seen_stamp =
-    (entry.is_seen and stamp == entry.times.changed) or (@is_latest_seen and stamp == @latest)
+    (slot.is_seen and stamp == slot.times.changed) or (@is_latest_seen and stamp == @latest)
 
   if would_repeat_seen_stamp { stamp = max(now.micros(), @latest + 1) }
 
   @latest = stamp
   @is_latest_seen = false
-  times = Times { accessed: entry.times.accessed, changed: stamp, mount: @mount }
-  @entries[file] = Entry { times, is_seen: false }
+  times = Times { accessed: slot.times.accessed, changed: stamp, mount: @mount }
+  @slots[file] = Slot { times, is_seen: false }
 }
 
 // Returns whether the access time moved.
 pub fn Timeline.note_access(edit self, file: Size, now: Moment) -> Bool {
   stamp = @coarse_stamp(now)
-  replace(edit @entries[file].times.accessed, stamp) != stamp
+  replace(edit @slots[file].times.accessed, stamp) != stamp
 }
 
 // Records that a crash may have lost a change to this file. That puts it after every position from
 // an earlier mount, without making up a change time for it.
 pub fn Timeline.doubt(edit self, file: Size) {
-  @entries[file].times.mount = @mount
-  @entries[file].times.may_be_stale = true
+  @slots[file].times.mount = @mount
+  @slots[file].times.may_be_stale = true
 }
 
 pub fn Timeline.doubt_range(edit self, first_file: Size, end_file: Size) {
@@ -142,19 +141,19 @@ fn Timeline.coarse_stamp(self, now: Moment) -> Stamp {
 }
 
 pub spec fn Timeline.times_of(self, file: Size) -> Times {
-  require file < @entries.size
+  require file < @slots.size
 
-  @entries[file].times
+  @slots[file].times
 }
 
 // Whether anyone has looked at this file since it last changed.
 pub spec fn Timeline.was_looked_at(self, file: Size) -> Bool {
-  file < @entries.size and @entries[file].is_seen
+  file < @slots.size and @slots[file].is_seen
 }
 
 // Whether this mount found that a crash may have lost a change to this file.
 pub spec fn Timeline.is_doubted(self, file: Size) -> Bool {
-  file < @entries.size and @times_of(file).may_be_stale and @times_of(file).mount == @mount
+  file < @slots.size and @times_of(file).may_be_stale and @times_of(file).mount == @mount
 }
 
 // Whether a position has been taken since any file last changed.
@@ -175,8 +174,8 @@ pub spec fn Timeline.has_shown(self, file: Size, stamp: Int) -> Bool {
 pub spec fn Timeline.is_change_of(self, before: Timeline, file: Size, now: Moment) -> Bool {
   plain = before.plain_stamp(now)
   stamp = if before.has_shown(file, plain) { max(now.micros(), before.latest + 1) } else { plain }
-  file < @entries.size
-    and @entries.size == before.entries.size
+  file < @slots.size
+    and @slots.size == before.slots.size
     and @times_of(file).changed == stamp
     and @times_of(file).mount == @mount
     and @latest == stamp
@@ -184,32 +183,32 @@ pub spec fn Timeline.is_change_of(self, before: Timeline, file: Size, now: Momen
     and not @were_all_looked_at()
     and @tick == before.tick
     and @mount == before.mount
-    and every other, entry in @entries { other == file or entry == before.entries[other] }
+    and every other, slot in @slots { other == file or slot == before.slots[other] }
 }
 
 // Whether this file has changed since `before`, to a time later than any that it had shown then.
 pub spec fn Timeline.has_changed(self, before: Timeline, file: Size) -> Bool {
   earliest = before.latest + if before.has_shown(file, before.latest) { 1 } else { 0 }
-  file < @entries.size and @times_of(file).mount == @mount and @times_of(file).changed >= earliest
+  file < @slots.size and @times_of(file).mount == @mount and @times_of(file).changed >= earliest
 }
 
 // Whether this can come after `before` in one mount: no change time has gone back, and a look is
 // only forgotten once the time that it saw has advanced.
 pub spec fn Timeline.follows(self, before: Timeline) -> Bool {
-  @entries.size == before.entries.size
+  @slots.size == before.slots.size
     and @tick == before.tick
     and @mount == before.mount
     and @latest >= before.latest
     and (@latest > before.latest or @is_latest_seen or not before.is_latest_seen)
-    and every file, entry in @entries {
-      was = before.entries[file]
-      entry.times.changed >= was.times.changed
-        and (entry.times.changed > was.times.changed or entry.is_seen or not was.is_seen)
-        and (entry.times.mount == was.times.mount or entry.times.mount == @mount)
+    and every file, slot in @slots {
+      was = before.slots[file]
+      slot.times.changed >= was.times.changed
+        and (slot.times.changed > was.times.changed or slot.is_seen or not was.is_seen)
+        and (slot.times.mount == was.times.mount or slot.times.mount == @mount)
     }
 }
 
 pub spec fn Timeline.has_no_look_since(self, before: Timeline) -> Bool {
   (before.is_latest_seen or not @is_latest_seen)
-    and every file, entry in @entries { before.was_looked_at(file) or not entry.is_seen }
+    and every file, slot in @slots { before.was_looked_at(file) or not slot.is_seen }
 }
