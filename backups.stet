@@ -40,9 +40,11 @@ pub fn Volume.changes_since(edit self, last: Checkpoint?) -> Changes fails Probl
   claim fails
     == (not Volume.check_newest returned _ or (last is some(since) and not @has_reached(since)))
 
-  claim if not old @needs_remount { Volume.check_newest called }
+  claim if old @state == :ready { Volume.check_newest called }
   claim if fails Problem.foreign_checkpoint { last is some(since) and not @has_reached(since) }
-  claim if fails and (old @is_superseded or not @is_superseded) { identical(self, old self) }
+  claim if fails and (old @state == :superseded or @state != :superseded) {
+    identical(self, old self)
+  }
 
   // This doesn't use `has_reached`, so that a slip there can't get past it.
   claim if succeeds and last is some(since) {
@@ -102,7 +104,10 @@ pub fn Volume.folder_changes_since(edit self, path: Str, last: FolderCheckpoint?
     last is some(since) and not @has_reached(since.point)
   }
 
-  claim if fails and (old @is_superseded or not @is_superseded) { identical(self, old self) }
+  claim if fails and (old @state == :superseded or @state != :superseded) {
+    identical(self, old self)
+  }
+
   claim every file in 0..@storage.size {
     @timeline.times_of(file) == (old @timeline).times_of(file)
   }

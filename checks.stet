@@ -1,9 +1,23 @@
-// What a call checks before it does anything else.
+// The states of a mount, and what a call checks before it does anything else.
 part of lazytime
 
+// A call that finds any state but `ready` is refused, so the mount has ended.
+type MountState =
+  | ready
+  // From `begin_writing` to `end_writing`. A change that stops partway never leaves this, since
+  // memory and disk may then disagree, and another flush can succeed without the lost writes.
+  | writing
+  // The device failed in the checks for a change, before it had begun.
+  | failed
+  // A call has found that the device is no longer this mount's.
+  | superseded
+
 fn Volume.check_usable(self) {
-  if @is_superseded { fail Problem.superseded }
-  if @needs_remount { fail Problem.needs_remount }
+  match @state {
+    :ready => {}
+    :writing | :failed => fail Problem.needs_remount
+    :superseded => fail Problem.superseded
+  }
 }
 
 fn Volume.check_newest(edit self) {
@@ -15,8 +29,7 @@ fn Volume.check_newest(edit self) {
     or fails Problem.too_late
 
   if is_on_device(@header) { return }
-  @is_superseded = true
-  @needs_remount = true
+  @state = :superseded
   fail Problem.superseded
 }
 
@@ -24,11 +37,11 @@ fn Volume.check_newest(edit self) {
 // the mount, as it would later in the call.
 fn Volume.check_changeable(edit self) {
   claim if succeeds {
-    has_found(@header) and identical(self, old self) and not @needs_remount
+    has_found(@header) and identical(self, old self) and @state == :ready
   }
 
-  claim if old @is_superseded { fails Problem.superseded and @is_superseded }
-  claim if old @needs_remount { fails and @needs_remount }
+  claim if old @state != :ready { fails and @state == old @state }
+  claim if old @state == :superseded { fails Problem.superseded }
   claim if fails Problem.too_late { identical(self, old self) }
   claim @has_same_files(old self)
   claim succeeds
@@ -42,24 +55,24 @@ fn Volume.check_changeable(edit self) {
     @check_newest()
     check_in_time()
   } catch :device_failed {
-    @needs_remount = true
+    @state = :failed
     fail Problem.device_failed
   }
 }
 
 // Nothing may refuse a call after this, since any failure ends the mount.
 fn Volume.begin_writing(edit self) {
-  proved require not @needs_remount
+  proved require @state == :ready
 
   claim @is_writing() and @has_same_files(old self)
 
-  @needs_remount = true
+  @state = :writing
 }
 
 fn Volume.end_writing(edit self) {
-  proved require not @disk.has_failed and not @is_superseded
+  proved require @is_writing()
 
-  @needs_remount = false
+  @state = :ready
 }
 
 // Whatever supersedes a mount changes the header before any other block.

@@ -237,12 +237,12 @@ fn Volume.lowest_vacant(self) -> FileNumber { @vacant.lowest() else fail Problem
 
 // Extends a file so that it ends with `bytes`, which start at `at`.
 fn Volume.grow(edit self, file: FileNumber, storage: Storage, at: Size, bytes: [u8], now: Moment) {
-  proved require file < @storage.size and not @needs_remount
+  proved require file < @storage.size and @state == :ready
 
   claim never fails Problem.too_late
-  claim before Device.write { not old @needs_remount }
-  claim before Device.flush { not old @needs_remount }
-  claim before Device.read { not old @needs_remount }
+  claim before Device.write { old @state == :ready }
+  claim before Device.flush { old @state == :ready }
+  claim before Device.read { old @state == :ready }
   claim if succeeds or Disk.write_contents called {
     @timeline.is_change_of(old @timeline, file, now)
   }

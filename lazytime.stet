@@ -4,7 +4,7 @@
 // This file has the volume, and the claims that hold for all of its calls. The rest is in parts:
 //
 //     mounting       format, renew_id, mount and unmount
-//     checks         what a call checks first
+//     checks         a mount's states, and what a call checks first
 //     files          the calls on a file, by its number
 //     naming         the calls on paths and folders
 //     backups        the lists of what has changed
@@ -76,11 +76,7 @@ pub unique type Volume {
   vacant: Vacancies,
   space: FreeSpace,
   tree: Tree = Tree.new(),
-  // This is set while the disk is being changed, so it stays set if that fails. Memory and disk may
-  // then disagree, and a flush that's tried again can succeed without the writes that it lost.
-  needs_remount: Bool = false,
-  // Whether a call has found that the device is no longer this mount's.
-  is_superseded: Bool = false,
+  state: MountState = :ready,
 }
   claim @timeline.file_count() == @header.file_count and @storage.size == @header.file_count
   claim @timeline.mount == @header.mount
@@ -111,12 +107,13 @@ pub unique type Volume {
     if @backlog.has_change(block) { @stale_map.has(block / @header.blocks_per_group) }
   }
 
-  claim if @disk.has_failed or @is_superseded { @needs_remount }
+  // A mount that has ended stays that way.
+  claim if @disk.has_failed { @state != :ready }
   claim every pub method {
-    if old @needs_remount { fails and @needs_remount }
+    if old @state != :ready { fails and @state == old @state }
   }
   claim every pub method {
-    if old @is_superseded { fails Problem.superseded and @is_superseded }
+    if old @state == :superseded { fails Problem.superseded }
   }
 
   // A call only writes, flushes or reads a file's bytes once it has found its own mount's header on

@@ -95,7 +95,7 @@ pub fn Volume.path_of(self, file: FileNumber) -> Text? fails Problem uses nothin
 
 fn Volume.take_sector(edit self) -> Sector {
   claim never fails Problem.too_late
-  claim @has_same_files(old self) and @needs_remount == old @needs_remount
+  claim @has_same_files(old self) and @state == old @state
 
   @space.take_sector()
 }

@@ -72,7 +72,7 @@ pub fn Volume.sync(edit self) fails Problem uses Device {
 
 // Starts a change to a file, which ends with `end_writing`.
 fn Volume.begin_change(edit self, file: FileNumber, now: Moment) {
-  proved require file < @storage.size and not @needs_remount
+  proved require file < @storage.size and @state == :ready
 
   claim never fails Problem.too_late
   claim if succeeds { @stale_map.has(@header.group_of(file)) }
@@ -82,9 +82,9 @@ fn Volume.begin_change(edit self, file: FileNumber, now: Moment) {
 
   claim if succeeds { @timeline.is_change_of(old @timeline, file, now) }
   claim before blocks.write(block, _) { block == layout.map_block }
-  claim before Device.read { not old @needs_remount }
-  claim before Device.write { not old @needs_remount }
-  claim before Device.flush { not old @needs_remount }
+  claim before Device.read { old @state == :ready }
+  claim before Device.write { old @state == :ready }
+  claim before Device.flush { old @state == :ready }
 
   @begin_writing()
   @note_change(file, now)

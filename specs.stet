@@ -99,9 +99,7 @@ spec fn has_found(header: Header) -> Bool {
 }
 
 // Whether a change is under way, and nothing has stopped it.
-spec fn Volume.is_writing(self) -> Bool {
-  @needs_remount and not @disk.has_failed and not @is_superseded
-}
+spec fn Volume.is_writing(self) -> Bool { @state == :writing and not @disk.has_failed }
 
 // A file's change time and size, as they stand in memory.
 spec fn Volume.summary(self, file: Size) -> Summary {
