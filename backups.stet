@@ -38,9 +38,9 @@ pub fn Volume.changes_since(edit self, last: Checkpoint?) -> Changes fails Probl
   claim Device.flush never called
   claim if succeeds { has_found(@header) }
   claim fails
-    == (not Volume.check_newest returned _ or (last is some(since) and not @has_reached(since)))
+    == (not device_has_header returned true or (last is some(since) and not @has_reached(since)))
 
-  claim if old @state == :ready { Volume.check_newest called }
+  claim if old @state == :ready { device_has_header called }
   claim if fails Problem.foreign_checkpoint { last is some(since) and not @has_reached(since) }
   claim if fails and (old @state == :superseded or @state != :superseded) {
     identical(self, old self)
@@ -72,10 +72,8 @@ pub fn Volume.changes_since(edit self, last: Checkpoint?) -> Changes fails Probl
     every file in result.present + result.gone { file < @storage.size }
   }
 
-  @check_usable()
-
   // This comes first, or a newer mount's checkpoint would be called foreign and thrown away.
-  @check_newest()
+  @check_can_read()
   checkpoint = @take_checkpoint(last)
   since = last else return Changes { present: @files(), gone: [], checkpoint }
   var changes = Changes { present: [], gone: [], checkpoint }
@@ -96,7 +94,7 @@ pub fn Volume.folder_changes_since(edit self, path: Str, last: FolderCheckpoint?
   claim Device.flush never called
   claim if succeeds { has_found(@header) }
   claim fails
-    == (not Volume.check_newest returned _
+    == (not device_has_header returned true
       or not Tree.find_folder returned _
       or (last is some(since) and not @has_reached(since.point)))
 
@@ -142,8 +140,7 @@ pub fn Volume.folder_changes_since(edit self, path: Str, last: FolderCheckpoint?
     every file in result.present + result.gone { file < @storage.size }
   }
 
-  @check_usable()
-  @check_newest()
+  @check_can_read()
   folders = @tree.folders_within(@tree.find_folder(path))
   point = @take_checkpoint(last?.point)
   var present = List<FileNumber>(), gone = List<FileNumber>()

@@ -29,7 +29,7 @@ pub fn Volume.create(edit self, now: Moment) -> FileNumber fails Problem uses De
     every Volume.begin_change(file: begun) returned _ { begun == result }
   }
 
-  @check_changeable()
+  @check_can_write()
   file = @lowest_vacant()
   @begin_change(file, now)
   _ = @timeline.note_access(file, now)
@@ -63,8 +63,8 @@ pub fn Volume.remove(edit self, file: FileNumber, now: Moment) fails Problem use
         })
   }
 
-  @check_changeable()
-  _ = @storage_of(file)
+  @check_can_write()
+  @check_exists(file)
   if @tree.has_names_in(file) { fail Problem.folder_not_empty }
   @begin_writing()
   if @tree.folder_of(file) is some(folder) { @note_change(folder, now) }
@@ -83,8 +83,7 @@ pub fn Volume.read(edit self, file: FileNumber, at: Size, edit into: [u8], now: 
     @timeline.peek(file).accessed == (old @timeline).plain_stamp(now)
   }
 
-  @check_usable()
-  @check_newest()
+  @check_can_read()
   storage = @file_storage_of(file)
   start = min(at, storage.size)
   length = min(into.size, storage.size - start)
@@ -102,8 +101,7 @@ pub fn Volume.read_all(edit self, file: FileNumber, now: Moment) -> List<u8> fai
     @timeline.peek(file).accessed == (old @timeline).plain_stamp(now)
   }
 
-  @check_usable()
-  @check_newest()
+  @check_can_read()
   storage = @file_storage_of(file)
   var bytes = List.filled(storage.size, u8(0))
   extents.read(storage, 0, edit bytes)
@@ -130,7 +128,7 @@ pub fn Volume.write(edit self, file: FileNumber, at: Size, bytes: [u8], now: Mom
     extents.write returned _ and after extents.write returned _ { Disk.flush returned _ }
   }
 
-  @check_changeable()
+  @check_can_write()
   storage = @file_storage_of(file)
   if bytes.is_empty() { return }
   if at + bytes.size > storage.size { return @grow(file, storage, at, bytes, now) }
@@ -159,7 +157,7 @@ pub fn Volume.resize(edit self, file: FileNumber, size: Size, now: Moment) fails
     }
   }
 
-  @check_changeable()
+  @check_can_write()
   storage = @file_storage_of(file)
   if size == storage.size { return }
   if size > storage.size { return @grow(file, storage, size, [], now) }
@@ -176,8 +174,8 @@ pub fn Volume.touch(edit self, file: FileNumber, now: Moment) fails Problem uses
   claim if succeeds { is_later_if_seen(old @timeline, @timeline, file) }
   claim before blocks.write(block, _) { block == layout.map_block }
 
-  @check_changeable()
-  _ = @storage_of(file)
+  @check_can_write()
+  @check_exists(file)
   @begin_change(file, now)
   @end_writing()
 }
@@ -193,6 +191,7 @@ pub fn Volume.stat(edit self, file: FileNumber) -> Status fails Problem {
     other == file or @timeline.was_looked_at(other) == (old @timeline).was_looked_at(other)
   }
 
+  @check_not_ended()
   size = @storage_of(file).size
   times = @timeline.look(file)
   Status {
@@ -205,7 +204,7 @@ pub fn Volume.stat(edit self, file: FileNumber) -> Status fails Problem {
 
 // Returns the number of every file and folder, in order.
 pub fn Volume.files(self) -> List<FileNumber> fails Problem {
-  @check_usable()
+  @check_not_ended()
   @vacant.in_use(@storage.size)
 }
 
@@ -220,8 +219,11 @@ pub fn Volume.stale_files(self) -> List<FileNumber> fails Problem {
   @files().filter(file => @timeline.peek(file).may_be_stale)
 }
 
+fn Volume.check_exists(self, file: FileNumber) {
+  if file >= @storage.size or @storage[file] is none { fail Problem.no_such_file }
+}
+
 fn Volume.storage_of(self, file: FileNumber) -> Storage {
-  @check_usable()
   if file >= @storage.size { fail Problem.no_such_file }
   @storage[file] else fail Problem.no_such_file
 }

@@ -226,8 +226,8 @@ internal fn Volume.start(edit self) {
   claim if succeeds { @is_started() }
   claim @has_same_files(old self)
 
-  // The header that `check_changeable` looks for isn't there yet.
-  @check_usable()
+  // The header that `check_can_write` looks for isn't there yet.
+  @check_not_ended()
   @begin_writing()
 
   // The mount's number is durable before any record or caller has it, so it's never used twice.

@@ -15,7 +15,7 @@ pub fn Volume.make(edit self, kind: Kind, path: Str, now: Moment) -> FileNumber 
   claim if succeeds { @disk.is_flushed() }
   claim @has_stamped_names_since(old self)
 
-  @check_changeable()
+  @check_can_write()
   place = @tree.find_free_place(path)
   file = @lowest_vacant()
   sector = @take_sector()
@@ -44,7 +44,7 @@ pub fn Volume.move(edit self, file: FileNumber, path: Str, now: Moment) fails Pr
     }
   }
 
-  @check_changeable()
+  @check_can_write()
   storage = @storage_of(file)
   link = @tree.plan_move(file, path) else return
   sector = storage.name_sector else @take_sector()
@@ -60,22 +60,22 @@ pub fn Volume.list(edit self, path: Str, now: Moment) -> List<Entry> fails Probl
   claim Device.flush never called
   claim if succeeds { has_found(@header) }
 
-  @check_usable()
-  @check_newest()
+  @check_can_read()
   folder = @tree.find_folder(path)
   if folder is some(number) { @note_access(number, now) }
   @tree.list(folder)
 }
 
 pub fn Volume.look_up(self, path: Str) -> FileNumber fails Problem uses nothing {
-  @check_usable()
+  @check_not_ended()
   @tree.look_up(path)
 }
 
 pub fn Volume.kind_of(self, file: FileNumber) -> Kind fails Problem uses nothing {
   claim if succeeds { result == (@link_of(file)?.kind else :file) }
 
-  _ = @storage_of(file)
+  @check_not_ended()
+  @check_exists(file)
   @tree.kind_of(file)
 }
 
@@ -83,13 +83,15 @@ pub fn Volume.kind_of(self, file: FileNumber) -> Kind fails Problem uses nothing
 pub fn Volume.place_of(self, file: FileNumber) -> Place? fails Problem uses nothing {
   claim if succeeds { result == @link_of(file)?.place }
 
-  _ = @storage_of(file)
+  @check_not_ended()
+  @check_exists(file)
   @tree.link_of(file)?.place
 }
 
 // Returns none for a file that has no name.
 pub fn Volume.path_of(self, file: FileNumber) -> Text? fails Problem uses nothing {
-  _ = @storage_of(file)
+  @check_not_ended()
+  @check_exists(file)
   @tree.path_of(file)
 }
 

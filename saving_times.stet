@@ -17,7 +17,7 @@ pub fn Volume.flush_aged(edit self, now: Moment) fails Problem uses Device {
   // A time that's no longer held is safe from a power cut, however it came to be saved.
   claim if succeeds { @disk.is_flushed() }
 
-  @check_changeable()
+  @check_can_write()
   @begin_writing()
   due = @backlog.due(@max_age, now)
   for at, record_block in due {
@@ -41,7 +41,7 @@ pub fn Volume.flush_aged(edit self, now: Moment) fails Problem uses Device {
 pub fn Volume.sync_contents(edit self) fails Problem uses Device {
   claim if succeeds { Device.flush returned :done }
 
-  @check_changeable()
+  @check_can_write()
   @begin_writing()
   @disk.flush()
   @end_writing()
@@ -55,7 +55,7 @@ pub fn Volume.sync(edit self) fails Problem uses Device {
     }
   }
 
-  @check_changeable()
+  @check_can_write()
   @begin_writing()
   held = @backlog.all()
   for at, record_block in held {

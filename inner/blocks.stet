@@ -1,10 +1,10 @@
 // The package's only calls that reach the device, with any answer but `:done` as a failure.
 //
-// A change that stops partway ends the mount. So all but `read` run as cleanups, which carry on for
-// 5 s after the task's deadline or cancel.
+// A change that stops partway ends the mount. So the calls that a change makes run as cleanups,
+// which carry on for 5 s after the task's deadline or cancel.
 
 import ../device { Device, block_size }
-import ./layout { header_block }
+import ./layout { header_block, map_block }
 import ./problem { Problem }
 
 // This stops as soon as the task is late, so it's for a call that hasn't changed anything. Without
@@ -53,11 +53,21 @@ pub fn flush() {
   })
 }
 
+// Refuses a late task, which might not have the time to finish a change. Having read the header
+// doesn't show that it's in time, since a task that was busy at its deadline gets one more call.
+pub fn check_in_time() {
+  if probe(map_block) is not :done { fail blame(if_late: :too_late) }
+}
+
 // Whether the task has been told of its deadline or of a cancel. Only then is a call answered with
-// `:canceled`. `tasks.is_canceled` would need a grant from every program that imports this package.
-pub fn is_late() -> Bool {
+// `:canceled`. Unlike `check_in_time`, this doesn't mind if the device fails.
+pub fn is_late() -> Bool { probe(header_block) is :canceled }
+
+// Reads a block only for the answer, which shows whether the task is late. `tasks.is_canceled`
+// would need a grant from every program that imports this package.
+fn probe(block: Size) -> Device.read {
   var bytes = [u8(0); block_size]
-  Device.read(header_block, edit bytes) is :canceled
+  Device.read(block, edit bytes)
 }
 
 // The failed call's own answer can't tell whose fault it was. A device may time out by itself, or
