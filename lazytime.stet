@@ -19,9 +19,10 @@ import ./device { Device, block_size }
 import ./inner/backlog { Backlog }
 import ./inner/blocks
 import ./inner/disk { Block, Disk, History, durable }
-import ./inner/extents { FreeSpace }
+import ./inner/extents
+import ./inner/free_space { FreeSpace }
 import ./inner/layout {
-  Storage, Header, Sector, Summary, first_record_block, record_size, records_per_block, summary_in,
+  Header, Sector, Storage, Summary, first_record_block, record_size, records_per_block, summary_in,
 }
 import ./inner/name_blocks
 import ./inner/paths
