@@ -55,6 +55,7 @@ pub fn Volume.remove(edit self, file: FileNumber, now: Moment) fails Problem use
   claim if succeeds { is_later_if_seen(old @timeline, @timeline, file) }
   claim @has_stamped_names_since(old self)
   claim FreeSpace.grow never called
+  claim FreeSpace.take_sector never called
   claim before blocks.write(block, _) {
     block == layout.map_block
       or (Volume.note_change(file: file) returned _
@@ -237,6 +238,14 @@ fn Volume.file_storage_of(self, file: FileNumber) -> Storage {
 
 fn Volume.lowest_vacant(self) -> FileNumber { @vacant.lowest() else fail Problem.no_free_record }
 
+// Changes a number's storage in memory alone. With none, the number becomes vacant.
+fn Volume.set_storage(edit self, file: FileNumber, storage: Storage?) {
+  proved require @backlog.has_change(file / records_per_block)
+
+  @storage[file] = storage
+  if storage is none { @vacant.add(file) } else { @vacant.remove(file) }
+}
+
 // Extends a file so that it ends with `bytes`, which start at `at`.
 fn Volume.grow(edit self, file: FileNumber, storage: Storage, at: Size, bytes: [u8], now: Moment) {
   proved require file < @storage.size and @state == :ready
@@ -268,29 +277,6 @@ fn Volume.grow(edit self, file: FileNumber, storage: Storage, at: Size, bytes: [
   @end_writing()
 }
 
-// Makes a number vacant, and frees its blocks and its name.
-fn Volume.discard(edit self, file: FileNumber) {
-  proved require @is_writing() and @backlog.has_change(file / records_per_block)
-
-  claim never fails Problem.too_late
-  claim if succeeds { @is_writing() and @storage[file] is none }
-  claim identical(@timeline, old @timeline)
-  claim if (old @tree).link_of(file) is none { identical(@tree, old @tree) }
-  claim every other: Size {
-    @tree.link_of(other) == (old @tree).link_of(other)
-      or (other == file and @tree.link_of(other) is none)
-  }
-
-  claim before Device.read { (old self).is_writing() }
-  claim before Device.write { (old self).is_writing() }
-  claim before Device.flush { (old self).is_writing() }
-
-  storage = @storage[file] else panic("the number isn't vacant")
-  @save_record(file, none)
-  @release_blocks(storage, 0)
-  if storage.name_sector is some(sector) { @release_name(file, sector) }
-}
-
 // Frees the blocks that a file's record has just given up.
 fn Volume.release_blocks(edit self, old_storage: Storage, size: layout.FileSize) {
   proved require @is_writing()
@@ -306,15 +292,30 @@ fn Volume.release_blocks(edit self, old_storage: Storage, size: layout.FileSize)
   @space.shrink(old_storage, size)
 }
 
-// Frees the name of a file whose record has just been written as vacant.
-fn Volume.release_name(edit self, file: FileNumber, sector: Sector) {
-  proved require @is_writing()
+// Makes a number vacant, and frees its blocks and its name.
+fn Volume.discard(edit self, file: FileNumber) {
+  proved require @is_writing() and @backlog.has_change(file / records_per_block)
 
   claim never fails Problem.too_late
-  claim if succeeds { @is_writing() }
+  claim if succeeds { @is_writing() and @storage[file] is none }
+  claim before FreeSpace.release { Disk.flush returned _ }
+  claim identical(@timeline, old @timeline)
+  claim if (old @tree).link_of(file) is none { identical(@tree, old @tree) }
+  claim every other: Size {
+    @tree.link_of(other) == (old @tree).link_of(other)
+      or (other == file and @tree.link_of(other) is none)
+  }
 
-  // Until that record is durable, a crash would give the sector back to this file.
-  if @disk.is_dirty { @disk.flush() }
-  @space.release_sector(sector)
+  claim before Device.read { (old self).is_writing() }
+  claim before Device.write { (old self).is_writing() }
+  claim before Device.flush { (old self).is_writing() }
+
+  storage = @storage[file] else panic("the number isn't vacant")
+  @save_record(file, none)
+  if storage.size == 0 and storage.name_sector is none { return }
+
+  // Until that record is durable, a crash would give the blocks and the name back to this file.
+  @disk.flush()
+  @space.release(storage)
   @tree.remove(file)
 }

@@ -213,11 +213,8 @@ fn Volume.load_names(edit self) {
   @tree = names
   for file in replaced {
     if not @backlog.has_change(file / records_per_block) { fail Problem.damaged }
-    storage = @storage_of(file)
-    @space.shrink(storage, 0)
-    if storage.name_sector is some(sector) { @space.release_sector(sector) }
-    @storage[file] = none
-    @vacant.add(file)
+    @space.release(@storage_of(file))
+    @set_storage(file, none)
   }
 }
 

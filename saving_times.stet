@@ -135,8 +135,7 @@ fn Volume.save_record(edit self, file: FileNumber, storage: Storage?) {
   claim before Device.read { (old self).is_writing() }
   claim before Device.write { (old self).is_writing() }
 
-  @storage[file] = storage
-  if storage is none { @vacant.add(file) } else { @vacant.remove(file) }
+  @set_storage(file, storage)
   @save_block(file / records_per_block)
 }
 

@@ -31,6 +31,12 @@ pub fn FreeSpace.adopt(edit self, storage: Storage) {
   if storage.name_sector is some(sector) { @adopt_sector(sector) }
 }
 
+// Frees the blocks and the name's sector of a file that's gone.
+pub fn FreeSpace.release(edit self, storage: Storage) {
+  @shrink(storage, 0)
+  if storage.name_sector is some(sector) { @release_sector(sector) }
+}
+
 // Returns the storage with a larger size, and the extents for it. A failure takes no blocks.
 pub fn FreeSpace.grow(edit self, storage: Storage, size: FileSize) -> Storage {
   require size >= storage.size
@@ -42,7 +48,7 @@ pub fn FreeSpace.grow(edit self, storage: Storage, size: FileSize) -> Storage {
   // length divides the longer ones, this finds room whenever there's any way to.
   for extent in reverse extent_count(storage.size)..end_extent {
     start = @free.take_lowest(extent) else {
-      @release(grown, extent + 1, end_extent)
+      @release_extents(grown, extent + 1, end_extent)
       fail Problem.disk_full
     }
 
@@ -54,16 +60,20 @@ pub fn FreeSpace.grow(edit self, storage: Storage, size: FileSize) -> Storage {
 
 // Frees the extents that a file doesn't need at a smaller size.
 pub fn FreeSpace.shrink(edit self, storage: Storage, size: FileSize) {
-  @release(storage, extent_count(size), extent_count(storage.size))
+  @release_extents(storage, extent_count(size), extent_count(storage.size))
 }
 
-fn FreeSpace.release(edit self, storage: Storage, first_extent: Size, end_extent: Size) {
+fn FreeSpace.release_extents(edit self, storage: Storage, first_extent: Size, end_extent: Size) {
   for extent in first_extent..end_extent { @free.add(storage.starts[extent], 1 << extent) }
 }
 
 // Takes a sector for a name. It only starts a block of names if the others are full.
 pub fn FreeSpace.take_sector(edit self) -> Sector {
-  if @free_sectors.is_empty() { @free_sectors[@grow(Storage {}, 1).starts[0]] = all_sectors }
+  if @free_sectors.is_empty() {
+    block = @free.take_lowest(power: 0) else fail Problem.disk_full
+    @free_sectors[block] = all_sectors
+  }
+
   first_free = @free_sectors.value_at(0).trailing_zeros()
   sector = Sector(@free_sectors.key_at(0) * sectors_per_block + first_free)
   @adopt_sector(sector)
@@ -71,7 +81,7 @@ pub fn FreeSpace.take_sector(edit self) -> Sector {
 }
 
 // Frees a name's sector, and its block too if that has no other name.
-pub fn FreeSpace.release_sector(edit self, sector: Sector) {
+fn FreeSpace.release_sector(edit self, sector: Sector) {
   block = sector / sectors_per_block
   edit sectors = @free_sectors.get_or_insert(block, 0)
   sectors |= bit_of(sector)

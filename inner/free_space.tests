@@ -41,6 +41,14 @@ test "eight names share a block, which is free again once they've all gone" {
   expect space.grow(Storage {}, 1).starts[0] == 10 and space.take_sector() == 88
 }
 
+test "releasing a file frees its blocks and its name" {
+  var space = FreeSpace(10, 20)
+  storage = space.grow(Storage { name_sector: space.take_sector() }, 2 * block_size)
+  expect space.block_count() == 6
+  space.release(storage)
+  expect space.block_count() == 10
+}
+
 test "a name whose sector is taken, or isn't in a block of names, isn't adopted" {
   var space = FreeSpace(10, 20), storage = Storage { size: 1, name_sector: 89 }
   storage.starts[0] = 10
