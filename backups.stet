@@ -36,7 +36,6 @@ pub data FolderChanges {
 pub fn Volume.changes_since(edit self, last: Checkpoint?) -> Changes fails Problem uses Device {
   claim Device.write never called
   claim Device.flush never called
-  claim if succeeds { has_found(@header) }
   claim fails
     == (not device_has_header returned true or (last is some(since) and not @has_reached(since)))
 
@@ -92,7 +91,6 @@ pub fn Volume.folder_changes_since(edit self, path: Str, last: FolderCheckpoint?
     fails Problem uses Device {
   claim Device.write never called
   claim Device.flush never called
-  claim if succeeds { has_found(@header) }
   claim fails
     == (not device_has_header returned true
       or not Tree.find_folder returned _

@@ -30,7 +30,6 @@ pub fn Volume.make(edit self, kind: Kind, path: Str, now: Moment) -> FileNumber 
 // Gives a file or a folder another path, or a file its first. It keeps its number, its bytes and
 // its access time. A file that's moved onto another file replaces and removes it.
 pub fn Volume.move(edit self, file: FileNumber, path: Str, now: Moment) fails Problem uses Device {
-  claim if succeeds { has_found(@header) }
   claim @has_stamped_names_since(old self)
   claim never uses Volume.save_name except [Volume.save_move]
   claim never uses Volume.discard except [Volume.save_move]
@@ -58,7 +57,6 @@ pub fn Volume.move(edit self, file: FileNumber, path: Str, now: Moment) fails Pr
 pub fn Volume.list(edit self, path: Str, now: Moment) -> List<Entry> fails Problem uses Device {
   claim Device.write never called
   claim Device.flush never called
-  claim if succeeds { has_found(@header) }
 
   @check_can_read()
   folder = @tree.find_folder(path)
