@@ -18,7 +18,7 @@ pub fn Volume.make(edit self, kind: Kind, path: Str, now: Moment) -> FileNumber 
   @check_can_write()
   place = @tree.find_free_place(path)
   file = @lowest_vacant()
-  sector = @take_sector()
+  sector = @space.take_sector()
   @begin_writing()
   @note_move(file, place, now)
   @note_access(file, now)
@@ -46,7 +46,7 @@ pub fn Volume.move(edit self, file: FileNumber, path: Str, now: Moment) fails Pr
   @check_can_write()
   storage = @storage_of(file)
   link = @tree.plan_move(file, path) else return
-  sector = storage.name_sector else @take_sector()
+  sector = storage.name_sector else @space.take_sector()
   @begin_writing()
   @note_move(file, link.place, now)
   @save_move(file, sector, link, now)
@@ -91,13 +91,6 @@ pub fn Volume.path_of(self, file: FileNumber) -> Text? fails Problem uses nothin
   @check_not_ended()
   @check_exists(file)
   @tree.path_of(file)
-}
-
-fn Volume.take_sector(edit self) -> Sector {
-  claim never fails Problem.too_late
-  claim @has_same_files(old self) and @state == old @state
-
-  @space.take_sector()
 }
 
 // Marks and stamps each number that changes if this one is put in this place.
