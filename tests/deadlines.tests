@@ -4,7 +4,8 @@ import sim
 import tasks
 import ../device { Device, block_size }
 import ../simulated_disk { SimulatedDisk }
-import ./helpers { at, fill_disk, listed, office, start, volume_with_files }
+import ./every_call { Call, busy_volume, make_call }
+import ./helpers { at, fill_disk, listed, start, volume_with_files }
 
 with Device = SimulatedDisk.new(1000)
 
@@ -168,7 +169,8 @@ test "a late call on an earlier mount fails as superseded" {
   var (earlier, _) = volume_with_held_times()
   _ = lazytime.mount()
   (call, stop) = (each(Call.all), each(Stop.all))
-  expect succeeds_late(stop, () => make_call(edit earlier, call)) fails :superseded
+  var into = [u8(0); 3]
+  expect succeeds_late(stop, () => make_call(edit earlier, call, edit into)) fails :superseded
 }
 
 test "a late format, new id or mount leaves the volume and its mount alone" {
@@ -238,65 +240,7 @@ test "once a cleanup has no time left, a call in it is refused, and an unmount i
   expect next.stale_files() == [0, 1] and next.stat(0).changed == at(9h).micros()
 }
 
-// Every call that uses the device, apart from `unmount`, in each way that it can go.
-type Call =
-  | create
-  | make
-  | rename
-  | replace
-  | give_name
-  | remove
-  | overwrite
-  | append
-  | shorten
-  | lengthen
-  | touch
-  | read
-  | read_all
-  | list
-  | changes_since
-  | folder_changes_since
-  | flush_aged
-  | sync_contents
-  | sync
-
-const later = start + 2h
-
-fn make_call(edit volume: Volume, call: Call) {
-  var into = [u8(0); 3]
-  match call {
-    :create => _ = volume.create(later)
-    :make => _ = volume.make(:file, "/docs/c.txt", later)
-    :rename => volume.move(1, "/archive/a.txt", later)
-    :replace => volume.move(1, "/docs/sub/b.txt", later)
-    :give_name => volume.move(5, "/c.txt", later)
-    :remove => volume.remove(1, later)
-    :overwrite => volume.write(1, 4095, "xy", later)
-    :append => volume.write(3, 3, List.filled(5000, u8(1)), later)
-    :shorten => volume.resize(1, 1, later)
-    :lengthen => volume.resize(5, 5000, later)
-    :touch => volume.touch(1, later)
-    :read => _ = volume.read(1, 0, edit into, later)
-    :read_all => _ = volume.read_all(1, later)
-    :list => _ = volume.list("/docs", later)
-    :changes_since => _ = volume.changes_since(none)
-    :folder_changes_since => _ = volume.folder_changes_since("/docs", none)
-    :flush_aged => volume.flush_aged(later)
-    :sync_contents => volume.sync_contents()
-    :sync => volume.sync()
-  }
-}
-
 const block_count = 14
-
-fn busy_volume() -> Volume {
-  var (volume, _) = office(file_count: 32)
-  volume.resize(1, 5000, start + 1s)
-  _ = volume.create(start + 1s)
-  volume.sync()
-  _ = volume.read_all(3, start + 1m)
-  volume
-}
 
 data Outcome { writes: Int, flushes: Int, bytes: List<u8> }
 
@@ -317,8 +261,8 @@ fn outcome_of(take volume: Volume) -> Outcome {
 // The outcome if the call is made with no deadline, or if there's no call at all.
 fn plain_outcome(call: Call?) -> Outcome {
   with Device = SimulatedDisk.new(block_count) {
-    var volume = busy_volume()
-    if call is some(made) { make_call(edit volume, made) }
+    var volume = busy_volume(), into = [u8(0); 3]
+    if call is some(made) { make_call(edit volume, made, edit into) }
     outcome_of(volume)
   }
 }
@@ -336,10 +280,10 @@ test "a call does all that it would have or nothing, wherever a deadline or a ca
   var time = 0ms, was_in_time = false
   while not was_in_time {
     with Device = SimulatedDisk.new(block_count) {
-      var volume = busy_volume()
+      var volume = busy_volume(), into = [u8(0); 3]
       began = Clock.monotonic()
       is_made = with Device = slow_device(10ms) {
-        succeeds_if_stopped(stop, time, () => make_call(edit volume, call))
+        succeeds_if_stopped(stop, time, () => make_call(edit volume, call, edit into))
       }
 
       was_in_time = Clock.monotonic() - began < time
@@ -360,12 +304,12 @@ test "a call that's late before it starts costs nothing, however late and howeve
   is_told = each(true, false)
   for (lateness, device_time) in [(0s, 10ms), (0s, 3s), (0s, 1h), (4985ms, 10ms), (1m, 0s)] {
     with Device = SimulatedDisk.new(block_count) {
-      var volume = busy_volume()
+      var volume = busy_volume(), into = [u8(0); 3]
       is_made = with Device = slow_device(device_time) {
         succeeds_if_stopped(stop, 1ms, () => {
           if is_told { _ = tasks.sleep(1h) }
           expect tasks.uncanceled(forever, () => tasks.sleep(lateness + 2ms)) is :woke
-          make_call(edit volume, call)
+          make_call(edit volume, call, edit into)
         })
       }
 

@@ -4,6 +4,7 @@ import ../device { Device }
 import ../inner/layout { header_block }
 import ../simulated_disk { SimulatedDisk }
 import ../test/support { numbers }
+import ./every_call { Call, busy_volume, make_call }
 import ./helpers { listed, office, start, volume_with_files }
 
 with Device = SimulatedDisk.new(1000)
@@ -52,50 +53,12 @@ test "a new id supersedes a mount, and keeps its files" {
   expect lazytime.mount().files() == numbers(0, 64)
 }
 
-// Every call that reads the header, apart from `unmount`.
-type Call =
-  | create
-  | make
-  | move
-  | list
-  | remove
-  | overwrite
-  | append
-  | shorten
-  | lengthen
-  | touch
-  | read
-  | read_past_end
-  | read_all
-  | changes_since
-  | folder_changes_since
-  | flush_nothing
-  | flush_aged
-  | sync_contents
-  | sync
-
-fn make_call(edit volume: Volume, call: Call, edit into: [u8]) {
-  match call {
-    :create => _ = volume.create(start)
-    :make => _ = volume.make(:folder, "/docs", start)
-    :move => volume.move(0, "/report", start)
-    :list => _ = volume.list("/", start)
-    :remove => volume.remove(0, start)
-    :overwrite => volume.write(0, 0, "new", start)
-    :append => volume.write(0, 3, "new", start)
-    :shorten => volume.resize(0, 2, start)
-    :lengthen => volume.resize(0, 5000, start)
-    :touch => volume.touch(0, start)
-    :read => _ = volume.read(0, 0, edit into, start)
-    :read_past_end => _ = volume.read(0, 3, edit into, start)
-    :read_all => _ = volume.read_all(0, start)
-    :changes_since => _ = volume.changes_since(none)
-    :folder_changes_since => _ = volume.folder_changes_since("/", none)
-    :flush_nothing => volume.flush_aged(start)
-    :flush_aged => volume.flush_aged(start + 2h)
-    :sync_contents => volume.sync_contents()
-    :sync => volume.sync()
-  }
+// Returns `busy_volume` with two groups, nothing left to save, and no vacant number but 63.
+fn two_busy_groups() -> Volume {
+  var volume = busy_volume(file_count: 64)
+  for _ in 6..63 { _ = volume.create(start) }
+  volume.sync()
+  volume
 }
 
 // Checks that this call finds the mount superseded, and that every call after it is refused too.
@@ -108,7 +71,7 @@ fn expect_superseded(take volume: Volume, first: Call) {
   expect volume.files() fails :superseded and volume.stale_files() fails :superseded
   expect volume.look_up("/docs") fails :superseded and volume.kind_of(0) fails :superseded
   expect volume.place_of(0) fails :superseded and volume.path_of(0) fails :superseded
-  expect volume.write(0, 0, "", start) fails :superseded
+  expect volume.write(1, 0, "", start) fails :superseded
   expect volume.touch(64, start) fails :superseded
   for call in Call.all {
     expect make_call(edit volume, call, edit into) fails :superseded
@@ -119,11 +82,9 @@ fn expect_superseded(take volume: Volume, first: Call) {
 }
 
 test "every call of an earlier mount is refused, and the later one treats it as crashed" {
-  var earlier = volume_with_files(64)
-  earlier.remove(63, start)
-  earlier.sync()
+  var earlier = two_busy_groups()
   checkpoint = earlier.changes_since(none).checkpoint
-  earlier.write(0, 0, "new", start)
+  earlier.write(1, 0, "new", start)
 
   var later = lazytime.mount()
   expect_superseded(earlier, each(Call.all))
@@ -134,8 +95,8 @@ test "every call of an earlier mount is refused, and the later one treats it as 
 type Takeover = mount | unfinished_mount | format | unfinished_format | renew_id
 
 test "every call is refused, whatever took the device and whatever the mount was holding" {
-  var earlier = volume_with_files(64)
-  earlier.remove(63, start)
+  var earlier = two_busy_groups()
+  earlier.remove(62, start)
   if each(false, true) { earlier.sync() }
 
   match each(Takeover.all) {
@@ -169,8 +130,8 @@ test "a change that can't read the header ends the mount, and writes nothing" {
 }
 
 test "a call reads the header just once" {
-  var volume = volume_with_files(64), into = [u8(0); 10]
-  volume.remove(63, start)
+  var volume = two_busy_groups(), into = [u8(0); 10]
+  volume.remove(62, start)
   reads = Device.read.calls.size
   make_call(edit volume, each(Call.all), edit into)
   expect Device.read.calls[reads..].count(call => call.args.block == header_block) == 1
