@@ -1,16 +1,16 @@
 // Runs random work on a volume and on a plain model of its promises, and stops it at every call to
 // the device. The model only knows what a user could.
-import lazytime { Checkpoint, Options, Problem, Volume }
+import lazytime { Checkpoint, Volume }
 import random
 import ../device { Device }
 import ../simulated_disk { PowerCut, SimulatedDisk }
+import ./sessions { CrashModel, cut_at_every_call, options, pick, stop_at_random }
 
 // These share and cross record blocks and groups. The other records hold empty files.
 const busy_files = [0, 1, 32, 64, 69]
 const file_count = 70
 const sizes = [0, 1, 600, 4096, 5000, 13_000]
 const clock_moves = [0s, 0s, 0s, 1us, 3ms, 4s, 11s, -1ms, -15s]
-const options = Options { max_age: 10s }
 
 type Files = Map<Size, List<u8>>
 type Version = List<u8>?
@@ -28,8 +28,6 @@ type Model {
   backups: [Backup; 2] = [Backup {}, Backup {}],
 }
 
-fn Model.pick<T: Copy>(edit self, items: [T]) -> T { items[@rng.below(items.size)] }
-
 // A file's bytes all carry its number, so that another file's can be told from them.
 fn Model.bytes_for(edit self, file: Size, size: Size) -> List<u8> {
   List.filled(size, u8(1 + file * 3 + @rng.below(3)))
@@ -40,25 +38,6 @@ fn Model.note_edit(edit self, file: Size) {
   for edit backup in @backups { backup.edited.add(file) }
 }
 
-fn Model.take_step(edit self, edit volume: Volume) {
-  @now += @pick(clock_moves)
-  file = @pick(busy_files)
-  match @rng.below(16) {
-    0..=6 => @change(edit volume, file)
-    7 | 8 => @look(edit volume, file)
-    9 => if @files.get(file) is some(bytes) {
-      found = volume.read_all(file, @now)
-      expect found == bytes
-    }
-    10 | 11 => @back_up(edit volume, @rng.below(2))
-    12 | 13 => volume.flush_aged(@now)
-    step => {
-      if step == 14 { volume.sync() } else { volume.sync_contents() }
-      @unsynced.clear()
-    }
-  }
-}
-
 // Call this before the change, since a crash may keep part of one that fails.
 fn Model.allow(edit self, file: Size, version: Version) {
   @unsynced.get_or_insert(file, [@files.get(file)]).push(version)
@@ -66,7 +45,7 @@ fn Model.allow(edit self, file: Size, version: Version) {
 
 fn Model.change(edit self, edit volume: Volume, picked: Size) {
   var stored = copy @files.get(picked) else return @create(edit volume)
-  size = @pick(sizes)
+  size = pick(edit @rng, sizes)
   match @rng.below(8) {
     0 => volume.touch(picked, @now)
     1 => {
@@ -90,7 +69,7 @@ fn Model.change(edit self, edit volume: Volume, picked: Size) {
       @files[picked] = stored
     }
     else => {
-      at = @pick([0, 0, 1, 4096])
+      at = pick(edit @rng, [0, 0, 1, 4096])
       bytes = @bytes_for(picked, size)
       if size == 0 { return volume.write(picked, at, bytes, @now) }
       stored.grow_to(at + size, 0)
@@ -156,52 +135,51 @@ fn is_mix_of(found: Version, versions: [Version]) -> Bool {
   })
 }
 
-// Checks what survived a crash, and carries on from that.
-fn Model.check_recovery(edit self, edit volume: Volume) {
-  found = Map.of(volume.files(), file => (file, volume.read_all(file, @now)))
-  for file in 0..file_count {
-    if @unsynced.get(file) is some(versions) {
-      expect is_mix_of(found.get(file), versions)
-    } else {
-      expect found.get(file) == @files.get(file)
+Model is CrashModel {
+  fn take_step(edit self, edit volume: Volume) {
+    @now += pick(edit @rng, clock_moves)
+    file = pick(edit @rng, busy_files)
+    match @rng.below(16) {
+      0..=6 => @change(edit volume, file)
+      7 | 8 => @look(edit volume, file)
+      9 => if @files.get(file) is some(bytes) {
+        found = volume.read_all(file, @now)
+        expect found == bytes
+      }
+      10 | 11 => @back_up(edit volume, @rng.below(2))
+      12 | 13 => volume.flush_aged(@now)
+      step => {
+        if step == 14 { volume.sync() } else { volume.sync_contents() }
+        @unsynced.clear()
+      }
     }
   }
 
-  stale = volume.stale_files()
-  for file, bytes in found {
-    expect bytes.all(byte => byte == 0 or (Int(byte) - 1) / 3 == file)
-    look = @looks.get(file) else continue
-    if (look.has_changed or @files.get(file) != bytes) and not stale.has(file) {
-      expect volume.stat(file).changed > look.stamp
+  fn check_recovery(edit self, edit volume: Volume) {
+    found = Map.of(volume.files(), file => (file, volume.read_all(file, @now)))
+    for file in 0..file_count {
+      if @unsynced.get(file) is some(versions) {
+        expect is_mix_of(found.get(file), versions)
+      } else {
+        expect found.get(file) == @files.get(file)
+      }
     }
+
+    stale = volume.stale_files()
+    for file, bytes in found {
+      expect bytes.all(byte => byte == 0 or (Int(byte) - 1) / 3 == file)
+      look = @looks.get(file) else continue
+      if (look.has_changed or @files.get(file) != bytes) and not stale.has(file) {
+        expect volume.stat(file).changed > look.stamp
+      }
+    }
+
+    @files = found
+    @unsynced.clear()
+    @looks.clear()
   }
 
-  @files = found
-  @unsynced.clear()
-  @looks.clear()
-}
-
-// Mounts the volume and works on it, until the steps are done or the device fails. It doesn't
-// unmount. Returns whether the steps were all done.
-fn Model.run_session(edit self, edit disk: SimulatedDisk, steps: Size) -> Bool {
-  with Device = edit disk {
-    {
-      var volume = lazytime.mount(options)
-      @check_recovery(edit volume)
-      for _ in 0..steps { @take_step(edit volume) }
-    } catch Problem(problem) {
-      expect problem == :device_failed
-      return false
-    }
-  }
-
-  true
-}
-
-fn Model.check_backups(edit self, edit disk: SimulatedDisk) {
-  with Device = edit disk {
-    var volume = lazytime.mount(options)
-    @check_recovery(edit volume)
+  fn check_end(edit self, edit volume: Volume) {
     for which in 0..2 { @back_up(edit volume, which) }
   }
 }
@@ -219,16 +197,6 @@ fn begin(seed: u64) -> (Model, SimulatedDisk) {
   (model, disk)
 }
 
-// With no cut, only the program stops, and the cache is still there to be lost later.
-fn stop(edit disk: SimulatedDisk, cut: PowerCut?) {
-  if cut is some(power_cut) { disk.cut_power(power_cut) } else { disk.repair() }
-}
-
-fn Model.pick_cut(edit self) -> PowerCut? {
-  cuts: List<PowerCut?> = [none, :lose_all, :keep_all, :random(@rng.next())]
-  @pick(cuts)
-}
-
 // Gives the volume one new id after another, until the device lets that succeed.
 fn Model.renew_id(edit self, edit disk: SimulatedDisk) {
   var is_renewed = false
@@ -242,70 +210,58 @@ fn Model.renew_id(edit self, edit disk: SimulatedDisk) {
       } catch :device_failed {}
     }
 
-    stop(edit disk, @pick_cut())
+    stop_at_random(edit disk, edit @rng)
   }
 }
 
 test "the promises hold through a long run without failures" (seed: u64) {
   var (model, disk) = begin(seed)
-  expect model.run_session(edit disk, 300)
-  model.check_backups(edit disk)
+  with Device = edit disk {
+    expect model.run_session(300)
+    model.finish()
+  }
 }
 
 test "the promises hold through one crash after another, even during recovery" (seed: u64) {
   var (model, disk) = begin(seed)
   for _ in 0..12 {
-    disk.fail_after(model.rng.below(model.pick([15, 150])))
-    _ = model.run_session(edit disk, 40)
-    stop(edit disk, model.pick_cut())
+    most_calls = pick(edit model.rng, [15, 150])
+    disk.fail_after(model.rng.below(most_calls))
+    with Device = edit disk { _ = model.run_session(40) }
+    stop_at_random(edit disk, edit model.rng)
   }
 
-  model.check_backups(edit disk)
+  with Device = edit disk { model.finish() }
 }
 
 test "the promises hold wherever the power fails" {
   (first_model, first_disk) = begin(u64(each(0..6)))
-  var calls = 0, is_finished = false
-  while not is_finished {
-    var model = copy first_model, disk = copy first_disk
-    disk.fail_after(calls)
-    is_finished = model.run_session(edit disk, 50)
-    for cut in [PowerCut.lose_all, :keep_all, :random(u64(calls)), :random(u64(calls + 1000))] {
-      var model_after = copy model, disk_after = copy disk
-      disk_after.cut_power(cut)
-      model_after.check_backups(edit disk_after)
-    }
-
-    calls += 1
-  }
-
-  expect calls > 50
+  cut_at_every_call(
+    first_model,
+    first_disk,
+    run: (edit model, edit disk) => with Device = edit disk { model.run_session(50) },
+    check: (edit model, edit disk) => with Device = edit disk { model.finish() },
+  )
 }
 
 // The proofs leave this out, since they take what a mount reads to be durable.
 test "the promises hold if the program stops, and the power fails before the next one flushes" {
   (first_model, first_disk) = begin(u64(each(0..4)))
-  var calls = 0, is_finished = false
-  while not is_finished {
-    var model = copy first_model, disk = copy first_disk
-    disk.fail_after(calls)
-    is_finished = model.run_session(edit disk, 50)
+  cut_at_every_call(
+    first_model,
+    first_disk,
+    run: (edit model, edit disk) => {
+      is_finished = with Device = edit disk { model.run_session(50) }
 
-    // The mount reads the header, the map and three blocks of records, and writes the header.
-    flushes = disk.flushes
-    disk.fail_after(6)
-    expect not model.run_session(edit disk, 0) and disk.flushes == flushes + 1
-
-    for cut in [PowerCut.lose_all, :random(u64(calls)), :random(u64(calls + 1000))] {
-      var model_after = copy model, disk_after = copy disk
-      disk_after.cut_power(cut)
-      model_after.check_backups(edit disk_after)
-    }
-
-    calls += 1
-  }
-
-  expect calls > 50
+      // The mount reads the header, the map and three blocks of records, and writes the header.
+      flushes = disk.flushes
+      disk.fail_after(6)
+      with Device = edit disk { expect not model.run_session(0) }
+      expect disk.flushes == flushes + 1
+      is_finished
+    },
+    check: (edit model, edit disk) => with Device = edit disk { model.finish() },
+  )
 }
 
 test "the promises hold while earlier mounts go on making calls" (seed: u64) {
@@ -332,7 +288,7 @@ test "the promises hold while earlier mounts go on making calls" (seed: u64) {
     earlier.push((model, volume))
   }
 
-  model.check_backups(edit disk)
+  with Device = edit disk { model.finish() }
 }
 
 test "the promises hold through restores of images that were taken at any moment" (seed: u64) {
@@ -340,19 +296,19 @@ test "the promises hold through restores of images that were taken at any moment
   var images = List<(Model, SimulatedDisk)>()
   for _ in 0..8 {
     disk.fail_after(model.rng.below(150))
-    _ = model.run_session(edit disk, 30)
-    stop(edit disk, model.pick_cut())
+    with Device = edit disk { _ = model.run_session(30) }
+    stop_at_random(edit disk, edit model.rng)
     images.push((model, disk))
     if model.rng.chance(0.5) { continue }
 
     // The files go back to the image's, and the backups hear nothing of it.
-    (imaged, image) = model.pick(images)
+    (imaged, image) = pick(edit model.rng, images)
     model = Model { ..model, files: imaged.files, unsynced: imaged.unsynced, looks: imaged.looks }
     disk = image
     model.renew_id(edit disk)
   }
 
-  model.check_backups(edit disk)
+  with Device = edit disk { model.finish() }
 }
 
 test "a format that's cut short leaves the old volume, none, or the new one" (cut: PowerCut) {

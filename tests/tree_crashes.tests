@@ -1,11 +1,12 @@
 // Runs random work on a volume's tree and on a plain map of paths, and crashes it again and again.
-import lazytime { Kind, Options, Problem, Volume }
+import lazytime { Kind, Problem, Volume }
 import random
 import ../demo/backup { Backup }
 import ../demo/folder_backup { FolderBackup }
 import ../device { Device }
-import ../simulated_disk { PowerCut, SimulatedDisk }
+import ../simulated_disk { SimulatedDisk }
 import ./helpers { fill_disk, start }
+import ./sessions { CrashModel, cut_at_every_call, options, pick, stop_at_random }
 import ./tree_helpers { Node, Nodes, back_up, back_up_folder, nodes_inside, unnamed, walk }
 
 // These share and cross groups, and need two blocks of names. The other records hold empty files.
@@ -13,7 +14,6 @@ const busy_numbers: List<Size> = [0, 1, 2, 31, 32, 33, 40, 64, 65, 66, 69]
 const file_count = 70
 const names = ["a", "b", "é"]
 const folder_paths: List<Text> = ["/", "/a", "/b", "/a/a", "/é/b"]
-const options = Options { max_age: 10s }
 
 // The header, the map and the records take five of the disk's blocks.
 const data_blocks = 60
@@ -31,8 +31,6 @@ type Model {
   folder_backups: List<FolderBackup> = folder_paths.map(path => FolderBackup { path }),
 }
 
-fn Model.pick<T: Copy>(edit self, items: [T]) -> T { items[@rng.below(items.size)] }
-
 fn is_named(path: Str) -> Bool { path.starts_with("/") }
 
 fn is_inside(path: Str, folder: Str) -> Bool { path.starts_with("{folder}/") }
@@ -43,8 +41,8 @@ fn parent_of(path: Str) -> Str { path.cut_last('/').0 }
 fn Model.pick_path(edit self) -> Text {
   is_wild = @rng.chance(0.1)
   folders = @nodes.filter((path, node) => is_named(path) and (is_wild or node.kind == :folder))
-  folder = @pick(folders.keys() + ["", if is_wild { "/nowhere" } else { "" }])
-  "{folder}/{@pick(names)}"
+  folder = pick(edit @rng, folders.keys() + ["", if is_wild { "/nowhere" } else { "" }])
+  "{folder}/{pick(edit @rng, names)}"
 }
 
 fn Model.path_problem(self, path: Str) -> Problem? {
@@ -85,7 +83,7 @@ fn expect_outcome(
 
 fn Model.make(edit self, edit volume: Volume) {
   path = @pick_path()
-  kind = @pick(Kind.all)
+  kind = pick(edit @rng, Kind.all)
   var refusal = @path_problem(path)
   if refusal is none and @nodes.has(path) { refusal = :name_taken }
   if refusal is none {
@@ -140,7 +138,7 @@ fn Model.remove(edit self, edit volume: Volume, path: Text) {
 }
 
 fn Model.write(edit self, edit volume: Volume, path: Text) {
-  bytes = List.filled(@pick([1, 600, 5000]), u8(@rng.below(256)))
+  bytes = List.filled(pick(edit @rng, [1, 600, 5000]), u8(@rng.below(256)))
   edit node = @nodes[path]
   number = node.number
   refusal: Problem? = if node.kind == :folder { :is_a_folder } else { none }
@@ -158,36 +156,6 @@ fn Model.back_up_folders(edit self, edit volume: Volume) {
   for edit backup in @folder_backups { back_up_folder(edit backup, edit volume, tree) }
 }
 
-fn Model.take_step(edit self, edit volume: Volume) {
-  @now += @pick([0s, 0s, 1us, 11s, -15s])
-  @previous = @nodes
-  if @nodes.is_empty() { return @make(edit volume) }
-  path = @pick(@nodes.keys())
-  match @rng.below(20) {
-    0..=4 => @make(edit volume)
-    5..=10 => @move(edit volume, path)
-    11 | 12 => @remove(edit volume, path)
-    13..=15 => @write(edit volume, path)
-    16 => if @lowest_vacant() is some(number) {
-      @nodes["{number}"] = Node { number, kind: :file }
-      @unsynced.add(number)
-      _ = volume.create(@now)
-    }
-    17 => {
-      which = @rng.below(2)
-      back_up(edit @backups[which], edit volume)
-      if which == 0 { @back_up_folders(edit volume) }
-    }
-    18 => volume.flush_aged(@now)
-    else => {
-      if @rng.chance(0.5) { volume.sync() } else { volume.sync_contents() }
-      @unsynced.clear()
-    }
-  }
-
-  @previous = @nodes
-}
-
 // Leaves out what a crash may lose: the bytes of an unsynced number, and all of it if it's unnamed.
 fn durable_part(nodes: Nodes, unsynced: Set<Size>) -> Nodes {
   var kept = nodes.filter((path, node) => is_named(path) or not unsynced.has(node.number))
@@ -198,51 +166,62 @@ fn durable_part(nodes: Nodes, unsynced: Set<Size>) -> Nodes {
   kept
 }
 
-// Checks that no more than the last call was undone, and carries on from what's there.
-fn Model.check_recovery(edit self, edit volume: Volume) {
-  var found = walk(edit volume)
-  for number in unnamed(volume).filter(file => busy_numbers.has(file)) {
-    found["{number}"] = Node { number, kind: :file, bytes: volume.read_all(number, @now) }
-  }
-
-  expect [@previous, @nodes].any(
-    nodes => durable_part(nodes, @unsynced) == durable_part(found, @unsynced)
-  )
-
-  // A file that has replaced another is whole, even if its move didn't return.
-  for path, node in found {
-    if is_named(path) and @previous.get(path) is some(was) and was.number != node.number {
-      expect node == @nodes[path]
+Model is CrashModel {
+  fn take_step(edit self, edit volume: Volume) {
+    @now += pick(edit @rng, [0s, 0s, 1us, 11s, -15s])
+    @previous = @nodes
+    if @nodes.is_empty() { return @make(edit volume) }
+    path = pick(edit @rng, @nodes.keys())
+    match @rng.below(20) {
+      0..=4 => @make(edit volume)
+      5..=10 => @move(edit volume, path)
+      11 | 12 => @remove(edit volume, path)
+      13..=15 => @write(edit volume, path)
+      16 => if @lowest_vacant() is some(number) {
+        @nodes["{number}"] = Node { number, kind: :file }
+        @unsynced.add(number)
+        _ = volume.create(@now)
+      }
+      17 => {
+        which = @rng.below(2)
+        back_up(edit @backups[which], edit volume)
+        if which == 0 { @back_up_folders(edit volume) }
+      }
+      18 => volume.flush_aged(@now)
+      else => {
+        if @rng.chance(0.5) { volume.sync() } else { volume.sync_contents() }
+        @unsynced.clear()
+      }
     }
+
+    @previous = @nodes
   }
 
-  @nodes = found
-  @previous = found
-  @unsynced.clear()
-}
-
-// Mounts the volume and works on it, until the steps are done or the device fails. Returns whether
-// the steps were all done.
-fn Model.run_session(edit self, edit disk: SimulatedDisk, steps: Size) -> Bool {
-  with Device = edit disk {
-    {
-      var volume = lazytime.mount(options)
-      @check_recovery(edit volume)
-      for _ in 0..steps { @take_step(edit volume) }
-    } catch Problem(problem) {
-      expect problem == :device_failed
-      return false
+  // Checks that no more than the last call was undone, and carries on from what's there.
+  fn check_recovery(edit self, edit volume: Volume) {
+    var found = walk(edit volume)
+    for number in unnamed(volume).filter(file => busy_numbers.has(file)) {
+      found["{number}"] = Node { number, kind: :file, bytes: volume.read_all(number, @now) }
     }
+
+    expect [@previous, @nodes].any(
+      nodes => durable_part(nodes, @unsynced) == durable_part(found, @unsynced)
+    )
+
+    // A file that has replaced another is whole, even if its move didn't return.
+    for path, node in found {
+      if is_named(path) and @previous.get(path) is some(was) and was.number != node.number {
+        expect node == @nodes[path]
+      }
+    }
+
+    @nodes = found
+    @previous = found
+    @unsynced.clear()
   }
 
-  true
-}
-
-// Checks every backup, and that every block is free once everything has been removed.
-fn Model.finish(edit self, edit disk: SimulatedDisk) {
-  with Device = edit disk {
-    var volume = lazytime.mount(options)
-    @check_recovery(edit volume)
+  // Checks every backup, and that every block is free once everything has been removed.
+  fn check_end(edit self, edit volume: Volume) {
     for edit backup in @backups { back_up(edit backup, edit volume) }
     @back_up_folders(edit volume)
     for path in @nodes.keys().sorted().reversed() { volume.remove(@nodes[path].number, @now) }
@@ -266,8 +245,10 @@ fn begin(seed: u64) -> (Model, SimulatedDisk) {
 
 test "the tree is the model's through a long run without failures" (seed: u64) {
   var (model, disk) = begin(seed)
-  expect model.run_session(edit disk, 150)
-  model.finish(edit disk)
+  with Device = edit disk {
+    expect model.run_session(150)
+    model.finish()
+  }
 }
 
 fn Model.numbers_inside(self, path: Str) -> Set<Size> {
@@ -288,7 +269,7 @@ test "a folder's list has just what changed, came in or left, even across a moun
       })
 
       whole_checkpoint = volume.changes_since(none).checkpoint
-      for _ in 0..model.pick([1, 5, 20]) { model.take_step(edit volume) }
+      for _ in 0..pick(edit model.rng, [1, 5, 20]) { model.take_step(edit volume) }
       if model.rng.chance(0.5) {
         volume.unmount()
         volume = lazytime.mount(options)
@@ -311,33 +292,22 @@ test "a folder's list has just what changed, came in or left, even across a moun
 test "the tree and its backups hold through one crash after another, even in recovery" (seed: u64) {
   var (model, disk) = begin(seed)
   for _ in 0..12 {
-    disk.fail_after(model.rng.below(model.pick([15, 150])))
-    _ = model.run_session(edit disk, 30)
-
-    // With no cut, only the program stops, and the cache is still there to be lost later.
-    cuts: List<PowerCut?> = [none, :lose_all, :keep_all, :random(model.rng.next())]
-    if model.pick(cuts) is some(cut) { disk.cut_power(cut) } else { disk.repair() }
+    most_calls = pick(edit model.rng, [15, 150])
+    disk.fail_after(model.rng.below(most_calls))
+    with Device = edit disk { _ = model.run_session(30) }
+    stop_at_random(edit disk, edit model.rng)
   }
 
-  model.finish(edit disk)
+  with Device = edit disk { model.finish() }
 }
 
 test "the tree and its backups hold wherever the power fails" {
   var (first_model, first_disk) = begin(u64(each(0..6)))
-  expect first_model.run_session(edit first_disk, 40)
-  var calls = 0, is_finished = false
-  while not is_finished {
-    var model = copy first_model, disk = copy first_disk
-    disk.fail_after(calls)
-    is_finished = model.run_session(edit disk, 25)
-    for cut in [PowerCut.lose_all, :keep_all, :random(u64(calls)), :random(u64(calls + 1000))] {
-      var model_after = copy model, disk_after = copy disk
-      disk_after.cut_power(cut)
-      model_after.finish(edit disk_after)
-    }
-
-    calls += 1
-  }
-
-  expect calls > 50
+  with Device = edit first_disk { expect first_model.run_session(40) }
+  cut_at_every_call(
+    first_model,
+    first_disk,
+    run: (edit model, edit disk) => with Device = edit disk { model.run_session(25) },
+    check: (edit model, edit disk) => with Device = edit disk { model.finish() },
+  )
 }
