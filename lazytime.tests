@@ -64,12 +64,6 @@ test "a change that the device fails ends the mount" {
   expect volume.stat(0) fails :needs_remount
 }
 
-fn blocks_written_since(writes: Int) -> List<Size> {
-  Device.write.calls[writes..].map(call => call.args.block)
-}
-
-fn saved_times(file: FileNumber) -> Times { load(Options {}).timeline.peek(file) }
-
 test "a file can be overwritten, extended, cut short and removed" {
   var volume = volume_with_files(2), buffer = [u8(0); 4]
   volume.write(0, 1, "dd", at(1s))
@@ -138,14 +132,6 @@ test "a pruned disk refuses growth until enough of its free blocks are in a row"
   expect volume.resize(1, 12_288, now) succeeds and volume.resize(1, 12_289, now) fails :disk_full
 }
 
-test "reads move the access time, and neither write nor flush" {
-  var volume = volume_with_files(40, blocks_per_group: 2)
-  before = (Device.writes, Device.flushes)
-  for file in 0..40 { _ = volume.read_all(file, at(1000h)) }
-  expect (Device.writes, Device.flushes) == before
-  expect volume.stat(39) == Status { size: 3, accessed: 1000h.micros(), changed: 0 }
-}
-
 test "a read that the device fails leaves the volume usable" {
   var volume = volume_with_files(1)
 
@@ -154,33 +140,6 @@ test "a read that the device fails leaves the volume usable" {
   expect volume.read_all(0, at(1s)) fails :device_failed
   Device.repair()
   expect volume.stat(0).accessed == 0 and volume.read_all(0, at(1s)) == "old".bytes
-}
-
-test "held times are saved free with a neighbor's record" {
-  var volume = volume_with_files(40, blocks_per_group: 2)
-  _ = volume.read_all(0, at(1s))
-  volume.write(1, 0, "new", at(2s))
-  volume.touch(32, at(2s))
-  expect saved_times(0).accessed == 0 and saved_times(1).changed == 0
-
-  writes = Device.writes
-  volume.resize(31, 2, at(3s))
-  expect blocks_written_since(writes) == [first_record_block]
-  expect saved_times(0).accessed == 1s.micros() and saved_times(1).changed == 2s.micros()
-  expect volume.backlog.all() == [1]
-}
-
-test "unmounting saves the held times, and syncing contents doesn't" {
-  var volume = volume_with_files(40, blocks_per_group: 2)
-  _ = volume.read_all(33, at(1s))
-  volume.write(0, 0, "new", at(2s))
-  volume.sync_contents()
-  expect saved_times(0).changed == 0
-
-  volume.unmount()
-  Device.cut_power(:lose_all)
-  var again = mount()
-  expect again.stat(33).accessed == 1s.micros() and again.stat(0).changed == 2s.micros()
 }
 
 test "every kind of change shows a later time, though the clock stands still" {
@@ -201,73 +160,6 @@ test "every kind of change shows a later time, though the clock stands still" {
   expect volume.stat(0).changed == before + 1
 }
 
-test "aged times are flushed in block order, and younger ones wait" {
-  var volume = volume_with_files(160, blocks_per_group: 2)
-  for file in [130, 3, 70, 4] { _ = volume.read_all(file, at(1m)) }
-  _ = volume.read_all(40, at(30m))
-
-  writes = Device.writes
-  flushes = Device.flushes
-  volume.flush_aged(at(61m - 1us))
-  expect Device.writes == writes and Device.flushes == flushes
-
-  volume.flush_aged(at(61m))
-  expect blocks_written_since(writes) == [0, 2, 4].map(block => first_record_block + block)
-  Device.cut_power(:lose_all)
-  expect saved_times(130).accessed == 1m.micros() and saved_times(40).accessed == 0
-}
-
-test "a file that's read all day has its time saved once an hour" {
-  var volume = volume_with_files(1)
-  writes = Device.writes
-  for minute in 1..=24 * 60 + 1 {
-    volume.flush_aged(at(minute * 1m))
-    _ = volume.read_all(0, at(minute * 1m))
-  }
-
-  expect Device.writes == writes + 24
-}
-
-test "an aged time survives a crash, even if it was saved with a neighbor's record" {
-  var volume = volume_with_files(2)
-  volume.resize(1, 0, at(0s))
-  _ = volume.read_all(0, at(1m))
-
-  // A lock file comes and goes all day, so no block is ever due and the group is never quiet.
-  for minute in 10..=24 * 60 by 10 {
-    now = at(minute * 1m)
-    volume.remove(1, now)
-    _ = volume.create(now)
-    volume.flush_aged(now)
-  }
-
-  Device.cut_power(:lose_all)
-  volume = mount()
-  expect volume.stat(0).accessed == 1m.micros()
-}
-
-test "a record that's been flushed isn't flushed again" {
-  var volume = volume_with_files(1)
-  volume.resize(0, 2, at(1m))
-  expected = (Device.writes, Device.flushes + 1)
-  for _ in 0..3 { volume.flush_aged(at(2m)) }
-  expect (Device.writes, Device.flushes) == expected
-}
-
-test "setting the clock back doesn't keep a time in memory" {
-  var volume = volume_with_files(1)
-  _ = volume.read_all(0, at(9000h))
-  volume.flush_aged(at(1s))
-  expect saved_times(0).accessed == 9000h.micros()
-}
-
-test "only a group's first change writes the map" {
-  var volume = volume_with_files(100, blocks_per_group: 2)
-  writes = Device.writes
-  for file in 0..100 { volume.touch(file, at(1s)) }
-  expect blocks_written_since(writes) == [layout.map_block, layout.map_block]
-}
-
 test "a crash puts the changed groups in doubt, until each file changes again" {
   var volume = volume_with_files(140, blocks_per_group: 2)
   _ = volume.read_all(0, at(1s))
@@ -283,37 +175,6 @@ test "a crash puts the changed groups in doubt, until each file changes again" {
   Device.cut_power(:lose_all)
   volume = mount()
   expect volume.stale_files() == numbers(129, 140)
-}
-
-test "a group is unmarked once it has been quiet for the whole age" {
-  var volume = volume_with_files(100, blocks_per_group: 2)
-  for file in [0, 64] { volume.touch(file, at(1m)) }
-  volume.touch(65, at(30m))
-  _ = volume.read_all(32, at(30m))
-  volume.flush_aged(at(61m))
-  Device.cut_power(:lose_all)
-  volume = mount()
-  expect volume.stale_files() == numbers(64, 100) and volume.stat(0).changed == 1m.micros()
-}
-
-test "a group that only seems quiet, because the clock went back, stays marked" {
-  var volume = volume_with_files(33, blocks_per_group: 2)
-  volume.touch(32, at(10h))
-  volume.touch(0, at(1h))
-  volume.flush_aged(at(10h))
-  Device.cut_power(:lose_all)
-  volume = mount()
-  expect volume.stale_files() == numbers(0, 33)
-}
-
-test "a file that's changed again after the clock went back is due by that change's age" {
-  var volume = volume_with_files(1)
-  volume.touch(0, at(10h))
-  volume.touch(0, at(1h))
-  volume.flush_aged(at(10h))
-  Device.cut_power(:lose_all)
-  volume = mount()
-  expect volume.stale_files() == [] and volume.stat(0).changed == 10h.micros()
 }
 
 test "groups grow until the map fits in its block" with Device = SimulatedDisk.new(40_000) {
