@@ -251,9 +251,12 @@ fn Volume.grow(edit self, file: FileNumber, storage: Storage, at: Size, bytes: [
   proved require file < @storage.size and @state == :ready
 
   claim never fails Problem.too_late
+
+  // These only spare the prover from reading through this helper for each call, which is too slow.
   claim before Device.write { old @state == :ready }
   claim before Device.flush { old @state == :ready }
   claim before Device.read { old @state == :ready }
+
   claim if succeeds or Disk.write_contents called {
     @timeline.is_change_of(old @timeline, file, now)
   }
@@ -306,6 +309,7 @@ fn Volume.discard(edit self, file: FileNumber) {
       or (other == file and @tree.link_of(other) is none)
   }
 
+  // These only spare the prover from reading through this helper for each call, which is too slow.
   claim before Device.read { (old self).is_writing() }
   claim before Device.write { (old self).is_writing() }
   claim before Device.flush { (old self).is_writing() }

@@ -118,8 +118,7 @@ pub unique type Volume {
   }
 
   // A call only writes, flushes or reads a file's bytes once it has found its own mount's header on
-  // the device. `start` is what puts that there. The helpers that write have rules of their own on
-  // these calls, without which the prover reads through them and runs out of time.
+  // the device. `start` is what puts that there.
   claim every pub method except [start] {
     before Device.write { has_found((old self).header) }
   }

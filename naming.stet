@@ -112,6 +112,8 @@ fn Volume.note_move(edit self, file: FileNumber, place: Place, now: Moment) {
 
   claim @storage == old @storage and identical(@tree, old @tree)
   claim before blocks.write(block, _) { block == layout.map_block }
+
+  // These only spare the prover from reading through this helper for each call, which is too slow.
   claim before Device.read { (old self).is_writing() }
   claim before Device.write { (old self).is_writing() }
   claim before Device.flush { (old self).is_writing() }
@@ -136,6 +138,8 @@ fn Volume.save_move(edit self, file: FileNumber, sector: Sector, take link: Link
   claim identical(@timeline, old @timeline)
   claim before Volume.save_name { Disk.flush returned _ }
   claim before Volume.discard { Volume.save_name returned _ }
+
+  // These only spare the prover from reading through this helper for each call, which is too slow.
   claim before Device.write { (old self).is_writing() }
   claim before Device.flush { (old self).is_writing() }
   claim before Device.read { (old self).is_writing() }
@@ -173,6 +177,7 @@ fn Volume.save_name(edit self, file: FileNumber, sector: Sector, take link: Link
     name_blocks.save returned _ and after name_blocks.save returned _ { Disk.flush returned _ }
   }
 
+  // These only spare the prover from reading through this helper for each call, which is too slow.
   claim before Device.write { (old self).is_writing() }
   claim before Device.flush { (old self).is_writing() }
   claim before Device.read { (old self).is_writing() }

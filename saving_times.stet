@@ -82,6 +82,8 @@ fn Volume.begin_change(edit self, file: FileNumber, now: Moment) {
 
   claim if succeeds { @timeline.is_change_of(old @timeline, file, now) }
   claim before blocks.write(block, _) { block == layout.map_block }
+
+  // These only spare the prover from reading through this helper for each call, which is too slow.
   claim before Device.read { old @state == :ready }
   claim before Device.write { old @state == :ready }
   claim before Device.flush { old @state == :ready }
@@ -107,6 +109,8 @@ fn Volume.note_change(edit self, file: FileNumber, now: Moment) {
   claim if succeeds { @timeline.is_change_of(old @timeline, file, now) }
   claim @storage == old @storage and identical(@tree, old @tree)
   claim before blocks.write(block, _) { block == layout.map_block }
+
+  // These only spare the prover from reading through this helper for each call, which is too slow.
   claim before Device.read { (old self).is_writing() }
   claim before Device.write { (old self).is_writing() }
   claim before Device.flush { (old self).is_writing() }
@@ -132,6 +136,8 @@ fn Volume.save_record(edit self, file: FileNumber, storage: Storage?) {
   claim if succeeds { @is_writing() }
   claim before blocks.write(block, _) { block == first_record_block + file / records_per_block }
   claim @storage == (old @storage).with_item_at(file, storage)
+
+  // These only spare the prover from reading through this helper for each call, which is too slow.
   claim before Device.read { (old self).is_writing() }
   claim before Device.write { (old self).is_writing() }
 
@@ -150,6 +156,7 @@ fn Volume.save_block(edit self, record_block: Size) {
       == ((old @backlog).has_change(block) and (fails or block != record_block))
   }
 
+  // These only spare the prover from reading through this helper for each call, which is too slow.
   claim before Device.read { (old self).is_writing() }
   claim before Device.write { (old self).is_writing() }
 
