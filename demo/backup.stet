@@ -1,10 +1,12 @@
-// An incremental backup of a volume's tree. README.md shows this, and the tests of crashes use it.
+// An incremental backup of a volume's tree. The tests of crashes use this too.
 import lazytime { Checkpoint, FileNumber, Kind, Place, Volume }
 
 pub data Saved { kind: Kind, place: Place?, bytes: List<u8> }
 
 pub data Backup { files: Map<FileNumber, Saved> = Map(), checkpoint: Checkpoint? = none }
 
+// Leave the volume alone while this runs. If it fails with `foreign_checkpoint`, start again with
+// `Backup {}`.
 pub fn Backup.update(edit self, edit volume: Volume, now: Moment) {
   changes = volume.changes_since(@checkpoint)
   apply_changes(edit @files, edit volume, changes.present, changes.gone, now)

@@ -1,4 +1,4 @@
-// An incremental backup of one folder. README.md shows this, and the tests of crashes use it.
+// An incremental backup of one folder. The tests of crashes use this too.
 import lazytime { FileNumber, FolderCheckpoint, Volume }
 import ./backup { Saved, apply_changes }
 
@@ -8,6 +8,8 @@ pub data FolderBackup {
   checkpoint: FolderCheckpoint? = none,
 }
 
+// Leave the volume alone while this runs. If it fails with `foreign_checkpoint`, start again with
+// `FolderBackup { path }`.
 pub fn FolderBackup.update(edit self, edit volume: Volume, now: Moment) {
   changes = volume.folder_changes_since(@path, @checkpoint)
   apply_changes(edit @files, edit volume, changes.present, changes.gone, now)
